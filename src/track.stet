@@ -1,0 +1,120 @@
+// The keys of one part around a loop, and the curve that plays them.
+//
+// A loop of 48 frames runs from frame 0 to frame 48, which is frame 0 of the next cycle. A track
+// stores that pose once, so the two ends can't disagree.
+
+// The bound keeps sums of frames far from overflow. It's over a year at 24 frames a second.
+pub type Length = Int where 1 <= it <= 1_000_000_000
+
+pub type Source = artist | generated
+
+// A bone's pose is x, y and an angle. A chain's is the bend at each joint.
+pub data Key { frame: Int, pose: List<F64>, source: Source }
+
+// A `clamped` curve never goes past its keys, so a planted foot stays planted. A `free` one swings
+// through them, and so follows a tail with fewer keys.
+pub type Curve = clamped | free
+
+pub table Refusal | message: Str {
+  outside_loop    | "the frame is outside the loop"
+  wrong_size      | "the pose has the wrong number of values"
+  keyed_twice     | "there are two different poses for this frame"
+  open_loop       | "the loop's last pose has to equal its first"
+}
+
+pub type Track {
+  pub readonly length: Length,
+  pub readonly curve: Curve,
+  pub readonly rest: List<F64>,  // The pose while there are no keys.
+  pub readonly keys: List<Key> = [],
+}
+
+pub fn Track.new(length: Length, curve: Curve, take rest: List<F64>) -> Track {
+  Track { length, curve, rest }
+}
+
+// Adds a key, unless the track already has that pose on that frame.
+pub fn Track.add(edit self, key: Key) {
+  if not (0 <= key.frame <= @length) { fail Refusal.outside_loop }
+  if key.pose.size != @rest.size { fail Refusal.wrong_size }
+
+  frame = @within_loop(key.frame)
+  at = @count_before(frame)
+  if at == @keys.size or @keys[at].frame != frame {
+    @keys.insert(at, Key { ..key, frame })
+  } else if @keys[at].pose != key.pose {
+    fail if frame == 0 { Refusal.open_loop } else { Refusal.keyed_twice }
+  }
+}
+
+pub fn Track.pose_at(self, frame: Int) -> List<F64> {
+  require 0 <= frame <= @length
+
+  if @keys.is_empty() { return @rest }
+  wrapped = @within_loop(frame)
+  at = @count_before(wrapped)
+  if at < @keys.size and @keys[at].frame == wrapped { return @keys[at].pose }
+
+  @pose_after(@previous(at), F64(@frames_between(@keys[@previous(at)].frame, wrapped)))
+}
+
+// Returns the pose at a time from 0 to the loop's length, which needn't be a whole frame.
+pub fn Track.pose_at_time(self, time: F64) -> List<F64> {
+  if @keys.is_empty() { return @rest }
+  from = @previous(@keys.partition_point(key => F64(key.frame) <= time))
+  @pose_after(from, (time - F64(@keys[from].frame)).floor_mod(F64(@length)))
+}
+
+// Counts forward around the loop, so from a frame to itself is one whole loop.
+pub fn Track.frames_between(self, from: Int, to: Int) -> Int {
+  if to > from { to - from } else { to - from + @length }
+}
+
+// The positions of a key's neighbors around the loop.
+pub fn Track.previous(self, at: Int) -> Int {
+  if at == 0 { @keys.size - 1 } else { at - 1 }
+}
+
+pub fn Track.next(self, at: Int) -> Int {
+  if at + 1 == @keys.size { 0 } else { at + 1 }
+}
+
+fn Track.within_loop(self, frame: Int) -> Int {
+  if frame == @length { 0 } else { frame }
+}
+
+fn Track.count_before(self, frame: Int) -> Int { @keys.partition_point(key => key.frame < frame) }
+
+// Returns the pose `elapsed` frames after the key at position `from`, on the way to the next key.
+fn Track.pose_after(self, from: Int, elapsed: F64) -> List<F64> {
+  to = @next(from)
+  span = F64(@frames_between(@keys[from].frame, @keys[to].frame))
+  t = elapsed / span
+  List.filled_by(@rest.size, channel => {
+    start = @keys[from].pose[channel]
+    rise = @keys[to].pose[channel] - start
+    leaving = @slope(from, channel) * span
+    arriving = @slope(to, channel) * span
+    start + rise * ease(t) + t * (1.0 - t) * (leaving * (1.0 - t) - arriving * t)
+  })
+}
+
+// Returns the change per frame at a key: the slope of the parabola through it and its neighbors.
+fn Track.slope(self, at: Int, channel: Int) -> F64 {
+  before = @keys[@previous(at)]
+  key = @keys[at]
+  after = @keys[@next(at)]
+  frames_in = F64(@frames_between(before.frame, key.frame))
+  frames_out = F64(@frames_between(key.frame, after.frame))
+  slope_in = (key.pose[channel] - before.pose[channel]) / frames_in
+  slope_out = (after.pose[channel] - key.pose[channel]) / frames_out
+  slope = (slope_in * frames_out + slope_out * frames_in) / (frames_in + frames_out)
+  if @curve is :free { return slope }
+  if slope_in * slope_out <= 0.0 { return 0.0 }
+
+  // A cubic can't overshoot while its ends are at most three times as steep as its chord.
+  min(slope.abs(), 3.0 * min(slope_in.abs(), slope_out.abs())).copysign(slope)
+}
+
+// Rises from 0 to 1 as t does, and is level at both ends.
+pub fn ease(t: F64) -> F64 { t * t * (3.0 - 2.0 * t) }
