@@ -1,0 +1,72 @@
+// A scene whose names have been resolved, and whose keyframes have been sorted into tracks.
+import ./geometry { Placement, point }
+import ./scene { Scene, to_point }
+import ./track { Key, Track }
+
+pub data Rig {
+  scene: Scene,
+  parts: List<Part>,  // One for each of the scene's bones, in order.
+}
+
+// `parent` is the position of a bone that comes earlier.
+pub data Part { name: Text, parent: Size?, track: Track }
+
+pub type Problem =
+  | same_name(name: Text)
+  | no_parent(name: Text, parent: Text)
+  | no_such_part(name: Text, frame: Int)
+  | bad_key(name: Text, frame: Int, track.Refusal)
+
+pub fn Problem.message(self) -> Text {
+  match self {
+    :same_name(name) => "two parts are named {name}"
+    :no_parent(name, parent) => "{name}: its parent {parent} isn't a bone that's listed before it"
+    :no_such_part(name, frame) => "frame {frame}: there's no {name} to pose"
+    :bad_key(name, frame, refusal) => "{name}, frame {frame}: {refusal.message}"
+  }
+}
+
+pub fn Rig.new(take scene: Scene) -> Rig {
+  var parts = List<Part>()
+  for bone in scene.bones {
+    var parent: Size? = none
+    if bone.parent is some(name) { parent = find_parent(parts, bone.name, name) }
+    track = Track(scene.frames, :clamped, [0.0, 0.0, 0.0])
+    add_part(edit parts, Part { name: bone.name, parent, track })
+  }
+
+  for keyframe in scene.keys {
+    for name, move in keyframe.bones {
+      pose: List<F64> = [move.x, move.y, move.angle]
+      add_key(edit parts, name, Key { frame: keyframe.frame, pose, source: :artist })
+    }
+  }
+
+  Rig { scene, parts }
+}
+
+fn find_parent(bones: [Part], child: Str, name: Str) -> Size {
+  bones.find_where(bone => bone.name == name) else fail Problem.no_parent(child, name)
+}
+
+fn add_part(edit parts: List<Part>, take part: Part) {
+  if parts.any(other => other.name == part.name) { fail Problem.same_name(part.name) }
+  parts.push(part)
+}
+
+fn add_key(edit parts: [Part], name: Str, key: Key) {
+  at = parts.find_where(part => part.name == name) else fail Problem.no_such_part(name, key.frame)
+  parts[at].track.add(key) catch refusal { fail Problem.bad_key(name, key.frame, refusal) }
+}
+
+// Returns where each bone is on the canvas, at a time that's counted in frames.
+pub fn Rig.placements(self, time: F64) -> List<Placement> {
+  var placed = List<Placement>()
+  for at, bone in @scene.bones {
+    pose = @parts[at].track.pose_at_time(time)
+    own = Placement { origin: to_point(bone.at) + point(pose[0], pose[1]), angle: pose[2] }
+    placed.push(if @parts[at].parent is some(parent) { placed[parent].then(own) } else { own })
+  }
+
+  placed
+}

@@ -1,0 +1,42 @@
+import json
+import ./samples { hop, rig_with }
+
+fn problem_with(fields: Str) -> Text {
+  _ = rig_with(fields) catch e {
+    return match e {
+      Problem(problem) => problem.message()
+      json.Error(reason) => "{reason}"
+    }
+  }
+
+  "no problem"
+}
+
+expect rig_with(hop).placements(6.0)[0].origin == point(200.0, 170.0)
+
+test "a bone moves and turns with its parent" {
+  rig = rig_with(`
+    "bones": [{"name": "body", "at": [100, 100]}, {"name": "head", "parent": "body", "at": [10, 0]}],
+    "keys": [{"frame": 3, "bones": {"body": {"x": 5, "angle": 90}, "head": {"angle": 15}}}]
+    `)
+  head = rig.placements(3.0)[1]
+  expect (head.origin - point(105.0, 110.0)).length() < 1e-9
+  expect head.angle == 105.0
+}
+
+test "mistakes in the bones are named" {
+  expect problem_with(`"bones": [{"name": "a"}, {"name": "a"}]`) == "two parts are named a"
+  expect problem_with(`"bones": [{"name": "a", "parent": "a"}]`)
+    == "a: its parent a isn't a bone that's listed before it"
+  expect problem_with(`"bones": [{"name": "a", "at": [1e9, 0]}]`).contains("bones[0].at[0]")
+  expect problem_with(`"bones": [{"name": "a", "parnet": "b"}]`).contains("parnet")
+}
+
+test "mistakes in the keys are named" {
+  expect problem_with(hop.replace(`{"body": {}}`, `{"leg": {}}`))
+    == "frame 0: there's no leg to pose"
+  expect problem_with(hop.replace("12", "25")) == "body, frame 25: the frame is outside the loop"
+  expect problem_with(hop.replace("12", "24"))
+    == "body, frame 24: the loop's last pose has to equal its first"
+  expect problem_with(hop.replace("-60", `"NaN"`)).contains("keys[1].bones")
+}

@@ -1,0 +1,45 @@
+// The scene file as the artist writes it. The types hold each value's range, and rig.stet checks
+// how the parts refer to one another.
+import colors { Color }
+import json { Json }
+import ./geometry { Point, point }
+import ./track { Length }
+
+// The bounds on numbers are far beyond any drawing, and keep the arithmetic finite.
+pub type Number = F64 where -1e6 <= it <= 1e6, "must be from -1000000 to 1000000"
+pub type Amount = F64 where 0.0 <= it <= 1e6, "must be from 0 to 1000000"
+pub type Extent = F64 where 0.01 <= it <= 1e6, "must be from 0.01 to 1000000"
+pub type Name = Text where not it.is_blank(), "can't be blank"
+pub type Pair = [Number; 2]
+
+pub fn to_point(pair: Pair) -> Point { point(pair[0], pair[1]) }
+
+pub data Scene is Json {
+  title: Text = "Animation",
+  width: Extent,
+  height: Extent,
+  background: Color?,
+  frames: Length,
+  fps: Extent = 24.0,
+  bones: List<Bone>,
+  keys: List<Keyframe> = [],
+}
+
+// A rigid part of the body. It turns about `at`, which is in its parent's coordinates.
+pub data Bone is Json {
+  name: Name,
+  parent: Name?,
+  at: Pair = [0.0, 0.0],
+  layer: Int = 0,
+  shapes: List<Shape> = [],
+}
+
+// `path` is SVG path data, in the bone's coordinates.
+pub data Shape is Json { path: Text, fill: Color?, stroke: Color?, stroke_width: Amount = 2.0 }
+
+pub data Keyframe is Json { frame: Int, bones: Map<Text, Move> = Map() }
+
+// How far a bone is from where it was drawn.
+pub data Move is Json { x: Number = 0.0, y: Number = 0.0, angle: Number = 0.0 }
+
+pub fn parse(source: [u8]) -> Scene { json.decode_strict<Scene>(source) }
