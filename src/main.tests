@@ -1,9 +1,9 @@
 // These tests run the real main on a simulated machine.
 import tasks
 import server/scenarios { CommandResult, read_file, run_command, write_file }
-import ./samples { hop, scene_with }
+import ./samples { hop, scene_with, straight, with_tail }
 
-fn sample() -> Text { scene_with(hop) }
+fn sample() -> Text { scene_with(with_tail(hop, straight)) }
 
 fn with_tool(steps: fn()) {
   scenarios.run(main, autostart: false, () => {

@@ -3,8 +3,10 @@
 import colors { Color }
 import markup
 import ./geometry { Placement, Point }
+import ./outline { Rib }
 import ./rig { Rig }
-import ./scene { Scene, Shape }
+import ./scene { Chain, Scene, Shape }
+import ./track { Track }
 
 type Drawing { layer: Int, markup: Html }
 
@@ -16,6 +18,13 @@ pub fn svg(rig: Rig) -> Text {
     if bone.shapes.is_empty() { continue }
     markup = carried(scene, placements.map(all => all[at]), bone.shapes.map(shape => path(shape)))
     drawings.push(Drawing { layer: bone.layer, markup })
+  }
+
+  for at, chain in scene.chains {
+    part = rig.chains[at]
+    paths = chain_paths(scene, chain, part.track)
+    markup = carried(scene, placements.map(all => all[part.carrier()]), paths)
+    drawings.push(Drawing { layer: chain.layer, markup })
   }
 
   drawings.sort_by(drawing => drawing.layer)
@@ -33,6 +42,57 @@ fn path(shape: Shape) -> Html {
   "<path d=\"{shape.path}\" fill=\"{paint(shape.fill)}\" stroke=\"{paint(shape.stroke)}\" stroke-width=\"{shape.stroke_width}\"/>\n"
 }
 
+fn chain_paths(scene: Scene, chain: Chain, track: Track) -> List<Html> {
+  frames = List.filled_by(scene.frames + 1, frame => outline.ribs(chain, track.pose_at(frame)))
+  var paths: List<Html> = [morphing(scene, chain, chain.fill, frames.map(ribs => silhouette(ribs)))]
+  if chain.tip_fill is some(color) {
+    paths.push(morphing(scene, chain, color, frames.map(ribs => tip_patch(ribs))))
+  }
+
+  paths
+}
+
+fn morphing(scene: Scene, chain: Chain, fill: Color, frames: [Text]) -> Html {
+  "<path d=\"{frames[0]}\" fill=\"{fill}\" stroke=\"{paint(chain.stroke)}\" stroke-width=\"{chain.stroke_width}\">{animation(scene, :path, frames)}</path>\n"
+}
+
+fn silhouette(ribs: [Rib]) -> Text {
+  "M{coordinates(ribs[0].left)}L{around_tip(ribs)}L{coordinates(ribs[0].right)}Z"
+}
+
+// Covers about the last third of the chain, with a zigzag edge like fur.
+fn tip_patch(ribs: [Rib]) -> Text {
+  covered = ribs[(ribs.size - 2) * 2 / 3..]
+  var path = "M{around_tip(covered)}"
+  for (across, along) in [(0.2, 0.9), (0.35, 0.3), (0.5, 0.9), (0.65, 0.3), (0.8, 0.9)] {
+    near = covered[0].right.mix(covered[0].left, across)
+    far = covered[1].right.mix(covered[1].left, across)
+    path.add("L{coordinates(near.mix(far, along))}")
+  }
+
+  path + "Z"
+}
+
+// Returns path data that starts halfway along the first link, and goes up the left side, across the
+// tip and back down the right.
+fn around_tip(ribs: [Rib]) -> Text {
+  tip = ribs[ribs.size - 1]
+  up = rounded(ribs.map(rib => rib.left))
+  down = rounded(ribs.reversed().map(rib => rib.right))
+  "{up}L{coordinates(tip.left)}L{coordinates(tip.right)}L{down}"
+}
+
+// Returns a curve from the middle of the first line to the middle of the last, rounding each
+// corner.
+fn rounded(corners: [Point]) -> Text {
+  var path = coordinates(corners[0].mix(corners[1], 0.5))
+  for at in 1..corners.size - 1 {
+    path.add("Q{coordinates(corners[at])} {coordinates(corners[at].mix(corners[at + 1], 0.5))}")
+  }
+
+  path
+}
+
 // Wraps what's drawn in a bone's coordinates, so that it moves with the bone.
 fn carried(scene: Scene, placements: [Placement], content: [Html]) -> Html {
   origins = placements.map(placement => coordinates(placement.origin))
@@ -48,6 +108,7 @@ fn carried(scene: Scene, placements: [Placement], content: [Html]) -> Html {
 table Animated | opening: Str {
   translate    | `animateTransform attributeName="transform" type="translate"`
   rotate       | `animateTransform attributeName="transform" type="rotate"`
+  path         | `animate attributeName="d"`
 }
 
 // An Html template can't fill in `values`, so this isn't escaped. Pass only numbers that were

@@ -1,4 +1,4 @@
-import ./samples { hop, rig_with }
+import ./samples { hop, rig_with, with_tail }
 
 test "a bone is animated through every frame, and back to the first" {
   picture = svg(rig_with(hop))
@@ -21,4 +21,20 @@ test "the scene's text can't become markup" {
     "title": "<script>", "bones": [{"name": "a", "shapes": [{"path": "\"/><script>"}]}]
     `))
   expect not picture.contains("<script")
+}
+
+test "a chain is drawn around its joints, and bends as it's keyed" {
+  keyed = hop
+    .replace(`"frame": 0,`, `"frame": 0, "chains": {"tail": [0, 0]},`)
+    .replace(`"frame": 12,`, `"frame": 12, "chains": {"tail": [90, 0]},`)
+  picture = svg(rig_with(with_tail(keyed, `"length": 20, "bends": [0, 0], "widths": [4]`)))
+  level = "M0 -2L5 -2Q10 -2 15 -2L20 -2L20 2L15 2Q10 2 5 2L0 2Z"
+  expect picture.contains("values=\"{level};") and picture.contains(";{level}\"")
+  expect picture.contains(";M2 0L2 5Q2 10 2 15L2 20L-2 20L-2 15Q-2 10 -2 5L-2 0Z;")
+}
+
+test "a chain of any size can have a colored tip" {
+  bends = "0" + ", 0".repeat(each(0..5))
+  tail = `"length": 20, "tip_fill": "#123456", "bends": ` + "[{bends}]"
+  expect svg(rig_with(with_tail(hop, tail))).contains(`fill="#123456"`)
 }

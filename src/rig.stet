@@ -1,15 +1,18 @@
 // A scene whose names have been resolved, and whose keyframes have been sorted into tracks.
 import ./geometry { Placement, point }
-import ./scene { Scene, to_point }
+import ./scene { Bend, Scene, to_point }
 import ./track { Key, Track }
 
 pub data Rig {
   scene: Scene,
-  parts: List<Part>,  // One for each of the scene's bones, in order.
+  bones: List<Part>,   // One for each of the scene's bones, in order.
+  chains: List<Part>,  // Likewise for its chains.
 }
 
-// `parent` is the position of a bone that comes earlier.
+// `parent` is the position of a bone. A bone's comes before it, and every chain has one.
 pub data Part { name: Text, parent: Size?, track: Track }
+
+pub fn Part.carrier(self) -> Size { @parent else panic("every chain has a parent") }
 
 pub type Problem =
   | same_name(name: Text)
@@ -27,31 +30,49 @@ pub fn Problem.message(self) -> Text {
 }
 
 pub fn Rig.new(take scene: Scene) -> Rig {
-  var parts = List<Part>()
+  var names = Set<Text>(), bones = List<Part>(), chains = List<Part>()
   for bone in scene.bones {
+    reserve_name(edit names, bone.name)
     var parent: Size? = none
-    if bone.parent is some(name) { parent = find_parent(parts, bone.name, name) }
+    if bone.parent is some(name) { parent = find_parent(bones, bone.name, name) }
     track = Track(scene.frames, :clamped, [0.0, 0.0, 0.0])
-    add_part(edit parts, Part { name: bone.name, parent, track })
+    bones.push(Part { name: bone.name, parent, track })
+  }
+
+  for chain in scene.chains {
+    reserve_name(edit names, chain.name)
+    parent = find_parent(bones, chain.name, chain.parent)
+    track = Track(scene.frames, :free, to_pose(chain.bends))
+    chains.push(Part { name: chain.name, parent, track })
   }
 
   for keyframe in scene.keys {
     for name, move in keyframe.bones {
       pose: List<F64> = [move.x, move.y, move.angle]
-      add_key(edit parts, name, Key { frame: keyframe.frame, pose, source: :artist })
+      add_key(edit bones, name, Key { frame: keyframe.frame, pose, source: :artist })
+    }
+
+    for name, bends in keyframe.chains {
+      add_key(edit chains, name, Key {
+        frame: keyframe.frame,
+        pose: to_pose(bends),
+        source: :artist,
+      })
     }
   }
 
-  Rig { scene, parts }
+  Rig { scene, bones, chains }
+}
+
+fn to_pose(bends: [Bend]) -> List<F64> { bends.map(bend => F64(bend)) }
+
+fn reserve_name(edit names: Set<Text>, name: Str) {
+  if names.has(name) { fail Problem.same_name(name) }
+  names.add(name)
 }
 
 fn find_parent(bones: [Part], child: Str, name: Str) -> Size {
   bones.find_where(bone => bone.name == name) else fail Problem.no_parent(child, name)
-}
-
-fn add_part(edit parts: List<Part>, take part: Part) {
-  if parts.any(other => other.name == part.name) { fail Problem.same_name(part.name) }
-  parts.push(part)
 }
 
 fn add_key(edit parts: [Part], name: Str, key: Key) {
@@ -63,9 +84,9 @@ fn add_key(edit parts: [Part], name: Str, key: Key) {
 pub fn Rig.placements(self, time: F64) -> List<Placement> {
   var placed = List<Placement>()
   for at, bone in @scene.bones {
-    pose = @parts[at].track.pose_at_time(time)
+    pose = @bones[at].track.pose_at_time(time)
     own = Placement { origin: to_point(bone.at) + point(pose[0], pose[1]), angle: pose[2] }
-    placed.push(if @parts[at].parent is some(parent) { placed[parent].then(own) } else { own })
+    placed.push(if @bones[at].parent is some(parent) { placed[parent].then(own) } else { own })
   }
 
   placed

@@ -1,5 +1,5 @@
 import json
-import ./samples { hop, rig_with }
+import ./samples { hop, rig_with, straight, with_tail }
 
 fn problem_with(fields: Str) -> Text {
   _ = rig_with(fields) catch e {
@@ -39,4 +39,15 @@ test "mistakes in the keys are named" {
   expect problem_with(hop.replace("12", "24"))
     == "body, frame 24: the loop's last pose has to equal its first"
   expect problem_with(hop.replace("-60", `"NaN"`)).contains("keys[1].bones")
+}
+
+test "mistakes in a chain are named" {
+  fields = with_tail(hop, straight)
+  expect problem_with(fields) == "no problem"
+  expect problem_with(fields.replace(`"tail"`, `"body"`)) == "two parts are named body"
+  expect problem_with(fields.replace(`"parent": "body"`, `"parent": "rump"`))
+    == "tail: its parent rump isn't a bone that's listed before it"
+  expect problem_with(fields.replace("180, 0, 0, 0", "")).contains("needs at least one joint")
+  expect problem_with(fields.replace(`"frame": 12,`, `"frame": 12, "chains": {"tail": [1]},`))
+    == "tail, frame 12: the pose has the wrong number of values"
 }

@@ -1,6 +1,7 @@
 // Scenes that the tests of several modules use.
+import json
 import ./rig { Rig }
-import ./scene
+import ./scene { Chain }
 
 // Returns a scene of one second, with these other fields.
 pub fn scene_with(fields: Str) -> Text {
@@ -14,3 +15,18 @@ pub const hop = `
   "bones": [{"name": "body", "at": [200, 200], "shapes": [{"path": "M0 0h9v9z", "fill": "red"}]}],
   "keys": [{"frame": 0, "bones": {"body": {}}}, {"frame": 12, "bones": {"body": {"y": -60}}}]
   `
+
+// Returns a chain named tail, on the bone named body, with these other fields.
+pub fn chain_with(fields: Str) -> Chain { json.decode_strict<Chain>(chain_text(fields)) }
+
+fn chain_text(fields: Str) -> Text {
+  `{"name": "tail", "parent": "body", "fill": "red", ` + fields + "}"
+}
+
+// Adds such a chain to a scene's fields.
+pub fn with_tail(body: Str, fields: Str) -> Text {
+  `"chains": [` + chain_text(fields) + "], {body}"
+}
+
+// A tail that points straight to the left.
+pub const straight = `"length": 120, "bends": [180, 0, 0, 0]`

@@ -22,6 +22,7 @@ pub data Scene is Json {
   frames: Length,
   fps: Extent = 24.0,
   bones: List<Bone>,
+  chains: List<Chain> = [],
   keys: List<Keyframe> = [],
 }
 
@@ -37,7 +38,31 @@ pub data Bone is Json {
 // `path` is SVG path data, in the bone's coordinates.
 pub data Shape is Json { path: Text, fill: Color?, stroke: Color?, stroke_width: Amount = 2.0 }
 
-pub data Keyframe is Json { frame: Int, bones: Map<Text, Move> = Map() }
+// A tail, an ear or a scarf: links of equal length, rooted at `at` on its parent bone. Its pose is
+// a bend for each joint, in degrees from the link before it, or for the first, from the bone.
+pub data Chain is Json {
+  name: Name,
+  parent: Name,
+  at: Pair = [0.0, 0.0],
+  length: Extent,
+  bends: Bends,  // The pose that it springs back to.
+  widths: Widths = [8.0],
+  layer: Int = 0,
+  fill: Color,
+  stroke: Color?,
+  stroke_width: Amount = 2.0,
+  tip_fill: Color?,
+}
+
+pub type Bend = F64 where -360.0 <= it <= 360.0, "must be from -360 to 360"
+pub type Bends = List<Bend> where not it.is_empty(), "needs at least one joint"
+pub type Widths = List<Amount> where not it.is_empty(), "needs at least one width"
+
+pub data Keyframe is Json {
+  frame: Int,
+  bones: Map<Text, Move> = Map(),
+  chains: Map<Text, List<Bend>> = Map(),
+}
 
 // How far a bone is from where it was drawn.
 pub data Move is Json { x: Number = 0.0, y: Number = 0.0, angle: Number = 0.0 }

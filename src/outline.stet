@@ -1,0 +1,39 @@
+// The shape of a chain in a pose, in the coordinates of the bone that carries it.
+import ./geometry { Point, direction }
+import ./scene { Chain, to_point }
+
+// A line across the chain, at a joint or at the tip. Every point that's drawn is a weighted average
+// of the ribs' ends, so no part of the drawing moves further than they do.
+pub data Rib { left: Point, right: Point }
+
+pub fn Rib.center(self) -> Point { @left.mix(@right, 0.5) }
+
+pub fn link_length(chain: Chain) -> F64 { chain.length / F64(chain.bends.size) }
+
+// The chain's widths are spread evenly from its root, joint 0, to its tip.
+pub fn width_at(chain: Chain, joint: Int) -> F64 {
+  links = chain.bends.size
+  scaled = joint * (chain.widths.size - 1)
+  below = chain.widths[scaled / links]
+  above = chain.widths[scaled.ceil_div(links)]
+  below + (above - below) * F64(scaled % links) / F64(links)
+}
+
+// Returns one rib for each joint, and one for the tip.
+pub fn ribs(chain: Chain, bends: [F64]) -> List<Rib> {
+  var ribs = List<Rib>(), at = to_point(chain.at), heading = 0.0
+  for joint, bend in bends {
+    // A rib halves the angle between its two links. The root has only one.
+    ribs.push(rib(at, if joint == 0 { bend } else { heading + bend / 2.0 }, width_at(chain, joint)))
+    heading += bend
+    at += direction(heading) * link_length(chain)
+  }
+
+  ribs.push(rib(at, heading, width_at(chain, bends.size)))
+  ribs
+}
+
+fn rib(center: Point, heading: F64, width: F64) -> Rib {
+  across = direction(heading).perpendicular() * (width / 2.0)
+  Rib { left: center - across, right: center + across }
+}
