@@ -24,16 +24,30 @@ pub fn ribs(chain: Chain, bends: [F64]) -> List<Rib> {
   var ribs = List<Rib>(), at = to_point(chain.at), heading = 0.0
   for joint, bend in bends {
     // A rib halves the angle between its two links. The root has only one.
-    ribs.push(rib(at, if joint == 0 { bend } else { heading + bend / 2.0 }, width_at(chain, joint)))
+    ribs.push(
+      rib_at(at, if joint == 0 { bend } else { heading + bend / 2.0 }, width_at(chain, joint))
+    )
     heading += bend
     at += direction(heading) * link_length(chain)
   }
 
-  ribs.push(rib(at, heading, width_at(chain, bends.size)))
+  ribs.push(rib_at(at, heading, width_at(chain, bends.size)))
   ribs
 }
 
-fn rib(center: Point, heading: F64, width: F64) -> Rib {
+fn rib_at(center: Point, heading: F64, width: F64) -> Rib {
   across = direction(heading).perpendicular() * (width / 2.0)
   Rib { left: center - across, right: center + across }
+}
+
+// Returns how many pixels apart a chain's outline is in two poses, where it's furthest apart.
+pub fn drift(chain: Chain, first: [F64], second: [F64]) -> F64 {
+  others = ribs(chain, second)
+  var furthest = 0.0
+  for at, rib in ribs(chain, first) {
+    furthest = max(furthest, (rib.left - others[at].left).length())
+    furthest = max(furthest, (rib.right - others[at].right).length())
+  }
+
+  furthest
 }

@@ -13,3 +13,9 @@ test "widths are spread from the root to the tip" {
   chain = chain_with(`"length": 20, "bends": [0, 0, 0, 0], "widths": [4, 10, 0]`)
   expect List.filled_by(5, joint => width_at(chain, joint)) == [4.0, 7.0, 10.0, 5.0, 0.0]
 }
+
+test "drift is measured at the outline's furthest corner" {
+  chain = chain_with(`"length": 4, "bends": [0], "widths": [6]`)
+  expect drift(chain, [30.0], [30.0]) == 0.0
+  expect drift(chain, [0.0], [180.0]).is_near(10.0, 1e-9)
+}

@@ -1,6 +1,6 @@
 // A scene whose names have been resolved, and whose keyframes have been sorted into tracks.
 import ./geometry { Placement, point }
-import ./scene { Bend, Scene, to_point }
+import ./scene { Scene, to_pose, to_point }
 import ./track { Key, Track }
 
 pub data Rig {
@@ -42,7 +42,7 @@ pub fn Rig.new(take scene: Scene) -> Rig {
   for chain in scene.chains {
     reserve_name(edit names, chain.name)
     parent = find_parent(bones, chain.name, chain.parent)
-    track = Track(scene.frames, :free, to_pose(chain.bends))
+    track = Track(scene.frames, :free, chain.rest_pose())
     chains.push(Part { name: chain.name, parent, track })
   }
 
@@ -63,8 +63,6 @@ pub fn Rig.new(take scene: Scene) -> Rig {
 
   Rig { scene, bones, chains }
 }
-
-fn to_pose(bends: [Bend]) -> List<F64> { bends.map(bend => F64(bend)) }
 
 fn reserve_name(edit names: Set<Text>, name: Str) {
   if names.has(name) { fail Problem.same_name(name) }

@@ -46,6 +46,10 @@ pub data Chain is Json {
   at: Pair = [0.0, 0.0],
   length: Extent,
   bends: Bends,  // The pose that it springs back to.
+  stiffness: Share = 0.5,
+  drag: Amount = 4.0,       // How quickly the air slows it, per second.
+  gravity: Number = 0.0,    // In pixels per second squared.
+  wind: Pair = [0.0, 0.0],  // In pixels per second.
   widths: Widths = [8.0],
   layer: Int = 0,
   fill: Color,
@@ -54,6 +58,11 @@ pub data Chain is Json {
   tip_fill: Color?,
 }
 
+pub fn Chain.rest_pose(self) -> List<F64> { to_pose(@bends) }
+
+pub fn to_pose(bends: [Bend]) -> List<F64> { bends.map(bend => F64(bend)) }
+
+pub type Share = F64 where 0.0 <= it <= 1.0, "must be from 0 to 1"
 pub type Bend = F64 where -360.0 <= it <= 360.0, "must be from -360 to 360"
 pub type Bends = List<Bend> where not it.is_empty(), "needs at least one joint"
 pub type Widths = List<Amount> where not it.is_empty(), "needs at least one width"

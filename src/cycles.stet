@@ -1,0 +1,85 @@
+// Runs a chain behind the body for cycle after cycle, until it repeats itself, and closes the loop.
+import ./outline
+import ./rig { Rig }
+import ./rope { Hold, Rope }
+import ./scene { Chain }
+import ./track { ease }
+
+// Closing the loop takes the last two cycles.
+pub type Cycles = Int where it >= 2
+
+// Two cycles count as the same if no frame differs by more pixels than this.
+const settled_drift = 0.05
+
+// The body's curves are sampled once for this many steps of the rope, which is about every 4 ms.
+const steps_per_hold = 6
+
+pub data Motion {
+  poses: List<List<F64>>,  // One for each frame, from 0 to just before the loop's length.
+  cycles: Int,
+  unsettled: F64,  // How many pixels the last cycle differed from the one before.
+}
+
+pub fn Motion.has_settled(self) -> Bool { @unsettled <= settled_drift }
+
+// Returns the looping motion of the rig's chain at this position.
+pub fn settle(rig: Rig, at: Int, max_cycles: Cycles) -> Motion {
+  chain = rig.scene.chains[at]
+  var simulated = Rope(chain, rig.placements(0.0)[rig.chains[at].carrier()])
+  var earlier = run_cycle(edit simulated, rig, at), cycles = 1
+  loop {
+    latest = run_cycle(edit simulated, rig, at)
+    cycles += 1
+    unsettled = largest_drift(chain, earlier, latest)
+    if unsettled <= settled_drift or cycles == max_cycles {
+      return Motion { poses: close_loop(earlier, latest), cycles, unsettled }
+    }
+
+    earlier = latest
+  }
+}
+
+// Returns the pose at the start of each frame.
+fn run_cycle(edit simulated: Rope, rig: Rig, at: Int) -> List<List<F64>> {
+  holds_per_frame = (rope.steps_per_second / F64(steps_per_hold) / rig.scene.fps).ceil().to_int()
+    else panic("the frame rate is at least 0.01")
+  seconds = 1.0 / (rig.scene.fps * F64(holds_per_frame * steps_per_hold))
+  var poses = List<List<F64>>(), from = hold_at(rig, at, 0.0)
+  for frame in 0..rig.scene.frames {
+    poses.push(simulated.pose())
+    for hold in 1..=holds_per_frame {
+      to = hold_at(rig, at, F64(frame) + F64(hold) / F64(holds_per_frame))
+      for step in 1..=steps_per_hold {
+        simulated.step(seconds, from, to, F64(step) / F64(steps_per_hold))
+      }
+
+      from = to
+    }
+  }
+
+  poses
+}
+
+fn hold_at(rig: Rig, at: Int, time: F64) -> Hold {
+  Hold(rig.scene.chains[at], rig.placements(time)[rig.chains[at].carrier()])
+}
+
+fn largest_drift(chain: Chain, earlier: [List<F64>], latest: [List<F64>]) -> F64 {
+  var largest = 0.0
+  for frame, pose in latest {
+    largest = max(largest, outline.drift(chain, earlier[frame], pose))
+  }
+
+  largest
+}
+
+// Fades from the latest cycle into the one before it. That one ran straight on into the latest's
+// first frame, so the seam has no jump in position or speed, even if the two cycles differ.
+fn close_loop(earlier: [List<F64>], latest: [List<F64>]) -> List<List<F64>> {
+  List.filled_by(latest.size, frame => {
+    fade = ease(F64(frame) / F64(latest.size))
+    List.filled_by(latest[frame].size, joint => {
+      latest[frame][joint] + (earlier[frame][joint] - latest[frame][joint]) * fade
+    })
+  })
+}

@@ -1,0 +1,182 @@
+// The physics of one chain: beads on rigid links, with a damped spring at each joint. Each step
+// moves the beads freely and then corrects them, by extended position-based dynamics (XPBD), which
+// stays stable however roughly the body moves.
+import math { pi, tau }
+import ./banded
+import ./geometry { Placement, Point, direction, point }
+import ./outline { link_length }
+import ./scene { Chain, to_point }
+
+// A step should last no longer than one over this.
+pub const steps_per_second = 1440.0
+
+// How fast a chain sways at a stiffness of 0 and of 1, in hertz.
+const limpest_sway = 0.01
+const stiffest_sway = 7.0
+
+// The spring at the tip, as a share of the root's. A softer tip is what makes a tail whip.
+const tip_softness = 0.08
+
+// A joint's damping divided by its spring, in seconds. It quiets jitter, and leaves slow waves.
+const joint_damping = 0.015
+
+// How far a joint can be forced from its rest, in radians. This keeps a limp chain from winding
+// round and round, which no loop could close.
+const joint_limit = pi * 5.0 / 6.0
+
+// The body holds two beads: one behind the root, which gives the first joint something to bend
+// against, and the root itself.
+const held_beads = 2
+
+// What the body is doing to a chain at one moment, in the canvas's coordinates.
+pub data Hold { behind: Point, root: Point }
+
+pub fn Hold.new(chain: Chain, carrier: Placement) -> Hold {
+  root = carrier.apply(to_point(chain.at))
+  Hold { behind: root - direction(carrier.angle) * link_length(chain), root }
+}
+
+type Bead { at: Point, velocity: Point = point(0.0, 0.0), was_at: Point }
+
+// `rest` and `strain`, which is the bend beyond the rest, are in radians.
+type Joint { rest: F64, spring: F64, strain: F64 = 0.0 }
+
+pub type Rope {
+  beads: List<Bead>,
+  joints: List<Joint>,  // Joint i is at bead i + 1.
+  link: F64,
+  drag: F64,
+  gravity: Point,
+  wind: Point,
+}
+
+// Returns a chain that's still, in its rest pose.
+pub fn Rope.new(chain: Chain, carrier: Placement) -> Rope {
+  hold = Hold(chain, carrier)
+  var places: List<Point> = [hold.behind]
+  for rib in outline.ribs(chain, chain.rest_pose()) { places.push(carrier.apply(rib.center())) }
+
+  // This is the spring of a uniform beam that sways at that rate. It makes a stiffness mean about
+  // the same at any length, and with any number of joints.
+  count = F64(chain.bends.size)
+  link = link_length(chain)
+  sway = tau * (limpest_sway + (stiffest_sway - limpest_sway) * chain.stiffness.powi(2))
+  root_spring = (sway * link * (count + 1.0).powi(2)).powi(2) / 12.4
+  joints = List.filled_by(chain.bends.size, at => Joint {
+    rest: chain.bends[at].to_radians(),
+    spring: root_spring * tip_softness.pow(F64(at) / count),
+  })
+
+  Rope {
+    beads: places.map(at => Bead { at, was_at: at }),
+    joints,
+    link,
+    drag: chain.drag,
+    gravity: point(0.0, chain.gravity),
+    wind: to_point(chain.wind),
+  }
+}
+
+// Returns the bend at each joint, in degrees.
+pub fn Rope.pose(self) -> List<F64> {
+  @joints.map(joint => (joint.rest + joint.strain).to_degrees())
+}
+
+// Advances by `seconds`, while the body is `progress` of the way from one hold to the next.
+pub fn Rope.step(edit self, seconds: F64, from: Hold, to: Hold, progress: F64) {
+  @beads[0].at = from.behind.mix(to.behind, progress)
+  @beads[1].at = from.root.mix(to.root, progress)
+  for edit bead in @beads[held_beads..] {
+    pushed = bead.velocity + (@gravity + @wind * @drag) * seconds
+    bead.was_at = bead.at
+    bead.at += pushed * (seconds / (1.0 + @drag * seconds))
+  }
+
+  @spring_back(seconds)
+  for at in 0..@joints.size {
+    @keep_within_limit(at)
+    @keep_length(at)
+  }
+
+  for edit bead in @beads[held_beads..] { bead.velocity = (bead.at - bead.was_at) / seconds }
+  for at in 0..@joints.size {
+    @joints[at].strain = @strain_now(at).clamp(-joint_limit, joint_limit)
+  }
+}
+
+// A bead's inverse mass.
+fn mobility(bead: Int) -> F64 {
+  if bead < held_beads { 0.0 } else { 1.0 }
+}
+
+// Measures a joint's strain. Of the angles a whole turn apart, it's the nearest to the last step's.
+fn Rope.strain_now(self, at: Int) -> F64 {
+  inner = @beads[at + 1].at - @beads[at].at
+  outer = @beads[at + 2].at - @beads[at + 1].at
+  strain = inner.cross(outer).atan2(inner.dot(outer)) - @joints[at].rest
+  strain - tau * ((strain - @joints[at].strain) / tau).round()
+}
+
+// How much a joint bends as each of its three beads moves. It's zero for a bead that's held.
+type Leverage { inner: Point, middle: Point, outer: Point }
+
+// How far the joint bends for a unit of impulse.
+fn Leverage.give(self) -> F64 {
+  @inner.length_squared() + @middle.length_squared() + @outer.length_squared()
+}
+
+fn Rope.leverage(self, at: Int) -> Leverage {
+  inner = @turning(at)
+  outer = @turning(at + 1)
+  Leverage { inner: inner * mobility(at), middle: -(inner + outer) * mobility(at + 1), outer }
+}
+
+// How much the link after a bead turns as its far end moves. A jolt can crush a link to nothing for
+// a step, and it then counts as pointing right, so that the joints' equations still have an answer.
+fn Rope.turning(self, bead: Int) -> Point {
+  along = @beads[bead + 1].at - @beads[bead].at
+  if along.length() < @link * 1e-3 { return point(0.0, 1.0 / @link) }
+  along.perpendicular() / along.length_squared()
+}
+
+fn Rope.bend(edit self, at: Int, leverage: Leverage, impulse: F64) {
+  @beads[at].at += leverage.inner * impulse
+  @beads[at + 1].at += leverage.middle * impulse
+  @beads[at + 2].at += leverage.outer * impulse
+}
+
+// Applies the springs and their damping. Neighboring joints share beads, so their impulses are
+// solved together. Taken one at a time, they'd make a chain of many joints act far too soft.
+fn Rope.spring_back(edit self, seconds: F64) {
+  damping = joint_damping / seconds
+  levers = List.filled_by(@joints.size, at => @leverage(at))
+  var rows = List.filled_by(@joints.size, at => {
+    joint = @joints[at]
+    own = levers[at]
+    banded.Row {
+      diagonal: own.give() + 1.0 / (joint.spring * seconds * seconds * (1.0 + damping)),
+      next: levers.get(at + 1).map(next => own.middle.dot(next.inner) + own.outer.dot(next.middle))
+        else 0.0,
+      after_next: levers.get(at + 2).map(after => own.outer.dot(after.inner)) else 0.0,
+      value: joint.strain * damping / (1.0 + damping) - @strain_now(at),
+    }
+  })
+
+  banded.solve(edit rows)
+  for at, row in rows { @bend(at, levers[at], row.value) }
+}
+
+fn Rope.keep_within_limit(edit self, at: Int) {
+  strain = @strain_now(at)
+  if strain.abs() <= joint_limit { return }
+  leverage = @leverage(at)
+  @bend(at, leverage, (joint_limit.copysign(strain) - strain) / leverage.give())
+}
+
+// Restores the length of the link that follows a joint.
+fn Rope.keep_length(edit self, at: Int) {
+  along = @beads[at + 2].at - @beads[at + 1].at
+  excess = (along - along.normalize_or_zero() * @link) / (mobility(at + 1) + 1.0)
+  @beads[at + 1].at += excess * mobility(at + 1)
+  @beads[at + 2].at -= excess
+}
