@@ -3,8 +3,10 @@ import cli
 import io
 import json
 import system
+import ./cycles { Cycles, Motion }
+import ./follow
 import ./picture
-import ./rig { Rig }
+import ./rig { Part, Rig }
 import ./scene
 
 // Adds trailing motion to the tails, ears and scarves of an animated body.
@@ -12,7 +14,8 @@ type Command =
   | follow(scene: cli.File, Follow)  // add the motion, and save it as a picture and a table of keys
 
 data Follow {
-  svg: cli.File,  // where to save the animated picture
+  svg: cli.File,        // where to save the animated picture
+  cycles: Cycles = 40,  // the most cycles to simulate while the motion settles
 }
 
 Command is cli.Cli
@@ -24,10 +27,22 @@ const bad_input: u8 = 1
 const bad_usage: u8 = 2
 const not_saved: u8 = 3
 
-fn follow(scene_file: cli.File, options: Follow) {
+fn run_follow(scene_file: cli.File, options: Follow) {
   require_apart(options.svg, scene_file)
-  rig = read_rig(scene_file)
+  var rig = read_rig(scene_file)
+  motions = follow.add_motion(edit rig, follow.Settings { max_cycles: options.cycles })
   save(options.svg, picture.svg(rig))
+  for at, motion in motions { io.print_error(summary(rig.chains[at], motion)) }
+}
+
+fn summary(chain: Part, motion: Motion) -> Text {
+  settling = if motion.has_settled() {
+    "settled in {motion.cycles} cycles"
+  } else {
+    "hadn't settled after {motion.cycles} cycles, so {motion.unsettled.to_fixed(2)} px was blended away"
+  }
+
+  "{chain.name}: {chain.track.keys.size.with_noun("key", "keys")}, {settling}"
 }
 
 fn read_rig(file: cli.File) -> Rig {
@@ -65,7 +80,7 @@ fn save(file: cli.File?, text: Str) {
 
 fn run(command: Command) {
   match command {
-    :follow(scene_file, options) => follow(scene_file, options)
+    :follow(scene_file, options) => run_follow(scene_file, options)
   }
 }
 

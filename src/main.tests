@@ -50,3 +50,12 @@ test "a damaged scene is drawn or refused" (position: u16, new_byte: u8?) {
   rig = Rig(scene.parse(input)) catch _ { return }
   expect not picture.svg(rig).contains("NaN")
 }
+
+test "follow says whether each chain settled" with scenarios {
+  with_tool(() => {
+    expect run_command("follow in.json --svg out.svg").stderr.contains(" keys, settled in ")
+    expect run_command("follow in.json --svg out.svg --cycles 2").stderr
+      .contains("hadn't settled after 2")
+    expect run_command("follow in.json --svg out.svg --cycles 1").exit_code == 2
+  })
+}

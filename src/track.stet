@@ -47,6 +47,11 @@ pub fn Track.add(edit self, key: Key) {
   }
 }
 
+pub fn Track.key_at(self, frame: Int) -> Key? {
+  key = try @keys.get(@count_before(frame))
+  if key.frame == frame { key } else { none }
+}
+
 pub fn Track.pose_at(self, frame: Int) -> List<F64> {
   require 0 <= frame <= @length
 

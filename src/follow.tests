@@ -1,0 +1,35 @@
+import ./samples { hop, rig_with, straight, with_tail }
+
+fn followed(fields: Str) -> Rig {
+  var rig = rig_with(fields)
+  _ = add_motion(edit rig, Settings { max_cycles: 20 })
+  rig
+}
+
+test "the tail moves, and the body is left alone" {
+  fields = with_tail(hop, straight)
+  rig = followed(fields)
+  expect rig.bones == rig_with(fields).bones
+  expect rig.chains[0].track.keys.size == 24
+  expect rig.chains[0].track.pose_at(4) != rig.chains[0].track.pose_at(14)
+}
+
+test "a pose that the artist gave the tail is kept to the last digit, and eased into" {
+  pose = `"frame": 12, "chains": {"tail": [120.123456, 0, 0, 0]},`
+  free = followed(with_tail(hop, straight)).chains[0].track
+  posed = followed(with_tail(hop.replace(`"frame": 12,`, pose), straight)).chains[0].track
+  expect posed.key_at(12) == Key { frame: 12, pose: [120.123456, 0.0, 0.0, 0.0], source: :artist }
+  expect posed.pose_at(1) == free.pose_at(1)
+  for frame in 0..24 {
+    expect (posed.pose_at(frame + 1)[0] - posed.pose_at(frame)[0]).abs() < 15.0
+  }
+}
+
+test "a pose's pull crosses the seam, and stops at her next pose" {
+  var artist = Track(8, :free, [0.0])
+  artist.add(Key { frame: 0, pose: [32.0], source: :artist })
+  artist.add(Key { frame: 2, pose: [0.0], source: :artist })
+  still = List.filled(8, copy artist.rest)
+  expect steered(artist, still, 4.0).map(pose => pose[0])
+    == [32.0, 16.0, 0.0, 0.0, 0.0, 5.0, 16.0, 27.0]
+}
