@@ -61,7 +61,13 @@ fn run_cycle(edit simulated: Rope, rig: Rig, at: Int) -> List<List<F64>> {
 }
 
 fn hold_at(rig: Rig, at: Int, time: F64) -> Hold {
-  Hold(rig.scene.chains[at], rig.placements(time)[rig.chains[at].carrier()])
+  chain = rig.scene.chains[at]
+  placements = rig.placements(time)
+  Hold(
+    chain,
+    placements[rig.chains[at].carrier()],
+    if chain.slides { rig.solids(placements) } else { [] },
+  )
 }
 
 fn largest_drift(chain: Chain, earlier: [List<F64>], latest: [List<F64>]) -> F64 {

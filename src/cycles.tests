@@ -1,3 +1,4 @@
+import ./geometry { Capsule }
 import ./samples { hop, rig_with, straight, with_tail }
 
 // The height of the tip above the root, on each frame.
@@ -38,10 +39,55 @@ test "the frame rate doesn't change the motion" {
 }
 
 test "the most violent scenes still give poses within the joints' limits" {
-  body = hop.replace(`"y": -60`, each(`"y": -1e6`, `"angle": 1e6`, `"x": 120`)).replace("12,", "1,")
+  body = hop
+    .replace(`"y": -60`, each(`"y": -1e6`, `"angle": 1e6`, `"x": 120`))
+    .replace("12,", "1,")
+    .replace(`"shapes"`, `"solids": [{"at": [60, 0], "radius": 30}], "shapes"`)
   air = each(`"drag": 0`, `"drag": 1e6, "wind": [1e6, 0], "gravity": -1e6`)
   tail =
     "{air}, \"length\": {each(0.01, 120.0, 1e6)}, \"stiffness\": {each(0, 1)}, \"bends\": [0, 0, 0]"
   motion = settle(rig_with(with_tail(body, tail)), 0, 2)
   expect motion.poses.all(pose => pose.all(bend => bend.abs() < 150.001))
+}
+
+// A limp rope that hangs from the hopping body, over a solid.
+fn draped(solid: Str, rope_fields: Str = `"slides": true`) -> Rig {
+  body = hop.replace(`"shapes"`, "\"solids\": [{solid}], \"shapes\"").replace("-60", "-20")
+  limp = `"length": 120, "bends": [0, 0, 0, 0, 0, 0], "stiffness": 0.1, "gravity": 900, `
+  rig_with(with_tail(body, limp + rope_fields))
+}
+
+// Returns the least distance from the chain's spine to the first solid's surface, on any frame.
+fn least_clearance(rig: Rig, from_joint: Int = 0) -> F64 {
+  solid: Capsule = rig.solids([geometry.Placement {}])[0]
+  var least = F64.infinity()
+  for pose in settle(rig, 0, 10).poses {
+    ribs = outline.ribs(rig.scene.chains[0], pose)
+    for joint in from_joint..pose.size {
+      for tenth in 0..=10 {
+        on_spine = ribs[joint].center().mix(ribs[joint + 1].center(), F64(tenth) / 10.0)
+        least = min(least, (on_spine - solid.nearest_on_axis(on_spine)).length() - solid.radius)
+      }
+    }
+  }
+
+  least
+}
+
+test "a rope lies on a solid, half its width away" {
+  solid = each(
+    `{"at": [20, 40], "radius": 30}`,
+    `{"at": [-20, 30], "to": [60, 30], "radius": 10}`,
+    `{"at": [8, 30], "radius": 6}`,   // This is thinner than a link is long.
+    `{"at": [50, 5], "radius": 20}`,  // The rope is drawn through this one.
+  )
+  expect least_clearance(draped(solid)).is_near(4.0, 0.3)
+}
+
+expect least_clearance(draped(`{"at": [5, 60], "radius": 30}`, `"slides": false`)) < -20.0
+
+test "a chain that's rooted inside a solid finds its way out, and settles" {
+  rig = draped(`{"at": [0, 0], "to": [0, 50], "radius": 15}`)
+  expect settle(rig, 0, 40).has_settled()
+  expect least_clearance(rig, from_joint: 2).is_near(4.0, 0.3)
 }

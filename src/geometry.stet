@@ -19,3 +19,21 @@ pub fn Placement.apply(self, local: Point) -> Point { @origin + local.rotate(dir
 pub fn Placement.then(self, child: Placement) -> Placement {
   Placement { origin: @apply(child.origin), angle: @angle + child.angle }
 }
+
+// Returns how far along a line, from 0 to 1, its nearest point to `target` is.
+pub fn nearest_share(from: Point, to: Point, target: Point) -> F64 {
+  along = to - from
+  if along.length_squared() == 0.0 { return 0.0 }
+  ((target - from).dot(along) / along.length_squared()).clamp(0.0, 1.0)
+}
+
+// All the points within `radius` of a line, which is its axis.
+pub data Capsule { from: Point, to: Point, radius: F64 }
+
+pub fn Capsule.nearest_on_axis(self, target: Point) -> Point {
+  @from.mix(@to, nearest_share(@from, @to, target))
+}
+
+pub fn Capsule.mix(self, other: Capsule, share: F64) -> Capsule {
+  Capsule { from: @from.mix(other.from, share), to: @to.mix(other.to, share), radius: @radius }
+}

@@ -1,5 +1,5 @@
 // A scene whose names have been resolved, and whose keyframes have been sorted into tracks.
-import ./geometry { Placement, point }
+import ./geometry { Capsule, Placement, point }
 import ./scene { Scene, to_pose, to_point }
 import ./track { Key, Track }
 
@@ -88,4 +88,18 @@ pub fn Rig.placements(self, time: F64) -> List<Placement> {
   }
 
   placed
+}
+
+// Returns the solids of all the bones, in the canvas's coordinates.
+pub fn Rig.solids(self, placements: [Placement]) -> List<Capsule> {
+  var capsules = List<Capsule>()
+  for at, bone in @scene.bones {
+    for solid in bone.solids {
+      from = placements[at].apply(to_point(solid.at))
+      to = placements[at].apply(to_point(solid.to else solid.at))
+      capsules.push(Capsule { from, to, radius: solid.radius })
+    }
+  }
+
+  capsules
 }

@@ -3,8 +3,8 @@
 // stays stable however roughly the body moves.
 import math { pi, tau }
 import ./banded
-import ./geometry { Placement, Point, direction, point }
-import ./outline { link_length }
+import ./geometry { Capsule, Placement, Point, direction, nearest_share, point }
+import ./outline { link_length, width_at }
 import ./scene { Chain, to_point }
 
 // A step should last no longer than one over this.
@@ -24,16 +24,20 @@ const joint_damping = 0.015
 // round and round, which no loop could close.
 const joint_limit = pi * 5.0 / 6.0
 
+// Solids swell to their full size over this many seconds, so that a chain that was drawn inside one
+// is eased out and not flung.
+const swelling_seconds = 0.25
+
 // The body holds two beads: one behind the root, which gives the first joint something to bend
 // against, and the root itself.
 const held_beads = 2
 
 // What the body is doing to a chain at one moment, in the canvas's coordinates.
-pub data Hold { behind: Point, root: Point }
+pub data Hold { behind: Point, root: Point, solids: List<Capsule> }
 
-pub fn Hold.new(chain: Chain, carrier: Placement) -> Hold {
+pub fn Hold.new(chain: Chain, carrier: Placement, take solids: List<Capsule> = []) -> Hold {
   root = carrier.apply(to_point(chain.at))
-  Hold { behind: root - direction(carrier.angle) * link_length(chain), root }
+  Hold { behind: root - direction(carrier.angle) * link_length(chain), root, solids }
 }
 
 type Bead { at: Point, velocity: Point = point(0.0, 0.0), was_at: Point }
@@ -43,11 +47,13 @@ type Joint { rest: F64, spring: F64, strain: F64 = 0.0 }
 
 pub type Rope {
   beads: List<Bead>,
-  joints: List<Joint>,  // Joint i is at bead i + 1.
+  joints: List<Joint>,     // Joint i is at bead i + 1.
+  half_widths: List<F64>,  // At each joint, and at the tip.
   link: F64,
   drag: F64,
   gravity: Point,
   wind: Point,
+  age: F64 = 0.0,
 }
 
 // Returns a chain that's still, in its rest pose.
@@ -70,6 +76,7 @@ pub fn Rope.new(chain: Chain, carrier: Placement) -> Rope {
   Rope {
     beads: places.map(at => Bead { at, was_at: at }),
     joints,
+    half_widths: List.filled_by(joints.size + 1, at => width_at(chain, at) / 2.0),
     link,
     drag: chain.drag,
     gravity: point(0.0, chain.gravity),
@@ -97,6 +104,9 @@ pub fn Rope.step(edit self, seconds: F64, from: Hold, to: Hold, progress: F64) {
     @keep_within_limit(at)
     @keep_length(at)
   }
+
+  @age += seconds
+  for at, solid in from.solids { @slide_around(solid.mix(to.solids[at], progress)) }
 
   for edit bead in @beads[held_beads..] { bead.velocity = (bead.at - bead.was_at) / seconds }
   for at in 0..@joints.size {
@@ -179,4 +189,40 @@ fn Rope.keep_length(edit self, at: Int) {
   excess = (along - along.normalize_or_zero() * @link) / (mobility(at + 1) + 1.0)
   @beads[at + 1].at += excess * mobility(at + 1)
   @beads[at + 2].at -= excess
+}
+
+// Pushes the chain out of a solid, with no friction. A link comes nearest to a capsule either at
+// one of its own ends or opposite one of the capsule's, so those are the places to try.
+fn Rope.slide_around(edit self, solid: Capsule) {
+  root_distance = (@beads[1].at - solid.nearest_on_axis(@beads[1].at)).length()
+  for at in 0..@joints.size {
+    inner = @beads[at + 1].at
+    outer = @beads[at + 2].at
+    for share in [
+      nearest_share(inner, outer, solid.from),
+      nearest_share(inner, outer, solid.to),
+      1.0,
+    ] {
+      // The inner end belongs to the link before, or else it's the root, which can't be pushed.
+      if share > 1e-6 { @push_out(at, share, solid, root_distance) }
+    }
+  }
+}
+
+// Moves the point that's `share` of the way along a link clear of a solid. A tail is usually rooted
+// inside the body, so near the root it only has to be heading out, at 30 degrees or more.
+fn Rope.push_out(edit self, at: Int, share: F64, solid: Capsule, root_distance: F64) {
+  half_width = @half_widths[at] + (@half_widths[at + 1] - @half_widths[at]) * share
+  heading_out = root_distance + (F64(at) + share) * @link / 2.0
+  clearance = min(solid.radius + half_width, heading_out) * min(@age / swelling_seconds, 1.0)
+  contact = @beads[at + 1].at.mix(@beads[at + 2].at, share)
+  away = contact - solid.nearest_on_axis(contact)
+  if away.length_squared() >= clearance * clearance { return }
+
+  // Exactly on the axis, no way out is nearer than another, so it goes sideways.
+  normal = away.normalize() else @turning(at + 1).normalize_or_zero()
+  inner_share = (1.0 - share) * mobility(at + 1)
+  push = normal * ((clearance - away.length()) / (inner_share * inner_share + share * share))
+  @beads[at + 1].at += push * inner_share
+  @beads[at + 2].at += push * share
 }

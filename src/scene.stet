@@ -33,7 +33,11 @@ pub data Bone is Json {
   at: Pair = [0.0, 0.0],
   layer: Int = 0,
   shapes: List<Shape> = [],
+  solids: List<Solid> = [],
 }
+
+// What chains slide around: a circle at `at`, which is stretched into a capsule if there's a `to`.
+pub data Solid is Json { at: Pair, to: Pair?, radius: Extent }
 
 // `path` is SVG path data, in the bone's coordinates.
 pub data Shape is Json { path: Text, fill: Color?, stroke: Color?, stroke_width: Amount = 2.0 }
@@ -50,6 +54,7 @@ pub data Chain is Json {
   drag: Amount = 4.0,       // How quickly the air slows it, per second.
   gravity: Number = 0.0,    // In pixels per second squared.
   wind: Pair = [0.0, 0.0],  // In pixels per second.
+  slides: Bool = true,      // If false, it passes in front of the solids or behind them.
   widths: Widths = [8.0],
   layer: Int = 0,
   fill: Color,
