@@ -1,12 +1,14 @@
 // Adds the trailing motion to a rig's chains, around the keys that the artist gave them.
 import ./cycles { Cycles, Motion }
 import ./rig { Rig }
+import ./scene { Amount }
+import ./thinning
 import ./track { Key, Track, ease }
 
 // How long a chain takes to ease into a pose of the artist's, and out of it.
 const easing_seconds = 0.4
 
-pub data Settings { max_cycles: Cycles }
+pub data Settings { max_cycles: Cycles, tolerance: Amount }
 
 // Returns each chain's simulated motion.
 pub fn add_motion(edit rig: Rig, settings: Settings) -> List<Motion> {
@@ -14,7 +16,8 @@ pub fn add_motion(edit rig: Rig, settings: Settings) -> List<Motion> {
   for at in 0..rig.chains.size {
     motion = cycles.settle(rig, at, settings.max_cycles)
     reach = easing_seconds * rig.scene.fps
-    rig.chains[at].track = key_every_frame(rig.chains[at].track, motion.poses, reach)
+    full = key_every_frame(rig.chains[at].track, motion.poses, reach)
+    rig.chains[at].track = thinning.thin(full, rig.scene.chains[at], settings.tolerance)
     motions.push(motion)
   }
 

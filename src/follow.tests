@@ -1,8 +1,8 @@
 import ./samples { hop, rig_with, straight, with_tail }
 
-fn followed(fields: Str) -> Rig {
+fn followed(fields: Str, tolerance: Amount = 0.0) -> Rig {
   var rig = rig_with(fields)
-  _ = add_motion(edit rig, Settings { max_cycles: 20 })
+  _ = add_motion(edit rig, Settings { max_cycles: 20, tolerance })
   rig
 }
 
@@ -32,4 +32,11 @@ test "a pose's pull crosses the seam, and stops at her next pose" {
   still = List.filled(8, copy artist.rest)
   expect steered(artist, still, 4.0).map(pose => pose[0])
     == [32.0, 16.0, 0.0, 0.0, 0.0, 5.0, 16.0, 27.0]
+}
+
+test "the tail's keys are thinned, but never the artist's" {
+  pose = `"frame": 12, "chains": {"tail": [120, 0, 0, 0]},`
+  expect 3 < followed(with_tail(hop, straight), 2.0).chains[0].track.keys.size < 10
+  posed = followed(with_tail(hop.replace(`"frame": 12,`, pose), straight), 1e6).chains[0].track
+  expect posed.keys.map(key => (key.frame, key.source.name)) == [(0, "generated"), (12, "artist")]
 }

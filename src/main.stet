@@ -7,15 +7,16 @@ import ./cycles { Cycles, Motion }
 import ./follow
 import ./picture
 import ./rig { Part, Rig }
-import ./scene
+import ./scene { Amount }
 
 // Adds trailing motion to the tails, ears and scarves of an animated body.
 type Command =
   | follow(scene: cli.File, Follow)  // add the motion, and save it as a picture and a table of keys
 
 data Follow {
-  svg: cli.File,        // where to save the animated picture
-  cycles: Cycles = 40,  // the most cycles to simulate while the motion settles
+  svg: cli.File,            // where to save the animated picture
+  tolerance: Amount = 2.0,  // how many pixels a chain may drift as keys are removed
+  cycles: Cycles = 40,      // the most cycles to simulate while the motion settles
 }
 
 Command is cli.Cli
@@ -30,7 +31,8 @@ const not_saved: u8 = 3
 fn run_follow(scene_file: cli.File, options: Follow) {
   require_apart(options.svg, scene_file)
   var rig = read_rig(scene_file)
-  motions = follow.add_motion(edit rig, follow.Settings { max_cycles: options.cycles })
+  settings = follow.Settings { max_cycles: options.cycles, tolerance: options.tolerance }
+  motions = follow.add_motion(edit rig, settings)
   save(options.svg, picture.svg(rig))
   for at, motion in motions { io.print_error(summary(rig.chains[at], motion)) }
 }

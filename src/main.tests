@@ -59,3 +59,14 @@ test "follow says whether each chain settled" with scenarios {
     expect run_command("follow in.json --svg out.svg --cycles 1").exit_code == 2
   })
 }
+
+test "the tolerance decides how many keys are left" with scenarios {
+  with_tool(() => {
+    expect run_command("follow in.json --svg out.svg --tolerance 0").stderr
+      .starts_with("tail: 24 keys,")
+    expect run_command("follow in.json --svg out.svg --tolerance 999").stderr
+      .starts_with("tail: 1 key,")
+    expect run_command("follow in.json --svg out.svg --tolerance {each("-1", "nan")}").exit_code
+      == 2
+  })
+}

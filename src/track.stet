@@ -47,6 +47,20 @@ pub fn Track.add(edit self, key: Key) {
   }
 }
 
+pub fn Track.remove(edit self, at: Int) -> Key { @keys.remove(at) }
+
+// Returns the frames that could change if the key at this position were removed. It sets its
+// neighbors' slopes, so it reaches two keys each way. On a track of few keys, frames may repeat.
+pub fn Track.frames_shaped_by(self, at: Int) -> List<Int> {
+  @span(@previous(@previous(at))) + @span(@previous(at)) + @span(at) + @span(@next(at))
+}
+
+// Returns the frames from a key to just before the next.
+fn Track.span(self, at: Int) -> List<Int> {
+  start = @keys[at].frame
+  List.filled_by(@frames_between(start, @keys[@next(at)].frame), step => (start + step) % @length)
+}
+
 pub fn Track.key_at(self, frame: Int) -> Key? {
   key = try @keys.get(@count_before(frame))
   if key.frame == frame { key } else { none }
@@ -93,13 +107,13 @@ fn Track.count_before(self, frame: Int) -> Int { @keys.partition_point(key => ke
 // Returns the pose `elapsed` frames after the key at position `from`, on the way to the next key.
 fn Track.pose_after(self, from: Int, elapsed: F64) -> List<F64> {
   to = @next(from)
-  span = F64(@frames_between(@keys[from].frame, @keys[to].frame))
-  t = elapsed / span
+  frames = F64(@frames_between(@keys[from].frame, @keys[to].frame))
+  t = elapsed / frames
   List.filled_by(@rest.size, channel => {
     start = @keys[from].pose[channel]
     rise = @keys[to].pose[channel] - start
-    leaving = @slope(from, channel) * span
-    arriving = @slope(to, channel) * span
+    leaving = @slope(from, channel) * frames
+    arriving = @slope(to, channel) * frames
     start + rise * ease(t) + t * (1.0 - t) * (leaving * (1.0 - t) - arriving * t)
   })
 }
