@@ -1,10 +1,12 @@
 // The command line: reads the artist's files, and saves what's made from them.
 import cli
+import csv
 import io
 import json
 import system
 import ./cycles { Cycles, Motion }
 import ./follow
+import ./key_table
 import ./picture
 import ./rig { Part, Rig }
 import ./scene { Amount }
@@ -12,15 +14,22 @@ import ./scene { Amount }
 // Adds trailing motion to the tails, ears and scarves of an animated body.
 type Command =
   | follow(scene: cli.File, Follow)  // add the motion, and save it as a picture and a table of keys
+  | play(scene: cli.File, table: cli.File, Play)  // draw a table of keys again, after editing it
+
+data Play {
+  svg: cli.File,  // where to save the animated picture
+}
 
 data Follow {
   svg: cli.File,            // where to save the animated picture
+  table: cli.File?,         // where to save the keys, as CSV, instead of printing them
   tolerance: Amount = 2.0,  // how many pixels a chain may drift as keys are removed
   cycles: Cycles = 40,      // the most cycles to simulate while the motion settles
 }
 
 Command is cli.Cli
 Follow is cli.Cli
+Play is cli.Cli
 
 type Failure { exit_code: u8, message: Text }
 
@@ -30,11 +39,23 @@ const not_saved: u8 = 3
 
 fn run_follow(scene_file: cli.File, options: Follow) {
   require_apart(options.svg, scene_file)
+  require_apart(options.table, scene_file)
+  require_apart(options.table, options.svg)
   var rig = read_rig(scene_file)
   settings = follow.Settings { max_cycles: options.cycles, tolerance: options.tolerance }
   motions = follow.add_motion(edit rig, settings)
   save(options.svg, picture.svg(rig))
+
+  // Two spellings of a new file can only be recognized once it exists.
+  require_apart(options.table, options.svg)
+  save(options.table, key_table.write(rig))
   for at, motion in motions { io.print_error(summary(rig.chains[at], motion)) }
+}
+
+fn run_play(scene_file: cli.File, table_file: cli.File, options: Play) {
+  require_apart(options.svg, scene_file)
+  require_apart(options.svg, table_file)
+  save(options.svg, picture.svg(read_table(read_rig(scene_file), table_file)))
 }
 
 fn summary(chain: Part, motion: Motion) -> Text {
@@ -59,11 +80,24 @@ fn read_rig(file: cli.File) -> Rig {
   }
 }
 
+fn read_table(take rig: Rig, file: cli.File) -> Rig {
+  source = read(file)
+  key_table.read(rig, source) catch e {
+    reason = match e {
+      csv.ParseError(error) => "{error}"
+      key_table.BadRow(row) => "line {row.line}: {row.reason}"
+    }
+
+    fail Failure { exit_code: bad_input, message: "{file.text()}: {reason}" }
+  }
+}
+
 fn read(file: cli.File) -> Text {
   io.read_text(file.path()) catch e { fail Failure { exit_code: bad_usage, message: "{e}" } }
 }
 
-fn require_apart(output: cli.File, other: cli.File) {
+fn require_apart(destination: cli.File?, other: cli.File) {
+  output = destination else return
   is_same = io.is_same_file(output.path(), other.path()) catch e {
     fail Failure { exit_code: bad_usage, message: "{e}" }
   }
@@ -83,6 +117,7 @@ fn save(file: cli.File?, text: Str) {
 fn run(command: Command) {
   match command {
     :follow(scene_file, options) => run_follow(scene_file, options)
+    :play(scene_file, table_file, options) => run_play(scene_file, table_file, options)
   }
 }
 

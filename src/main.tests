@@ -35,10 +35,13 @@ test "each kind of failure has its exit code, and saves nothing" with scenarios 
   })
 }
 
-test "the scene is never overwritten" with scenarios {
+test "no output overwrites the scene, or the other output" with scenarios {
   with_tool(() => {
     expect run_command("follow in.json --svg ./in.json")
       == failed(2, "saving ./in.json would overwrite in.json")
+    expect run_command("follow in.json --svg out.svg --table in.json").exit_code == 2
+    expect run_command("follow in.json --svg out --table ./out")
+      == failed(2, "saving ./out would overwrite out")
     expect read_file("in.json") == sample()
   })
 }
@@ -68,5 +71,39 @@ test "the tolerance decides how many keys are left" with scenarios {
       .starts_with("tail: 1 key,")
     expect run_command("follow in.json --svg out.svg --tolerance {each("-1", "nan")}").exit_code
       == 2
+  })
+}
+
+test "the table is printed or saved, and each part ends as it begins" with scenarios {
+  with_tool(() => {
+    printed = run_command("follow in.json --svg out.svg").stdout
+    expect run_command("follow in.json --svg out.svg --table out.csv").stdout == ""
+    expect read_file("out.csv") == printed
+    for part in ["body", "tail"] {
+      rows = printed.lines().filter(line => line.starts_with(part))
+      expect rows[0].starts_with("{part},0,")
+      expect rows[rows.size - 1] == rows[0].replace("{part},0,", "{part},24,")
+    }
+  })
+}
+
+test "the table alone plays the same picture, and an edit changes it" with scenarios {
+  with_tool(() => {
+    keys = run_command("follow in.json --svg first.svg").stdout
+    write_file("keys.csv", keys)
+    expect run_command("play in.json keys.csv --svg again.svg") == CommandResult {}
+    expect read_file("again.svg") == read_file("first.svg")
+
+    write_file("keys.csv", keys.replace("generated,,,,1", "generated,,,,2"))
+    expect run_command("play in.json keys.csv --svg again.svg") == CommandResult {}
+    expect read_file("again.svg") != read_file("first.svg")
+  })
+}
+
+test "play refuses a broken table, and never overwrites its inputs" with scenarios {
+  with_tool(() => {
+    write_file("keys.csv", run_command("follow in.json --svg out.svg").stdout + "tail,3\n")
+    expect run_command("play in.json keys.csv --svg out.svg").exit_code == 1
+    expect run_command("play in.json keys.csv --svg {each("keys.csv", "in.json")}").exit_code == 2
   })
 }

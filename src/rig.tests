@@ -30,6 +30,7 @@ test "mistakes in the bones are named" {
     == "a: its parent a isn't a bone that's listed before it"
   expect problem_with(`"bones": [{"name": "a", "at": [1e9, 0]}]`).contains("bones[0].at[0]")
   expect problem_with(`"bones": [{"name": "a", "parnet": "b"}]`).contains("parnet")
+  expect problem_with(hop.replace("body", each(" ", "=1+1"))).contains("bones[0].name")
 }
 
 test "mistakes in the keys are named" {

@@ -9,8 +9,11 @@ import ./track { Length }
 pub type Number = F64 where -1e6 <= it <= 1e6, "must be from -1000000 to 1000000"
 pub type Amount = F64 where 0.0 <= it <= 1e6, "must be from 0 to 1000000"
 pub type Extent = F64 where 0.01 <= it <= 1e6, "must be from 0.01 to 1000000"
-pub type Name = Text where not it.is_blank(), "can't be blank"
+pub type Name = Text where is_name(it), "can't be blank, or begin with =, +, - or @"
 pub type Pair = [Number; 2]
+
+// Names go in the table, where a spreadsheet would run one that looked like a formula.
+fn is_name(text: Str) -> Bool { text.trim().get(0) is some(first) and not "=+-@".has(first) }
 
 pub fn to_point(pair: Pair) -> Point { point(pair[0], pair[1]) }
 

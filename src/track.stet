@@ -47,6 +47,8 @@ pub fn Track.add(edit self, key: Key) {
   }
 }
 
+pub fn Track.clear(edit self) { @keys.clear() }
+
 pub fn Track.remove(edit self, at: Int) -> Key { @keys.remove(at) }
 
 // Returns the frames that could change if the key at this position were removed. It sets its

@@ -1,0 +1,51 @@
+import ./samples { hop, rig_with, with_tail }
+
+fn posed_rig() -> Rig {
+  keyed = hop.replace(`"frame": 12,`, `"frame": 12, "chains": {"tail": [-0.1234567890123, 1e-7]},`)
+  rig_with(with_tail(keyed, `"length": 20, "bends": [0, 0]`))
+}
+
+const posed_table = """
+  part,frame,source,x,y,angle,bend1,bend2
+  body,0,artist,0,0,0,,
+  body,12,artist,0,-60,0,,
+  body,24,artist,0,0,0,,
+  tail,12,artist,,,,-0.1234567890123,0.0000001
+
+  """
+
+expect write(posed_rig()) == posed_table
+expect write(rig_with(hop.replace("body", "back, upper"))).contains(`"back, upper",12,`)
+
+expect read(posed_rig(), posed_table) == posed_rig()
+
+test "any number reads back exactly" (value: Number) {
+  var rig = rig_with(hop)
+  rig.bones[0].track.add(Key { frame: 5, pose: [value, value / 3.0, 0.0], source: :artist })
+  expect read(rig_with(hop), write(rig)) == rig
+}
+
+test "a table that's been through a spreadsheet still reads" {
+  saved =
+    "\u{feff}" + posed_table.replace("0.0000001", "1E-07").replace("\n", "\r\n") + ",,,,,,,\r\n"
+  expect read(posed_rig(), saved) == posed_rig()
+}
+
+test "deleting a row deletes the key" {
+  edited = posed_table.replace("body,12,artist,0,-60,0,,\n", "")
+  expect read(posed_rig(), edited).bones[0].track.pose_at(12) == [0.0, 0.0, 0.0]
+}
+
+test "a bad edit is refused with its line" {
+  (from, to, line, reason) = each(
+    ("x,y", "y,x", 1, "expected the columns part,frame,source,x,y,angle,bend1,bend2"),
+    ("tail,", "tale,", 5, "the scene has no part named tale"),
+    ("body,12", "body,1.5", 3, "frame must be a whole number"),
+    ("body,12", "body,25", 3, "the frame is outside the loop"),
+    ("body,12,artist", "body,12,me", 3, "source must be artist or generated"),
+    ("-60", "NaN", 3, "y must be a number from -1000000 to 1000000"),
+    ("-60,0,,", "-60,0,5,", 3, "body has no bend1"),
+    ("24,artist,0", "24,artist,1", 4, "the loop's last pose has to equal its first"),
+  )
+  expect read(posed_rig(), posed_table.replace(from, to)) fails BadRow { line, reason }
+}
