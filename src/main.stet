@@ -21,10 +21,10 @@ data Play {
 }
 
 data Follow {
-  svg: cli.File,            // where to save the animated picture
-  table: cli.File?,         // where to save the keys, as CSV, instead of printing them
-  tolerance: Amount = 2.0,  // how many pixels a chain may drift as keys are removed
-  cycles: Cycles = 40,      // the most cycles to simulate while the motion settles
+  svg: cli.File,        // where to save the animated picture
+  table: cli.File?,     // where to save the keys, as CSV, instead of printing them
+  tolerance: Amount?,   // pixels a chain may drift as keys go (default: 1% of the canvas)
+  cycles: Cycles = 40,  // the most cycles to simulate while the motion settles
 }
 
 Command is cli.Cli
@@ -42,7 +42,8 @@ fn run_follow(scene_file: cli.File, options: Follow) {
   require_apart(options.table, scene_file)
   require_apart(options.table, options.svg)
   var rig = read_rig(scene_file)
-  settings = follow.Settings { max_cycles: options.cycles, tolerance: options.tolerance }
+  tolerance: Amount = options.tolerance else max(rig.scene.width, rig.scene.height) / 100.0
+  settings = follow.Settings { max_cycles: options.cycles, tolerance }
   motions = follow.add_motion(edit rig, settings)
   save(options.svg, picture.svg(rig))
 
@@ -50,6 +51,7 @@ fn run_follow(scene_file: cli.File, options: Follow) {
   require_apart(options.table, options.svg)
   save(options.table, key_table.write(rig))
   for at, motion in motions { io.print_error(summary(rig.chains[at], motion)) }
+  io.print_error("every frame is within {tolerance} px of the full motion")
 }
 
 fn run_play(scene_file: cli.File, table_file: cli.File, options: Play) {

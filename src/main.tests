@@ -65,6 +65,7 @@ test "follow says whether each chain settled" with scenarios {
 
 test "the tolerance decides how many keys are left" with scenarios {
   with_tool(() => {
+    expect run_command("follow in.json --svg out.svg").stderr.contains("within 4 px")
     expect run_command("follow in.json --svg out.svg --tolerance 0").stderr
       .starts_with("tail: 24 keys,")
     expect run_command("follow in.json --svg out.svg --tolerance 999").stderr

@@ -18,7 +18,7 @@ const stiffest_sway = 7.0
 const tip_softness = 0.08
 
 // A joint's damping divided by its spring, in seconds. It quiets jitter, and leaves slow waves.
-const joint_damping = 0.015
+const joint_damping = 0.04
 
 // How far a joint can be forced from its rest, in radians. This keeps a limp chain from winding
 // round and round, which no loop could close.
