@@ -1,0 +1,29 @@
+// Tries the whole job on the example that README.md uses.
+import ./follow
+import ./key_table
+import ./outline
+import ./rig { Rig }
+import ./scene
+
+const fox: [u8] = embed "../examples/fox.json"
+
+fn followed(tolerance: scene.Amount) -> Rig {
+  var rig = Rig(scene.parse(fox))
+  motions = follow.add_motion(edit rig, follow.Settings { max_cycles: 40, tolerance })
+  expect motions.all(motion => motion.has_settled())
+  rig
+}
+
+test "the fox's table has few keys, keeps hers, and plays within the tolerance" {
+  drawn = Rig(scene.parse(fox))
+  full = followed(0.0)
+  played = key_table.read(drawn, key_table.write(followed(9.0)))
+  expect played.bones == drawn.bones
+  for at, chain in drawn.scene.chains {
+    track = played.chains[at].track
+    expect 3 <= track.keys.size <= 12
+    for frame in 0..=40 {
+      expect outline.drift(chain, full.chains[at].track.pose_at(frame), track.pose_at(frame)) <= 9.0
+    }
+  }
+}
