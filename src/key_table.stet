@@ -37,6 +37,13 @@ pub fn write(rig: Rig) -> Text {
 
 // Returns a track's keys. One on the opening frame is shown on the closing frame too.
 fn rows(track: Track) -> List<Key> {
+  claim result.size >= track.keys.size and identical(result[..track.keys.size], track.keys[..])
+  claim if track.keys.first() is some(opening) and opening.frame == 0 {
+    result.last() is some(closing)
+      and closing.frame == track.length
+      and identical(closing.pose, opening.pose)
+  }
+
   var keys = copy track.keys
   if track.key_at(0) is some(opening) { keys.push(Key { ..opening, frame: track.length }) }
   keys

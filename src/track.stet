@@ -28,6 +28,25 @@ pub type Track {
   pub readonly rest: List<F64>,  // The pose while there are no keys.
   pub readonly keys: List<Key> = [],
 }
+  claim every key in @keys { 0 <= key.frame < @length and key.pose.size == @rest.size }
+  claim every i in 0..@keys.size {
+    every j in 0..i { @keys[j].frame < @keys[i].frame }
+  }
+
+pub spec fn Track.holds(self, key: Key) -> Bool {
+  any own in @keys { identical(own, key) }
+}
+
+// Whether there's a key with exactly these numbers on this frame. The closing frame is frame 0.
+pub spec fn Track.is_posed(self, frame: Int, pose: [F64]) -> Bool {
+  any key in @keys {
+    key.frame == frame % @length and (identical(key.pose[..], pose) or key.pose == pose)
+  }
+}
+
+pub proof fn loop_closes(track: Track) {
+  claim identical(track.pose_at(track.length), track.pose_at(0))
+}
 
 pub fn Track.new(length: Length, curve: Curve, take rest: List<F64>) -> Track {
   Track { length, curve, rest }
@@ -35,6 +54,15 @@ pub fn Track.new(length: Length, curve: Curve, take rest: List<F64>) -> Track {
 
 // Adds a key, unless the track already has that pose on that frame.
 pub fn Track.add(edit self, key: Key) {
+  claim @length == old @length and @curve == old @curve and identical(@rest, old @rest)
+  claim every kept in old @keys { @holds(kept) }
+  claim if succeeds { @is_posed(key.frame, key.pose) }
+  claim if 0 <= key.frame < @length
+      and key.pose.size == @rest.size
+      and every other in old @keys { other.frame != key.frame } {
+    succeeds and @holds(key)
+  }
+
   if not (0 <= key.frame <= @length) { fail Refusal.outside_loop }
   if key.pose.size != @rest.size { fail Refusal.wrong_size }
 
@@ -64,12 +92,22 @@ fn Track.span(self, at: Int) -> List<Int> {
 }
 
 pub fn Track.key_at(self, frame: Int) -> Key? {
+  claim every key in @keys {
+    if key.frame == frame { result is some(found) and identical(found, key) }
+  }
+
+  claim if result is some(found) { found.frame == frame and @holds(found) }
+
   key = try @keys.get(@count_before(frame))
   if key.frame == frame { key } else { none }
 }
 
 pub fn Track.pose_at(self, frame: Int) -> List<F64> {
   require 0 <= frame <= @length
+
+  claim every key in @keys {
+    if key.frame == frame { identical(result, key.pose) }
+  }
 
   if @keys.is_empty() { return @rest }
   wrapped = @within_loop(frame)
