@@ -11,15 +11,52 @@ data Cost { drift: F64, frames: Int }
 // A key's cost depends on this many keys on either side.
 const cost_reach = 3
 
+// Whether every frame plays as it did in the full track, or within the tolerance of that.
+pub spec fn stays_close(thinned: Track, full: Track, chain: Chain, tolerance: F64) -> Bool {
+  thinned.length == full.length and every frame in 0..full.length {
+    is_close(chain, full.pose_at(frame), thinned.pose_at(frame), tolerance)
+  }
+}
+
+spec fn is_close(chain: Chain, wanted: List<F64>, played: List<F64>, tolerance: F64) -> Bool {
+  identical(played, wanted) or outline.drift(chain, wanted, played) <= tolerance
+}
+
+// Whether no key was changed or added, and only generated ones after frame 0 were removed.
+pub spec fn only_drops_generated(thinned: Track, full: Track) -> Bool {
+  thinned.keys.all(key => full.holds(key)) and every key in full.keys {
+    if key.source is :artist or key.frame == 0 { thinned.holds(key) }
+  }
+}
+
 // Removes the keys that matter least first. The key on frame 0 stays, to open and close the loop.
 pub fn thin(full: Track, chain: Chain, tolerance: Amount) -> Track {
+  claim stays_close(result, full, chain, tolerance)
+  claim only_drops_generated(result, full)
+
   var thinned = copy full
   var costs = List<Cost?>()  // For each key, or none if it has to stay.
-  for at in 0..thinned.keys.size { costs.push(removal_cost(edit thinned, at, full, chain)) }
+  for at in 0..thinned.keys.size {
+    invariant identical(thinned, full)
+
+    costs.push(removal_cost(edit thinned, at, full, chain))
+  }
+
   while cheapest(costs, tolerance) is some(at) {
-    _ = thinned.remove(at)
+    invariant stays_close(thinned, full, chain, tolerance)
+    invariant only_drops_generated(thinned, full)
+
+    // The costs only choose the order. This measures again, and decides.
+    if not remove_if_close(edit thinned, at, full, chain, tolerance) {
+      costs[at] = none
+      continue
+    }
+
     _ = costs.remove(at)
     for offset in -cost_reach..cost_reach {
+      invariant stays_close(thinned, full, chain, tolerance)
+      invariant only_drops_generated(thinned, full)
+
       near = (at + offset).floor_mod(costs.size)
       costs[near] = removal_cost(edit thinned, near, full, chain)
     }
@@ -28,19 +65,56 @@ pub fn thin(full: Track, chain: Chain, tolerance: Amount) -> Track {
   thinned
 }
 
+fn has_to_stay(thinned: Track, at: Int) -> Bool { at == 0 or thinned.keys[at].source is :artist }
+
+// Returns whether the key was removed.
+fn remove_if_close(
+  edit thinned: Track,
+  at: Int,
+  full: Track,
+  chain: Chain,
+  tolerance: F64,
+) -> Bool {
+  proved require stays_close(thinned, full, chain, tolerance)
+    and only_drops_generated(thinned, full)
+  claim stays_close(thinned, full, chain, tolerance)
+  claim only_drops_generated(thinned, full)
+
+  if has_to_stay(thinned, at) { return false }
+  spec whole = thinned
+  frames = thinned.frames_shaped_by(at)
+  key = thinned.remove(at)
+  if not frames.all(frame => drift_at(frame, thinned, full, chain) <= tolerance) {
+    thinned.put_back(at, key)
+    prove identical(thinned, whole)
+    return false
+  }
+
+  // The frames that weren't measured can't have moved.
+  prove every frame in 0..full.length {
+    if not whole.is_shaped_by(at, frame) { identical(thinned.pose_at(frame), whole.pose_at(frame)) }
+  } by {
+    track.removal_is_local(thinned, whole, at, frame)
+  }
+
+  true
+}
+
 // Tries the track without a key, and puts the key back.
 fn removal_cost(edit thinned: Track, at: Int, full: Track, chain: Chain) -> Cost? {
-  if thinned.keys[at].source is :artist or thinned.keys[at].frame == 0 { return none }
+  claim identical(thinned, old thinned)
 
+  if has_to_stay(thinned, at) { return none }
   frames = thinned.frames_shaped_by(at)
   key = thinned.remove(at)
   var drift = 0.0
-  for frame in frames {
-    drift = max(drift, outline.drift(chain, full.pose_at(frame), thinned.pose_at(frame)))
-  }
-
-  thinned.add(key) catch _ { panic("the key was just removed") }
+  for frame in frames { drift = max(drift, drift_at(frame, thinned, full, chain)) }
+  thinned.put_back(at, key)
   Cost { drift, frames: frames.size }
+}
+
+fn drift_at(frame: Int, thinned: Track, full: Track, chain: Chain) -> F64 {
+  outline.drift(chain, full.pose_at(frame), thinned.pose_at(frame))
 }
 
 fn cheapest(costs: [Cost?], tolerance: F64) -> Size? {

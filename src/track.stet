@@ -77,18 +77,90 @@ pub fn Track.add(edit self, key: Key) {
 
 pub fn Track.clear(edit self) { @keys.clear() }
 
-pub fn Track.remove(edit self, at: Int) -> Key { @keys.remove(at) }
+pub fn Track.remove(edit self, at: Int) -> Key {
+  require 0 < at < @keys.size
+  claim identical(result, (old @keys)[at]) and is_without(self, old self, at)
+
+  @keys.remove(at)
+}
+
+// Undoes `remove`.
+pub fn Track.put_back(edit self, at: Int, take key: Key) {
+  proved require 0 < at <= @keys.size and key.pose.size == @rest.size
+  proved require @keys[at - 1].frame
+    < key.frame
+    < if at < @keys.size { @keys[at].frame } else { @length }
+  claim is_without(old self, self, at) and identical(@keys[at], old key)
+
+  @keys.insert(at, key)
+}
+
+// Whether `fewer` is `whole` without the key at this position, which isn't the first.
+pub spec fn is_without(fewer: Track, whole: Track, at: Int) -> Bool {
+  fewer.length == whole.length
+    and fewer.curve == whole.curve
+    and identical(fewer.rest, whole.rest)
+    and 0 < at < whole.keys.size
+    and fewer.keys.size == whole.keys.size - 1
+    and every i in 0..fewer.keys.size {
+      identical(fewer.keys[i], whole.keys[if i < at { i } else { i + 1 }])
+    }
+}
+
+spec fn Track.is_in_span(self, at: Int, frame: Int) -> Bool {
+  if at + 1 < @keys.size {
+    @keys[at].frame <= frame < @keys[at + 1].frame
+  } else {
+    @keys[at].frame <= frame or frame < @keys[0].frame
+  }
+}
+
+pub spec fn Track.is_shaped_by(self, at: Int, frame: Int) -> Bool {
+  @is_in_span(@previous(@previous(at)), frame)
+    or @is_in_span(@previous(at), frame)
+    or @is_in_span(at, frame)
+    or @is_in_span(@next(at), frame)
+}
+
+pub proof fn removal_is_local(fewer: Track, whole: Track, at: Int, frame: Int) {
+  require is_without(fewer, whole, at), 0 <= frame < whole.length, not whole.is_shaped_by(at, frame)
+  claim identical(fewer.pose_at(frame), whole.pose_at(frame))
+}
 
 // Returns the frames that could change if the key at this position were removed. It sets its
 // neighbors' slopes, so it reaches two keys each way. On a track of few keys, frames may repeat.
 pub fn Track.frames_shaped_by(self, at: Int) -> List<Int> {
+  require 0 <= at < @keys.size
+  claim every frame in 0..@length {
+    if @is_shaped_by(at, frame) { result.has(frame) }
+  }
+
   @span(@previous(@previous(at))) + @span(@previous(at)) + @span(at) + @span(@next(at))
 }
 
 // Returns the frames from a key to just before the next.
 fn Track.span(self, at: Int) -> List<Int> {
+  require 0 <= at < @keys.size
+  claim every frame in 0..@length {
+    if @is_in_span(at, frame) { result.has(frame) }
+  }
+
   start = @keys[at].frame
-  List.filled_by(@frames_between(start, @keys[@next(at)].frame), step => (start + step) % @length)
+  end = @keys[@next(at)].frame
+  if start < end {
+    frames_from(start, end)
+  } else {
+    frames_from(start, @length) + frames_from(0, end)
+  }
+}
+
+fn frames_from(start: Int, end: Int) -> List<Int> {
+  require start <= end
+  claim every frame in start..end { result.has(frame) }
+
+  frames = List.filled_by(end - start, step => start + step)
+  prove every frame in start..end { frames[frame - start] == frame }
+  frames
 }
 
 pub fn Track.key_at(self, frame: Int) -> Key? {
@@ -125,8 +197,10 @@ pub fn Track.pose_at_time(self, time: F64) -> List<F64> {
 }
 
 // Counts forward around the loop, so from a frame to itself is one whole loop.
-pub fn Track.frames_between(self, from: Int, to: Int) -> Int {
-  if to > from { to - from } else { to - from + @length }
+pub fn Track.frames_between(self, from: Int, to: Int) -> Int { forward(@length, from, to) }
+
+fn forward(length: Length, from: Int, to: Int) -> Int {
+  if to > from { to - from } else { to - from + length }
 }
 
 // The positions of a key's neighbors around the loop.
@@ -147,28 +221,38 @@ fn Track.count_before(self, frame: Int) -> Int { @keys.partition_point(key => ke
 // Returns the pose `elapsed` frames after the key at position `from`, on the way to the next key.
 fn Track.pose_after(self, from: Int, elapsed: F64) -> List<F64> {
   to = @next(from)
-  frames = F64(@frames_between(@keys[from].frame, @keys[to].frame))
+  blend(@curve, @length, @keys[@previous(from)], @keys[from], @keys[to], @keys[@next(to)], elapsed)
+}
+
+// The curve between two keys depends only on them and on their outer neighbors.
+fn blend(
+  curve: Curve,
+  length: Length,
+  before: Key,
+  from: Key,
+  to: Key,
+  after: Key,
+  elapsed: F64,
+) -> List<F64> {
+  frames = F64(forward(length, from.frame, to.frame))
   t = elapsed / frames
-  List.filled_by(@rest.size, channel => {
-    start = @keys[from].pose[channel]
-    rise = @keys[to].pose[channel] - start
-    leaving = @slope(from, channel) * frames
-    arriving = @slope(to, channel) * frames
+  List.filled_by(from.pose.size, channel => {
+    start = from.pose[channel]
+    rise = to.pose[channel] - start
+    leaving = slope_at(curve, length, before, from, to, channel) * frames
+    arriving = slope_at(curve, length, from, to, after, channel) * frames
     start + rise * ease(t) + t * (1.0 - t) * (leaving * (1.0 - t) - arriving * t)
   })
 }
 
 // Returns the change per frame at a key: the slope of the parabola through it and its neighbors.
-fn Track.slope(self, at: Int, channel: Int) -> F64 {
-  before = @keys[@previous(at)]
-  key = @keys[at]
-  after = @keys[@next(at)]
-  frames_in = F64(@frames_between(before.frame, key.frame))
-  frames_out = F64(@frames_between(key.frame, after.frame))
+fn slope_at(curve: Curve, length: Length, before: Key, key: Key, after: Key, channel: Int) -> F64 {
+  frames_in = F64(forward(length, before.frame, key.frame))
+  frames_out = F64(forward(length, key.frame, after.frame))
   slope_in = (key.pose[channel] - before.pose[channel]) / frames_in
   slope_out = (after.pose[channel] - key.pose[channel]) / frames_out
   slope = (slope_in * frames_out + slope_out * frames_in) / (frames_in + frames_out)
-  if @curve is :free { return slope }
+  if curve is :free { return slope }
   if slope_in * slope_out <= 0.0 { return 0.0 }
 
   // A cubic can't overshoot while its ends are at most three times as steep as its chord.
