@@ -10,10 +10,30 @@ const easing_seconds = 0.4
 
 pub data Settings { max_cycles: Cycles, tolerance: Amount }
 
+spec fn keeps_artists_keys(after: Track, before: Track) -> Bool {
+  after.length == before.length and every key in before.keys {
+    if key.source is :artist { after.holds(key) }
+  }
+}
+
 // Returns each chain's simulated motion.
 pub fn add_motion(edit rig: Rig, settings: Settings) -> List<Motion> {
+  claim identical(rig.bones, old rig.bones) and rig.chains.size == old rig.chains.size
+  claim every at in 0..rig.chains.size {
+    keeps_artists_keys(rig.chains[at].track, (old rig.chains)[at].track)
+  }
+
   var motions = List<Motion>()
   for at in 0..rig.chains.size {
+    invariant rig.chains.size == old rig.chains.size
+    invariant every done in 0..at {
+      keeps_artists_keys(rig.chains[done].track, (old rig.chains)[done].track)
+    }
+
+    invariant every left in at..rig.chains.size {
+      identical(rig.chains[left], (old rig.chains)[left])
+    }
+
     motion = cycles.settle(rig, at, settings.max_cycles)
     reach = easing_seconds * rig.scene.fps
     full = key_every_frame(rig.chains[at].track, motion.poses, reach)
@@ -26,10 +46,14 @@ pub fn add_motion(edit rig: Rig, settings: Settings) -> List<Motion> {
 
 // Generates a key for each frame that the artist hasn't keyed.
 fn key_every_frame(artist: Track, simulated: [List<F64>], reach: F64) -> Track {
-  var keyed = Track(artist.length, artist.curve, artist.rest)
+  claim result.length == artist.length and artist.keys.all(key => result.holds(key))
+
+  var keyed = copy artist
   for frame, pose in steered(artist, simulated, reach) {
-    key = artist.key_at(frame) else Key { frame, pose: rounded(pose), source: :generated }
-    keyed.add(key) catch _ {
+    invariant keyed.length == artist.length and artist.keys.all(key => keyed.holds(key))
+
+    if artist.key_at(frame) is not none { continue }
+    keyed.add(Key { frame, pose: rounded(pose), source: :generated }) catch _ {
       panic("each frame is keyed once, with a bend for each joint")
     }
   }

@@ -1,6 +1,6 @@
 // A scene whose names have been resolved, and whose keyframes have been sorted into tracks.
 import ./geometry { Capsule, Placement, point }
-import ./scene { Scene, to_pose, to_point }
+import ./scene { Keyframe, Scene, to_pose, to_point }
 import ./track { Key, Track }
 
 pub data Rig {
@@ -30,6 +30,8 @@ pub fn Problem.message(self) -> Text {
 }
 
 pub fn Rig.new(take scene: Scene) -> Rig {
+  claim if succeeds { has_keyframes(result.bones, result.chains, old scene.keys) }
+
   var names = Set<Text>(), bones = List<Part>(), chains = List<Part>()
   for bone in scene.bones {
     reserve_name(edit names, bone.name)
@@ -46,22 +48,70 @@ pub fn Rig.new(take scene: Scene) -> Rig {
     chains.push(Part { name: chain.name, parent, track })
   }
 
-  for keyframe in scene.keys {
-    for name, move in keyframe.bones {
-      pose: List<F64> = [move.x, move.y, move.angle]
-      add_key(edit bones, name, Key { frame: keyframe.frame, pose, source: :artist })
-    }
+  add_keyframes(edit bones, edit chains, scene.keys)
+  Rig { scene, bones, chains }
+}
 
-    for name, bends in keyframe.chains {
-      add_key(edit chains, name, Key {
-        frame: keyframe.frame,
-        pose: to_pose(bends),
-        source: :artist,
-      })
-    }
+// Whether the part with this name has this pose on this frame.
+spec fn has_pose(parts: [Part], name: Str, frame: Int, pose: [F64]) -> Bool {
+  any part in parts { part.name == name and part.track.is_posed(frame, pose) }
+}
+
+// Whether every keyframe's poses are in the parts' tracks, in keys that are marked as the artist's.
+spec fn has_keyframes(bones: [Part], chains: [Part], keyframes: [Keyframe]) -> Bool {
+  is_all_artists(bones) and is_all_artists(chains) and every keyframe in keyframes {
+    (every name, move in keyframe.bones { has_pose(bones, name, keyframe.frame, move.pose()) })
+      and every name, bends in keyframe.chains {
+        has_pose(chains, name, keyframe.frame, to_pose(bends))
+      }
+  }
+}
+
+spec fn is_all_artists(parts: [Part]) -> Bool {
+  every part in parts {
+    every key in part.track.keys { key.source is :artist }
+  }
+}
+
+// Whether the same parts still have all the keys that they had.
+spec fn keeps_keys(after: [Part], before: [Part]) -> Bool {
+  after.size == before.size and every at in 0..after.size {
+    after[at].name == before[at].name
+      and after[at].track.length == before[at].track.length
+      and every key in before[at].track.keys { after[at].track.holds(key) }
+  }
+}
+
+fn add_keyframes(edit bones: [Part], edit chains: [Part], keyframes: [Keyframe]) {
+  proved require is_all_artists(bones) and is_all_artists(chains)
+  claim if succeeds { has_keyframes(bones, chains, keyframes) }
+
+  for at, keyframe in keyframes {
+    invariant has_keyframes(bones, chains, keyframes[..at])
+
+    add_moves(edit bones, keyframe)
+    add_bends(edit chains, keyframe)
+  }
+}
+
+fn add_moves(edit bones: [Part], keyframe: Keyframe) {
+  proved require is_all_artists(bones)
+  claim is_all_artists(bones) and keeps_keys(bones, old bones)
+  claim if succeeds {
+    every name, move in keyframe.bones { has_pose(bones, name, keyframe.frame, move.pose()) }
   }
 
-  Rig { scene, bones, chains }
+  for name, move in keyframe.bones { add_key(edit bones, name, keyframe.frame, move.pose()) }
+}
+
+fn add_bends(edit chains: [Part], keyframe: Keyframe) {
+  proved require is_all_artists(chains)
+  claim is_all_artists(chains) and keeps_keys(chains, old chains)
+  claim if succeeds {
+    every name, bends in keyframe.chains { has_pose(chains, name, keyframe.frame, to_pose(bends)) }
+  }
+
+  for name, bends in keyframe.chains { add_key(edit chains, name, keyframe.frame, to_pose(bends)) }
 }
 
 fn reserve_name(edit names: Set<Text>, name: Str) {
@@ -73,9 +123,15 @@ fn find_parent(bones: [Part], child: Str, name: Str) -> Size {
   bones.find_where(bone => bone.name == name) else fail Problem.no_parent(child, name)
 }
 
-fn add_key(edit parts: [Part], name: Str, key: Key) {
-  at = parts.find_where(part => part.name == name) else fail Problem.no_such_part(name, key.frame)
-  parts[at].track.add(key) catch refusal { fail Problem.bad_key(name, key.frame, refusal) }
+fn add_key(edit parts: [Part], name: Str, frame: Int, pose: [F64]) {
+  proved require is_all_artists(parts)
+  claim is_all_artists(parts) and keeps_keys(parts, old parts)
+  claim if succeeds { has_pose(parts, name, frame, pose) }
+
+  at = parts.find_where(part => part.name == name) else fail Problem.no_such_part(name, frame)
+  parts[at].track.add(Key { frame, pose, source: :artist }) catch refusal {
+    fail Problem.bad_key(name, frame, refusal)
+  }
 }
 
 // Returns where each bone is on the canvas, at a time that's counted in frames.

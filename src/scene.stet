@@ -84,4 +84,6 @@ pub data Keyframe is Json {
 // How far a bone is from where it was drawn.
 pub data Move is Json { x: Number = 0.0, y: Number = 0.0, angle: Number = 0.0 }
 
+pub fn Move.pose(self) -> List<F64> { [@x, @y, @angle] }
+
 pub fn parse(source: [u8]) -> Scene { json.decode_strict<Scene>(source) }

@@ -57,11 +57,7 @@ pub fn Track.add(edit self, key: Key) {
   claim @length == old @length and @curve == old @curve and identical(@rest, old @rest)
   claim every kept in old @keys { @holds(kept) }
   claim if succeeds { @is_posed(key.frame, key.pose) }
-  claim if 0 <= key.frame < @length
-      and key.pose.size == @rest.size
-      and every other in old @keys { other.frame != key.frame } {
-    succeeds and @holds(key)
-  }
+  claim every own in @keys { (old self).holds(own) or own.source == key.source }
 
   if not (0 <= key.frame <= @length) { fail Refusal.outside_loop }
   if key.pose.size != @rest.size { fail Refusal.wrong_size }
