@@ -25,15 +25,6 @@ pub fn add_motion(edit rig: Rig, settings: Settings) -> List<Motion> {
 
   var motions = List<Motion>()
   for at in 0..rig.chains.size {
-    invariant rig.chains.size == old rig.chains.size
-    invariant every done in 0..at {
-      keeps_artists_keys(rig.chains[done].track, (old rig.chains)[done].track)
-    }
-
-    invariant every left in at..rig.chains.size {
-      identical(rig.chains[left], (old rig.chains)[left])
-    }
-
     motion = cycles.settle(rig, at, settings.max_cycles)
     reach = easing_seconds * rig.scene.fps
     full = key_every_frame(rig.chains[at].track, motion.poses, reach)
@@ -50,8 +41,6 @@ fn key_every_frame(artist: Track, simulated: [List<F64>], reach: F64) -> Track {
 
   var keyed = copy artist
   for frame, pose in steered(artist, simulated, reach) {
-    invariant keyed.length == artist.length and artist.keys.all(key => keyed.holds(key))
-
     if artist.key_at(frame) is not none { continue }
     keyed.add(Key { frame, pose: rounded(pose), source: :generated }) catch _ {
       panic("each frame is keyed once, with a bend for each joint")

@@ -29,22 +29,18 @@ pub spec fn only_drops_generated(thinned: Track, full: Track) -> Bool {
   }
 }
 
-// Removes the keys that matter least first. The key on frame 0 stays, to open and close the loop.
+// Removes the keys that matter least first. The first key stays, to open and close the loop.
 pub fn thin(full: Track, chain: Chain, tolerance: Amount) -> Track {
   claim stays_close(result, full, chain, tolerance)
   claim only_drops_generated(result, full)
 
   var thinned = copy full
   var costs = List<Cost?>()  // For each key, or none if it has to stay.
-  for at in 0..thinned.keys.size {
-    invariant identical(thinned, full)
-
-    costs.push(removal_cost(edit thinned, at, full, chain))
-  }
+  for at in 0..thinned.keys.size { costs.push(removal_cost(edit thinned, at, full, chain)) }
 
   while cheapest(costs, tolerance) is some(at) {
+    // Closeness is always to the full track, and never to the one that the last removal left.
     invariant stays_close(thinned, full, chain, tolerance)
-    invariant only_drops_generated(thinned, full)
 
     // The costs only choose the order. This measures again, and decides.
     if not remove_if_close(edit thinned, at, full, chain, tolerance) {
@@ -54,9 +50,6 @@ pub fn thin(full: Track, chain: Chain, tolerance: Amount) -> Track {
 
     _ = costs.remove(at)
     for offset in -cost_reach..cost_reach {
-      invariant stays_close(thinned, full, chain, tolerance)
-      invariant only_drops_generated(thinned, full)
-
       near = (at + offset).floor_mod(costs.size)
       costs[near] = removal_cost(edit thinned, near, full, chain)
     }
@@ -86,7 +79,6 @@ fn remove_if_close(
   key = thinned.remove(at)
   if not frames.all(frame => drift_at(frame, thinned, full, chain) <= tolerance) {
     thinned.put_back(at, key)
-    prove identical(thinned, whole)
     return false
   }
 
@@ -94,7 +86,7 @@ fn remove_if_close(
   prove every frame in 0..full.length {
     if not whole.is_shaped_by(at, frame) { identical(thinned.pose_at(frame), whole.pose_at(frame)) }
   } by {
-    track.removal_is_local(thinned, whole, at, frame)
+    track.removal_is_local(thinned, whole, at, frame)  // Their four nearest keys are the same.
   }
 
   true

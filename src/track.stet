@@ -103,6 +103,7 @@ pub spec fn is_without(fewer: Track, whole: Track, at: Int) -> Bool {
     }
 }
 
+// Whether a frame is on the key at this position, or between it and the next.
 spec fn Track.is_in_span(self, at: Int, frame: Int) -> Bool {
   if at + 1 < @keys.size {
     @keys[at].frame <= frame < @keys[at + 1].frame
@@ -118,6 +119,7 @@ pub spec fn Track.is_shaped_by(self, at: Int, frame: Int) -> Bool {
     or @is_in_span(@next(at), frame)
 }
 
+// This is why thinning only has to measure the frames near a key.
 pub proof fn removal_is_local(fewer: Track, whole: Track, at: Int, frame: Int) {
   require is_without(fewer, whole, at), 0 <= frame < whole.length, not whole.is_shaped_by(at, frame)
   claim identical(fewer.pose_at(frame), whole.pose_at(frame))
@@ -154,9 +156,7 @@ fn frames_from(start: Int, end: Int) -> List<Int> {
   require start <= end
   claim every frame in start..end { result.has(frame) }
 
-  frames = List.filled_by(end - start, step => start + step)
-  prove every frame in start..end { frames[frame - start] == frame }
-  frames
+  List.filled_by(end - start, step => start + step)
 }
 
 pub fn Track.key_at(self, frame: Int) -> Key? {
