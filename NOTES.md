@@ -16,3 +16,20 @@
 5. My files are never overwritten by what's made from them.
 
 ## Other rules
+- Angles are taken as written, so a key of -170 is most of a turn away from one of 180.
+- A generated motion bends a joint at most 150 degrees from its rest. Her own keys may go further.
+- A chain eases into one of her poses over 0.4 seconds, or from her last pose if that's nearer.
+- A chain has settled when two cycles in a row differ by at most 0.05 pixels on every frame.
+- Chains don't collide with one another, and don't pull on the body.
+- A chain that's rooted inside a solid may stay inside it near the root, as long as it's heading out.
+- Sliding happens in the simulation. Thinning, her own poses and the blending of unsettled cycles
+  may each move a chain into a solid afterward.
+- Generated bends are rounded to 0.01 degrees before thinning. Her numbers are never rounded in the
+  table, though the SVG's coordinates are, to 0.01 pixels.
+- The tolerance holds on whole frames. Between them, the SVG moves each point in a straight line.
+- `follow` always leaves a chain a key on frame 0. A part that has none there gets no closing row.
+- `play` takes every key from the table, hers included, and a part with no rows stays at rest.
+- Within a layer, bones are drawn before chains, each in the order listed.
+- Names are unique among all parts, and can't begin with =, +, - or @, which a spreadsheet would run.
+- An unknown field in a scene is refused, and so is a position or a size beyond a million.
+- The picture is saved before the table, and stays if the table can't be saved.
