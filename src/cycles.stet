@@ -25,7 +25,7 @@ pub fn Motion.has_settled(self) -> Bool { @unsettled <= settled_drift }
 // Returns the looping motion of the rig's chain at this position.
 pub fn settle(rig: Rig, at: Int, max_cycles: Cycles) -> Motion {
   chain = rig.scene.chains[at]
-  var simulated = Rope(chain, rig.placements(0.0)[rig.chains[at].carrier()])
+  var simulated = Rope(chain, rig.placements(0)[rig.chains[at].carrier()])
   var earlier = run_cycle(edit simulated, rig, at), cycles = 1
   loop {
     latest = run_cycle(edit simulated, rig, at)
@@ -62,7 +62,7 @@ fn run_cycle(edit simulated: Rope, rig: Rig, at: Int) -> List<List<F64>> {
 
 fn hold_at(rig: Rig, at: Int, time: F64) -> Hold {
   chain = rig.scene.chains[at]
-  placements = rig.placements(time)
+  placements = rig.placements_at_time(time)
   Hold(
     chain,
     placements[rig.chains[at].carrier()],

@@ -12,7 +12,7 @@ type Drawing { layer: Int, markup: Html }
 
 pub fn svg(rig: Rig) -> Text {
   scene = rig.scene
-  placements = List.filled_by(scene.frames + 1, frame => rig.placements(F64(frame)))
+  placements = List.filled_by(scene.frames + 1, frame => rig.placements(frame))
   var drawings = List<Drawing>()
   for at, bone in scene.bones {
     if bone.shapes.is_empty() { continue }

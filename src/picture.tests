@@ -8,6 +8,13 @@ test "a bone is animated through every frame, and back to the first" {
   expect not picture.contains(`type="rotate"`)
 }
 
+// Coming down from -60, the curve's arithmetic ends just short of 2.675, which rounds the other
+// way.
+test "a bone closes on exactly the numbers that it opens with" {
+  picture = svg(rig_with(hop.replace("[200, 200]", "[0, 0]").replace("\{}", `{"y": 2.675}`)))
+  expect picture.contains(`values="0 2.68;`) and picture.contains(`;0 2.68"/>`)
+}
+
 test "higher layers are drawn later" {
   picture = svg(rig_with(`
     "bones": [{"name": "a", "layer": 1, "shapes": [{"path": "M1 1"}]},

@@ -134,11 +134,21 @@ fn add_key(edit parts: [Part], name: Str, frame: Int, pose: [F64]) {
   }
 }
 
-// Returns where each bone is on the canvas, at a time that's counted in frames.
-pub fn Rig.placements(self, time: F64) -> List<Placement> {
+// Returns where each bone is on the canvas, on a frame from 0 to the closing one.
+pub fn Rig.placements(self, frame: Int) -> List<Placement> {
+  @place(@bones.map(bone => bone.track.pose_at(frame)))
+}
+
+// Likewise between frames, for the simulation. This can miss a key by a rounding error, so nothing
+// is drawn from it.
+pub fn Rig.placements_at_time(self, time: F64) -> List<Placement> {
+  @place(@bones.map(bone => bone.track.pose_at_time(time)))
+}
+
+fn Rig.place(self, poses: [List<F64>]) -> List<Placement> {
   var placed = List<Placement>()
   for at, bone in @scene.bones {
-    pose = @bones[at].track.pose_at_time(time)
+    pose = poses[at]
     own = Placement { origin: to_point(bone.at) + point(pose[0], pose[1]), angle: pose[2] }
     placed.push(if @bones[at].parent is some(parent) { placed[parent].then(own) } else { own })
   }

@@ -12,16 +12,23 @@ fn problem_with(fields: Str) -> Text {
   "no problem"
 }
 
-expect rig_with(hop).placements(6.0)[0].origin == point(200.0, 170.0)
+expect rig_with(hop).placements(6)[0].origin == point(200.0, 170.0)
 
 test "a bone moves and turns with its parent" {
   rig = rig_with(`
     "bones": [{"name": "body", "at": [100, 100]}, {"name": "head", "parent": "body", "at": [10, 0]}],
     "keys": [{"frame": 3, "bones": {"body": {"x": 5, "angle": 90}, "head": {"angle": 15}}}]
     `)
-  head = rig.placements(3.0)[1]
+  head = rig.placements(3)[1]
   expect (head.origin - point(105.0, 110.0)).length() < 1e-9
   expect head.angle == 105.0
+}
+
+test "the simulation follows the body that's drawn, and the same curve between frames" {
+  rig = rig_with(hop)
+  frame = each(0..=24)
+  expect rig.placements_at_time(F64(frame)) == rig.placements(frame)
+  expect rig.placements_at_time(1.5)[0].origin == point(200.0, 200.0 - 60.0 * 11.0 / 256.0)
 }
 
 test "mistakes in the bones are named" {
