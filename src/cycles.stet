@@ -25,7 +25,7 @@ pub fn Motion.has_settled(self) -> Bool { @unsettled <= settled_drift }
 // Returns the looping motion of the rig's chain at this position.
 pub fn settle(rig: Rig, at: Int, max_cycles: Cycles) -> Motion {
   chain = rig.scene.chains[at]
-  var simulated = Rope(chain, rig.placements(0)[rig.chains[at].carrier()])
+  var simulated = Rope(chain, rig.placements_at_time(0.0)[rig.chains[at].carrier()])
   var earlier = run_cycle(edit simulated, rig, at), cycles = 1
   loop {
     latest = run_cycle(edit simulated, rig, at)

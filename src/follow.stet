@@ -1,6 +1,6 @@
 // Adds the trailing motion to a rig's chains, around the keys that the artist gave them.
 import ./cycles { Cycles, Motion }
-import ./rig { Rig }
+import ./rig { Rig, same_parts }
 import ./scene { Amount }
 import ./thinning
 import ./track { Key, Track, ease }
@@ -18,7 +18,8 @@ spec fn keeps_artists_keys(after: Track, before: Track) -> Bool {
 
 // Returns each chain's simulated motion.
 pub fn add_motion(edit rig: Rig, settings: Settings) -> List<Motion> {
-  claim identical(rig.bones, old rig.bones) and rig.chains.size == old rig.chains.size
+  claim identical(rig.scene, old rig.scene) and identical(rig.bones, old rig.bones)
+  claim same_parts(rig.chains, old rig.chains)
   claim every at in 0..rig.chains.size {
     keeps_artists_keys(rig.chains[at].track, (old rig.chains)[at].track)
   }
@@ -37,7 +38,7 @@ pub fn add_motion(edit rig: Rig, settings: Settings) -> List<Motion> {
 
 // Generates a key for each frame that the artist hasn't keyed.
 fn key_every_frame(artist: Track, simulated: [List<F64>], reach: F64) -> Track {
-  claim result.length == artist.length and artist.keys.all(key => result.holds(key))
+  claim result.is_like(artist) and artist.keys.all(key => result.holds(key))
 
   var keyed = copy artist
   for frame, pose in steered(artist, simulated, reach) {

@@ -1,6 +1,6 @@
 // The keyframe table: CSV, with a row for each key of each part.
 import csv
-import ./rig { Part, Rig }
+import ./rig { Part, Rig, same_parts }
 import ./scene { Number }
 import ./track { Key, Source, Track }
 
@@ -53,6 +53,12 @@ pub data BadRow { line: Int, reason: Text }
 
 // Returns the rig with the table's keys in place of its own. The rows may be in any order.
 pub fn read(take rig: Rig, text: Str) -> Rig {
+  claim if succeeds {
+    identical(result.scene, old rig.scene)
+      and same_parts(result.bones, old rig.bones)
+      and same_parts(result.chains, old rig.chains)
+  }
+
   header = header_for(rig)
   var reader = csv.named_reader(text, ',')
   if reader.names != header {

@@ -71,6 +71,8 @@ fn summary(chain: Part, motion: Motion) -> Text {
 }
 
 fn read_rig(file: cli.File) -> Rig {
+  claim if succeeds { result.fits_scene() }
+
   source = read(file)
   Rig(scene.parse(source)) catch e {
     reason = match e {

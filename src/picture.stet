@@ -4,15 +4,18 @@ import colors { Color }
 import markup
 import ./geometry { Placement, Point }
 import ./outline { Rib }
-import ./rig { Rig }
+import ./rig { Rig, bones_close }
 import ./scene { Chain, Scene, Shape }
-import ./track { Track }
+import ./track { Track, loop_closes }
 
 type Drawing { layer: Int, markup: Html }
 
 pub fn svg(rig: Rig) -> Text {
+  proved require rig.fits_scene()
+
   scene = rig.scene
   placements = List.filled_by(scene.frames + 1, frame => rig.placements(frame))
+  proof bones_close(rig, placements[scene.frames], placements[0], rig.bones.size)
   var drawings = List<Drawing>()
   for at, bone in scene.bones {
     if bone.shapes.is_empty() { continue }
@@ -43,6 +46,9 @@ fn path(shape: Shape) -> Html {
 }
 
 fn chain_paths(scene: Scene, chain: Chain, track: Track) -> List<Html> {
+  proved require track.length == scene.frames
+
+  proof loop_closes(track)
   frames = List.filled_by(scene.frames + 1, frame => outline.ribs(chain, track.pose_at(frame)))
   var paths: List<Html> = [morphing(scene, chain, chain.fill, frames.map(ribs => silhouette(ribs)))]
   if chain.tip_fill is some(color) {
@@ -53,6 +59,8 @@ fn chain_paths(scene: Scene, chain: Chain, track: Track) -> List<Html> {
 }
 
 fn morphing(scene: Scene, chain: Chain, fill: Color, frames: [Text]) -> Html {
+  proved require is_loop(frames, scene)
+
   "<path d=\"{frames[0]}\" fill=\"{fill}\" stroke=\"{paint(chain.stroke)}\" stroke-width=\"{chain.stroke_width}\">{animation(scene, :path, frames)}</path>\n"
 }
 
@@ -95,6 +103,8 @@ fn rounded(corners: [Point]) -> Text {
 
 // Wraps what's drawn in a bone's coordinates, so that it moves with the bone.
 fn carried(scene: Scene, placements: [Placement], content: [Html]) -> Html {
+  proved require is_loop(placements, scene)
+
   origins = placements.map(placement => coordinates(placement.origin))
   angles = placements.map(placement => number(placement.angle, places: 4))
   """
@@ -114,12 +124,20 @@ table Animated | opening: Str {
 // An Html template can't fill in `values`, so this isn't escaped. Pass only numbers that were
 // formatted here, and never text from the scene.
 fn animation(scene: Scene, animated: Animated, frames: [Text]) -> Html {
+  // Whatever is animated has a value for every frame, and ends on the text that it opens with.
+  proved require is_loop(frames, scene)
+
   if frames.all(frame => frame == frames[0]) { return "" }
   seconds = (F64(scene.frames) / scene.fps).without_exponent()
   values = frames.join(";")
   markup.any_html(
     "<{animated.opening} dur=\"{seconds}s\" repeatCount=\"indefinite\" values=\"{values}\"/>"
   )
+}
+
+// Whether there's a value for each frame and for the closing one, which is the same as the first.
+spec fn is_loop<T: Exact>(values: [T], scene: Scene) -> Bool {
+  values.size == scene.frames + 1 and identical(values[scene.frames], values[0])
 }
 
 fn paint(color: Color?) -> Text {

@@ -1,6 +1,6 @@
 // A scene whose names have been resolved, and whose keyframes have been sorted into tracks.
 import ./geometry { Capsule, Placement, point }
-import ./scene { Keyframe, Scene, to_pose, to_point }
+import ./scene { Chain, Keyframe, Scene, to_pose, to_point }
 import ./track { Key, Track }
 
 pub data Rig {
@@ -13,6 +13,43 @@ pub data Rig {
 pub data Part { name: Text, parent: Size?, track: Track }
 
 pub fn Part.carrier(self) -> Size { @parent else panic("every chain has a parent") }
+
+// Whether each part stands for the scene's bone or chain at its position, on the scene's loop.
+pub spec fn Rig.fits_scene(self) -> Bool {
+  @bones.size == @scene.bones.size
+    and @chains.size == @scene.chains.size
+    and (every at in 0..@bones.size { is_bone(@bones[at], at, @scene) })
+    and every at in 0..@chains.size { is_chain(@chains[at], @scene.chains[at], @scene) }
+}
+
+spec fn is_bone(bone: Part, at: Int, scene: Scene) -> Bool {
+  bone.name == scene.bones[at].name
+    and bone.track.length == scene.frames
+    and bone.track.rest.size == 3
+    and if scene.bones[at].parent is some(name) {
+      bone.parent is some(parent) and parent < at and scene.bones[parent].name == name
+    } else {
+      bone.parent is none
+    }
+}
+
+spec fn is_chain(part: Part, chain: Chain, scene: Scene) -> Bool {
+  part.name == chain.name
+    and part.track.length == scene.frames
+    and part.track.rest.size == chain.bends.size
+    and part.parent is some(parent)
+    and parent < scene.bones.size
+    and scene.bones[parent].name == chain.parent
+}
+
+// Whether these are the same parts, apart from their keys.
+pub spec fn same_parts(after: [Part], before: [Part]) -> Bool {
+  after.size == before.size and every at in 0..after.size {
+    after[at].name == before[at].name
+      and after[at].parent == before[at].parent
+      and after[at].track.is_like(before[at].track)
+  }
+}
 
 pub type Problem =
   | same_name(name: Text)
@@ -30,6 +67,7 @@ pub fn Problem.message(self) -> Text {
 }
 
 pub fn Rig.new(take scene: Scene) -> Rig {
+  claim if succeeds { identical(result.scene, old scene) and result.fits_scene() }
   claim if succeeds { has_keyframes(result.bones, result.chains, old scene.keys) }
 
   var names = Set<Text>(), bones = List<Part>(), chains = List<Part>()
@@ -75,15 +113,14 @@ spec fn is_all_artists(parts: [Part]) -> Bool {
 
 // Whether the same parts still have all the keys that they had.
 spec fn keeps_keys(after: [Part], before: [Part]) -> Bool {
-  after.size == before.size and every at in 0..after.size {
-    after[at].name == before[at].name
-      and after[at].track.length == before[at].track.length
-      and every key in before[at].track.keys { after[at].track.holds(key) }
+  same_parts(after, before) and every at in 0..after.size {
+    every key in before[at].track.keys { after[at].track.holds(key) }
   }
 }
 
 fn add_keyframes(edit bones: [Part], edit chains: [Part], keyframes: [Keyframe]) {
   proved require is_all_artists(bones) and is_all_artists(chains)
+  claim same_parts(bones, old bones) and same_parts(chains, old chains)
   claim if succeeds { has_keyframes(bones, chains, keyframes) }
 
   for at, keyframe in keyframes {
@@ -136,7 +173,46 @@ fn add_key(edit parts: [Part], name: Str, frame: Int, pose: [F64]) {
 
 // Returns where each bone is on the canvas, on a frame from 0 to the closing one.
 pub fn Rig.placements(self, frame: Int) -> List<Placement> {
+  proved require @fits_scene() and 0 <= frame <= @scene.frames
+  claim @is_placed_on(result, frame)
+
+  // On a key's frame, the bone is placed by exactly that key's numbers.
+  claim every at, bone in @bones {
+    every key in bone.track.keys {
+      if key.frame == frame % @scene.frames { @is_placed(result, at, key.pose) }
+    }
+  }
+
   @place(@bones.map(bone => bone.track.pose_at(frame)))
+}
+
+// Whether each bone is placed by the pose that its track plays on this frame.
+pub spec fn Rig.is_placed_on(self, placed: [Placement], frame: Int) -> Bool {
+  placed.size == @bones.size
+    and every at in 0..@bones.size { @is_placed(placed, at, @bones[at].track.pose_at(frame)) }
+}
+
+// Whether the bone at this position is moved and turned by this pose, and carried by its parent.
+spec fn Rig.is_placed(self, placed: [Placement], at: Int, pose: [F64]) -> Bool {
+  drawn_at = @scene.bones[at].at
+  own = Placement { origin: point(drawn_at[0] + pose[0], drawn_at[1] + pose[1]), angle: pose[2] }
+  identical(
+    placed[at],
+    if @bones[at].parent is some(parent) { placed[parent].then(own) } else { own },
+  )
+}
+
+// Every bone ends the loop exactly where it began. A parent comes before its children, so this
+// takes the first `count` bones, one at a time.
+pub proof fn bones_close(rig: Rig, closing: [Placement], opening: [Placement], count: Int) {
+  require rig.fits_scene(), 0 <= count <= rig.bones.size
+  require rig.is_placed_on(closing, rig.scene.frames), rig.is_placed_on(opening, 0)
+  claim every at in 0..count { identical(closing[at], opening[at]) }
+
+  if count > 0 {
+    bones_close(rig, closing, opening, count - 1)
+    track.loop_closes(rig.bones[count - 1].track)
+  }
 }
 
 // Likewise between frames, for the simulation. This can miss a key by a rounding error, so nothing
@@ -146,6 +222,10 @@ pub fn Rig.placements_at_time(self, time: F64) -> List<Placement> {
 }
 
 fn Rig.place(self, poses: [List<F64>]) -> List<Placement> {
+  claim if @fits_scene() {
+    result.size == @bones.size and every at in 0..result.size { @is_placed(result, at, poses[at]) }
+  }
+
   var placed = List<Placement>()
   for at, bone in @scene.bones {
     pose = poses[at]

@@ -24,7 +24,7 @@ spec fn is_close(chain: Chain, wanted: List<F64>, played: List<F64>, tolerance: 
 
 // Whether no key was changed or added, and only generated ones after frame 0 were removed.
 pub spec fn only_drops_generated(thinned: Track, full: Track) -> Bool {
-  thinned.keys.all(key => full.holds(key)) and every key in full.keys {
+  thinned.is_like(full) and thinned.keys.all(key => full.holds(key)) and every key in full.keys {
     if key.source is :artist or key.frame == 0 { thinned.holds(key) }
   }
 }

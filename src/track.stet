@@ -33,6 +33,11 @@ pub type Track {
     every j in 0..i { @keys[j].frame < @keys[i].frame }
   }
 
+// Whether two tracks differ in nothing but their keys.
+pub spec fn Track.is_like(self, other: Track) -> Bool {
+  @length == other.length and @curve == other.curve and identical(@rest, other.rest)
+}
+
 pub spec fn Track.holds(self, key: Key) -> Bool {
   any own in @keys { identical(own, key) }
 }
@@ -54,7 +59,7 @@ pub fn Track.new(length: Length, curve: Curve, take rest: List<F64>) -> Track {
 
 // Adds a key, unless the track already has that pose on that frame.
 pub fn Track.add(edit self, key: Key) {
-  claim @length == old @length and @curve == old @curve and identical(@rest, old @rest)
+  claim @is_like(old self)
   claim every kept in old @keys { @holds(kept) }
   claim if succeeds { @is_posed(key.frame, key.pose) }
   claim every own in @keys { (old self).holds(own) or own.source == key.source }
@@ -93,9 +98,7 @@ pub fn Track.put_back(edit self, at: Int, take key: Key) {
 
 // Whether `fewer` is `whole` without the key at this position, which isn't the first.
 pub spec fn is_without(fewer: Track, whole: Track, at: Int) -> Bool {
-  fewer.length == whole.length
-    and fewer.curve == whole.curve
-    and identical(fewer.rest, whole.rest)
+  fewer.is_like(whole)
     and 0 < at < whole.keys.size
     and fewer.keys.size == whole.keys.size - 1
     and every i in 0..fewer.keys.size {
