@@ -24,6 +24,8 @@ pub fn Motion.has_settled(self) -> Bool { @unsettled <= settled_drift }
 
 // Returns the looping motion of the rig's chain at this position.
 pub fn settle(rig: Rig, at: Int, max_cycles: Cycles) -> Motion {
+  claim result.poses.size == rig.scene.frames
+
   chain = rig.scene.chains[at]
   var simulated = Rope(chain, rig.placements_at_time(0.0)[rig.chains[at].carrier()])
   var earlier = run_cycle(edit simulated, rig, at), cycles = 1
@@ -41,6 +43,8 @@ pub fn settle(rig: Rig, at: Int, max_cycles: Cycles) -> Motion {
 
 // Returns the pose at the start of each frame.
 fn run_cycle(edit simulated: Rope, rig: Rig, at: Int) -> List<List<F64>> {
+  claim result.size == rig.scene.frames
+
   holds_per_frame = (rope.steps_per_second / F64(steps_per_hold) / rig.scene.fps).ceil().to_int()
     else panic("the frame rate is at least 0.01")
   seconds = 1.0 / (rig.scene.fps * F64(holds_per_frame * steps_per_hold))

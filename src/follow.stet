@@ -1,7 +1,7 @@
 // Adds the trailing motion to a rig's chains, around the keys that the artist gave them.
 import ./cycles { Cycles, Motion }
 import ./rig { Rig, same_parts }
-import ./scene { Amount }
+import ./scene { Amount, Chain }
 import ./thinning
 import ./track { Key, Track, ease }
 
@@ -16,29 +16,80 @@ spec fn keeps_artists_keys(after: Track, before: Track) -> Bool {
   }
 }
 
+// Whether every new key is marked as generated, so that none is passed off as the artist's.
+spec fn only_adds_generated(after: Track, before: Track) -> Bool {
+  every key in after.keys { key.source is :generated or before.holds(key) }
+}
+
+spec fn is_keyed_on(track: Track, frame: Int) -> Bool {
+  any key in track.keys { key.frame == frame }
+}
+
 // Returns each chain's simulated motion.
 pub fn add_motion(edit rig: Rig, settings: Settings) -> List<Motion> {
+  proved require rig.fits_scene()
   claim identical(rig.scene, old rig.scene) and identical(rig.bones, old rig.bones)
-  claim same_parts(rig.chains, old rig.chains)
+  claim same_parts(rig.chains, old rig.chains) and result.size == rig.chains.size
   claim every at in 0..rig.chains.size {
     keeps_artists_keys(rig.chains[at].track, (old rig.chains)[at].track)
   }
 
-  var motions = List<Motion>()
-  for at in 0..rig.chains.size {
-    motion = cycles.settle(rig, at, settings.max_cycles)
-    reach = easing_seconds * rig.scene.fps
-    full = key_every_frame(rig.chains[at].track, motion.poses, reach)
-    rig.chains[at].track = thinning.thin(full, rig.scene.chains[at], settings.tolerance)
-    motions.push(motion)
+  claim every at in 0..rig.chains.size {
+    only_adds_generated(rig.chains[at].track, (old rig.chains)[at].track)
+  }
+
+  claim every chain in rig.chains { is_keyed_on(chain.track, 0) }
+
+  // Each chain is simulated, and stays within the tolerance of that motion keyed on every frame.
+  claim every at, motion in result {
+    identical(motion, cycles.settle(old rig, at, settings.max_cycles))
+  }
+
+  claim every at, motion in result {
+    full = key_every_frame((old rig.chains)[at].track, motion.poses, easing_seconds * rig.scene.fps)
+    thinning.stays_close(rig.chains[at].track, full, rig.scene.chains[at], settings.tolerance)
+  }
+
+  motions = List.filled_by(rig.chains.size, at => cycles.settle(rig, at, settings.max_cycles))
+  reach = easing_seconds * rig.scene.fps
+  for at, motion in motions {
+    rig.chains[at].track = key_sparsely(
+      rig.chains[at].track,
+      motion.poses,
+      reach,
+      rig.scene.chains[at],
+      settings.tolerance,
+    )
   }
 
   motions
 }
 
+// Keys every frame of a motion around the artist's keys, and then thins it.
+fn key_sparsely(
+  artist: Track,
+  simulated: [List<F64>],
+  reach: F64,
+  chain: Chain,
+  tolerance: Amount,
+) -> Track {
+  proved require simulated.size == artist.length
+  claim result.is_like(artist) and is_keyed_on(result, 0)
+  claim keeps_artists_keys(result, artist) and only_adds_generated(result, artist)
+  claim thinning.stays_close(result, key_every_frame(artist, simulated, reach), chain, tolerance)
+
+  thinning.thin(key_every_frame(artist, simulated, reach), chain, tolerance)
+}
+
 // Generates a key for each frame that the artist hasn't keyed.
 fn key_every_frame(artist: Track, simulated: [List<F64>], reach: F64) -> Track {
+  proved require simulated.size == artist.length
   claim result.is_like(artist) and artist.keys.all(key => result.holds(key))
+  claim only_adds_generated(result, artist)
+  claim every frame in 0..artist.length { is_keyed_on(result, frame) }
+  claim every key in result.keys {
+    artist.holds(key) or identical(key.pose, rounded(steered(artist, simulated, reach)[key.frame]))
+  }
 
   var keyed = copy artist
   for frame, pose in steered(artist, simulated, reach) {
@@ -54,6 +105,8 @@ fn key_every_frame(artist: Track, simulated: [List<F64>], reach: F64) -> Track {
 // Bends the motion toward each of the artist's poses. A pose's pull fades out over `reach` frames,
 // or by her next pose if that comes sooner.
 fn steered(artist: Track, simulated: [List<F64>], reach: F64) -> List<List<F64>> {
+  claim result.size == simulated.size
+
   var poses = copy simulated
   for at, key in artist.keys {
     before = artist.frames_between(artist.keys[artist.previous(at)].frame, key.frame)

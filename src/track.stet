@@ -62,7 +62,9 @@ pub fn Track.add(edit self, key: Key) {
   claim @is_like(old self)
   claim every kept in old @keys { @holds(kept) }
   claim if succeeds { @is_posed(key.frame, key.pose) }
-  claim every own in @keys { (old self).holds(own) or own.source == key.source }
+  claim every own in @keys {
+    (old self).holds(own) or identical(own, Key { ..key, frame: key.frame % @length })
+  }
 
   if not (0 <= key.frame <= @length) { fail Refusal.outside_loop }
   if key.pose.size != @rest.size { fail Refusal.wrong_size }
