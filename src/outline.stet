@@ -21,6 +21,8 @@ pub fn width_at(chain: Chain, joint: Int) -> F64 {
 
 // Returns one rib for each joint, and one for the tip.
 pub fn ribs(chain: Chain, bends: [F64]) -> List<Rib> {
+  claim result.size == bends.size + 1
+
   var ribs = List<Rib>(), at = to_point(chain.at), heading = 0.0
   for joint, bend in bends {
     // A rib halves the angle between its two links. The root has only one.
@@ -42,12 +44,30 @@ fn rib_at(center: Point, heading: F64, width: F64) -> Rib {
 
 // Returns how many pixels apart a chain's outline is in two poses, where it's furthest apart.
 pub fn drift(chain: Chain, first: [F64], second: [F64]) -> F64 {
+  claim every limit: F64 {
+    (result <= limit)
+      == (0.0 <= limit and are_within(ribs(chain, first), ribs(chain, second), limit))
+  }
+
   others = ribs(chain, second)
+  own = ribs(chain, first)
   var furthest = 0.0
-  for at, rib in ribs(chain, first) {
+  for at, rib in own {
+    invariant every limit: F64 {
+      (furthest <= limit) == (0.0 <= limit and are_within(own[..at], others, limit))
+    }
+
     furthest = max(furthest, (rib.left - others[at].left).length())
     furthest = max(furthest, (rib.right - others[at].right).length())
   }
 
   furthest
+}
+
+// Whether both ends of each rib are within `limit` of the same ends in the other outline.
+pub spec fn are_within(own: [Rib], others: [Rib], limit: F64) -> Bool {
+  own.size <= others.size and every at in 0..own.size {
+    (own[at].left - others[at].left).length() <= limit
+      and (own[at].right - others[at].right).length() <= limit
+  }
 }

@@ -30,3 +30,13 @@ pub fn with_tail(body: Str, fields: Str) -> Text {
 
 // A tail that points straight to the left.
 pub const straight = `"length": 120, "bends": [180, 0, 0, 0]`
+
+// The proportions of a chain, for a test to generate.
+pub data Build { at: (i8, i8), length: u8, widths: Widths }
+type Widths = List<u8> where 1 <= it.size <= 4
+
+// Returns the fields of such a chain, which is straight at rest.
+pub fn Build.fields(self, joints: Int) -> Text {
+  bends = "0" + ", 0".repeat(joints - 1)
+  "\"at\": [{@at.0}, {@at.1}], \"length\": {Int(@length) + 1}, \"widths\": {@widths.map(width => Int(width))}, \"bends\": [{bends}]"
+}

@@ -1,5 +1,6 @@
 import math { tau }
-import ./samples { chain_with }
+import ./plain
+import ./samples { Build, chain_with }
 import ./track { Key }
 
 fn tail() -> Chain { chain_with(`"length": 100, "bends": [0, 0], "widths": [10]`) }
@@ -73,4 +74,35 @@ test "every frame stays close, her keys stay, and no other key could go" (
     _ = fewer.remove(at)
     expect not is_close_throughout(full, fewer, F64(tolerance))
   }
+}
+
+type Joints = Int where 1 <= it <= 5
+type Sway = List<[i8; 5]> where 1 <= it.size <= 24
+
+// Adding up small steps makes a motion that's smooth enough to lose some keys, and not all.
+test "by a plain measure too, any chain stays close, and no other key could go" (
+  build: Build,
+  joints: Joints,
+  sway: Sway,
+  quarter_pixels: u8,
+) {
+  chain = chain_with(build.fields(joints))
+  tolerance = F64(quarter_pixels) / 4.0
+  var full = Track(sway.size, :free, chain.rest_pose())
+  for frame in 0..sway.size {
+    pose = List.filled_by(joints, joint => sway[..frame + 1].sum(step => F64(step[joint]) / 16.0))
+    full.add(Key { frame, pose, source: :generated })
+  }
+
+  thinned = thin(full, chain, tolerance)
+  expect plain_drift(chain, full, thinned) <= tolerance + 1e-9
+  for at in 1..thinned.keys.size {
+    var fewer = copy thinned
+    _ = fewer.remove(at)
+    expect plain_drift(chain, full, fewer) > tolerance - 1e-9
+  }
+}
+
+fn plain_drift(chain: Chain, full: Track, thinned: Track) -> F64 {
+  full.keys.map(key => plain.drift(chain, key.pose, thinned.pose_at(key.frame))).max() else 0.0
 }
