@@ -2,8 +2,11 @@
 import ./follow
 import ./key_table
 import ./outline
+import ./picture
+import ./plain
 import ./rig { Rig }
 import ./scene
+import ./viewer
 
 const fox: [u8] = embed "../examples/fox.json"
 
@@ -17,7 +20,10 @@ fn followed(tolerance: scene.Amount) -> Rig {
 test "the fox's table has few keys, keeps hers, and plays within the tolerance" {
   drawn = Rig(scene.parse(fox))
   full = followed(0.0)
-  played = key_table.read(drawn, key_table.write(followed(9.0)))
+  thinned = followed(9.0)
+  table = key_table.write(thinned)
+  viewer.expect_plays(drawn.scene, plain.rows(table), picture.svg(thinned))
+  played = key_table.read(drawn, table)
   expect played.bones == drawn.bones
   for at, chain in drawn.scene.chains {
     track = played.chains[at].track

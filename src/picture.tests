@@ -1,4 +1,7 @@
+import ./key_table
+import ./plain
 import ./samples { hop, rig_with, with_tail }
+import ./viewer
 
 test "a bone is animated through every frame, and back to the first" {
   picture = svg(rig_with(hop))
@@ -44,4 +47,24 @@ test "a chain of any size can have a colored tip" {
   bends = "0" + ", 0".repeat(each(0..5))
   tail = `"length": 20, "tip_fill": "#123456", "bends": ` + "[{bends}]"
   expect svg(rig_with(with_tail(hop, tail))).contains(`fill="#123456"`)
+}
+
+test "a bone turns about its own place, and carries its children and their chains" {
+  rig = rig_with(
+    with_tail(
+      `
+        "bones": [{"name": "hip", "at": [100, 50]},
+                  {"name": "body", "parent": "hip", "at": [10, 0], "shapes": [{"path": "M0 0h9"}]}],
+        "keys": [{"frame": 0, "bones": {"hip": {}, "body": {}}},
+                 {"frame": 12, "bones": {"hip": {"x": 5, "angle": 90}, "body": {"y": 3, "angle": 90}}}]
+        `,
+      `"at": [4, 0], "length": 20, "bends": [0], "widths": [0]`,
+    )
+  )
+  picture = svg(rig)
+  expect picture.contains(`values="110 50;`) and picture.contains(";102 60;")
+  expect picture.contains(`values="0;`) and picture.contains(";180;")
+  tip = viewer.figures(rig.scene, picture)[1].spots(12)[2]
+  expect plain.apart(tip, plain.Spot { x: 78.0, y: 60.0 }) < 1e-9
+  viewer.expect_plays(rig.scene, plain.rows(key_table.write(rig)), picture)
 }
