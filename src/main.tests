@@ -1,7 +1,11 @@
 // These tests run the real main on a simulated machine.
+import random
 import tasks
 import server/scenarios { CommandResult, read_file, run_command, write_file }
+import ./plain { Row }
 import ./samples { hop, scene_with, straight, with_tail }
+import ./sketches { Sketch }
+import ./viewer
 
 fn sample() -> Text { scene_with(with_tail(hop, straight)) }
 
@@ -106,5 +110,88 @@ test "play refuses a broken table, and never overwrites its inputs" with scenari
     write_file("keys.csv", run_command("follow in.json --svg out.svg").stdout + "tail,3\n")
     expect run_command("play in.json keys.csv --svg out.svg").exit_code == 1
     expect run_command("play in.json keys.csv --svg {each("keys.csv", "in.json")}").exit_code == 2
+  })
+}
+
+// Runs `follow` on in.json, and returns the table and the picture.
+fn followed(options: Str) -> (Text, Text) {
+  run = run_command("follow in.json --svg out.svg --cycles 2 {options}")
+  expect run.exit_code == 0
+  (run.stdout, saved_picture())
+}
+
+fn saved_picture() -> Text { read_file("out.svg") else panic("the picture wasn't saved") }
+
+test "for any scene, the table has her keys and closes, and the picture plays it" (sketch: Sketch)
+    with scenarios {
+  with_tool(() => {
+    write_file("in.json", sketch.json())
+    (table, svg) = followed("")
+    rows = plain.rows(table)
+    frames = sketch.frames
+
+    // Her keys are all there, to the last digit, and no others are called hers.
+    hers = sketch.rows().map(row => Row { ..row, frame: row.frame % frames })
+    marked = rows.filter(row => row.source == "artist" and row.frame < frames)
+    expect marked.size == hers.size and hers.all(row => marked.has(row))
+
+    openings = rows.filter(row => row.frame == 0)
+    expect rows.filter(row => row.frame == frames)
+      == openings.map(row => Row { ..row, frame: frames })
+
+    drawn = scene.parse(sketch.json())
+    for chain in drawn.chains { expect openings.any(row => row.part == chain.name) }
+    for row in rows.filter(row => row.source != "artist") {
+      expect row.source == "generated" and drawn.chains.any(chain => chain.name == row.part)
+      expect row.pose.all(bend => bend.to_fixed(2).to_float() == bend)
+    }
+
+    viewer.expect_plays(drawn, rows, svg)
+    write_file("keys.csv", table)
+    expect run_command("play in.json keys.csv --svg again.svg") == CommandResult {}
+    expect read_file("again.svg") == svg
+  })
+}
+
+test "for any scene, no point of the picture drifts further than the tolerance" (
+  sketch: Sketch,
+  tolerance: u8,
+) with scenarios {
+  with_tool(() => {
+    write_file("in.json", sketch.json())
+    drawn = scene.parse(sketch.json())
+    full = viewer.figures(drawn, followed("--tolerance 0").1)
+    thinned = viewer.figures(drawn, followed("--tolerance {tolerance}").1)
+    for at, figure in full {
+      if figure.fill == "none" {
+        expect thinned[at] == figure  // Only the bones' shapes have no fill.
+        continue
+      }
+
+      for frame in 0..=sketch.frames {
+        drift = plain.furthest_apart(figure.spots(frame), thinned[at].spots(frame))
+        expect drift <= F64(tolerance) + viewer.rounding
+      }
+    }
+  })
+}
+
+test "play draws any table that she writes, and none of the scene's own keys" (
+  sketch: Sketch,
+  seed: u64,
+) with scenarios {
+  var rng = random.new(seed)
+  var rows = sketch.rows().filter(_ => rng.below(4) > 0)
+  rng.shuffle(edit rows)
+  for edit row in rows {
+    if rng.below(2) == 0 { row.source = "generated" }
+    for edit value in row.pose { value += (rng.float() - 0.5) * 90.0 }
+  }
+
+  with_tool(() => {
+    write_file("in.json", sketch.json())
+    write_file("keys.csv", sketch.table(rows))
+    expect run_command("play in.json keys.csv --svg out.svg") == CommandResult {}
+    viewer.expect_plays(scene.parse(sketch.json()), rows, saved_picture())
   })
 }
