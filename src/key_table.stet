@@ -51,6 +51,52 @@ fn rows(track: Track) -> List<Key> {
 
 pub data BadRow { line: Int, reason: Text }
 
+// One row below the header, as it was written.
+data Row { line: Int, cells: List<Text> }
+
+fn Row.is_blank(self) -> Bool { @cells.all(cell => cell.is_blank()) }
+
+fn Row.refused(self, reason: Str) -> BadRow { BadRow { line: @line, reason } }
+
+// Whether a row has this frame, and this pose in its cells from position `first` on.
+spec fn Row.says(self, first: Int, frame: Int, pose: [F64]) -> Bool {
+  3 <= first
+    and first + pose.size <= @cells.size
+    and @cells[1].trim().to_int() == frame
+    and every at in 0..pose.size {
+      @cells[first + at].trim().to_float() is some(value) and value == pose[at]
+    }
+}
+
+// Whether a row names this part and gives it this key. The closing frame is frame 0.
+spec fn Row.gives(self, first: Int, part: Part, key: Key) -> Bool {
+  @cells.size > 0
+    and @cells[0] == part.name
+    and (@says(first, key.frame, key.pose)
+      or key.frame == 0 and @says(first, part.track.length, key.pose))
+}
+
+spec fn Row.is_kept_in(self, parts: [Part], first: Int) -> Bool {
+  any part in parts {
+    any key in part.track.keys { @gives(first, part, key) }
+  }
+}
+
+// A bone's pose is in the cells from position 3 on, and a chain's is in those from 6 on.
+spec fn keeps_rows(bones: [Part], chains: [Part], rows: [Row]) -> Bool {
+  every row in rows {
+    row.is_blank() or row.is_kept_in(bones, 3) or row.is_kept_in(chains, 6)
+  }
+}
+
+spec fn has_only_rows(parts: [Part], first: Int, rows: [Row]) -> Bool {
+  every part in parts {
+    every key in part.track.keys {
+      any row in rows { row.gives(first, part, key) }
+    }
+  }
+}
+
 // Returns the rig with the table's keys in place of its own. The rows may be in any order.
 pub fn read(take rig: Rig, text: Str) -> Rig {
   claim if succeeds {
@@ -59,52 +105,109 @@ pub fn read(take rig: Rig, text: Str) -> Rig {
       and same_parts(result.chains, old rig.chains)
   }
 
+  // Each row that isn't blank becomes a key of the part that it names, and there are no other keys.
+  claim if succeeds {
+    rows = rows_below(header_for(old rig), text)
+    keeps_rows(result.bones, result.chains, rows)
+      and has_only_rows(result.bones, 3, rows)
+      and has_only_rows(result.chains, 6, rows)
+  }
+
   header = header_for(rig)
-  var reader = csv.named_reader(text, ',')
+  rows = rows_below(header, text)
+  clear_keys(edit rig.bones)
+  clear_keys(edit rig.chains)
+  add_rows(edit rig.bones, edit rig.chains, rows, header)
+  rig
+}
+
+fn rows_below(header: [Text], text: Str) -> List<Row> {
+  require not header.is_empty()
+  claim if succeeds {
+    table = csv.table_of(csv.without_bom(text, true), ',')
+    table.size == result.size + 1
+      and every at in 0..result.size { csv.has_same_cells([result[at].cells], [table[at + 1]]) }
+  }
+
+  var reader = csv.named_reader(text, ','), rows = List<Row>()
   if reader.names != header {
     fail BadRow { line: 1, reason: "expected the columns {header.join(",")}" }
   }
 
-  for edit part in rig.bones { part.track.clear() }
-  for edit part in rig.chains { part.track.clear() }
-  while reader.next() {
-    name = reader.row[0]
-    if reader.row.all(cell => cell.is_blank()) { continue }
-    if edit rig.bones.first_where(part => part.name == name) is some(bone) {
-      add_row(edit bone, reader, bone_columns)
-    } else if edit rig.chains.first_where(part => part.name == name) is some(chain) {
-      add_row(edit chain, reader, bend_columns(chain.track.rest.size))
-    } else {
-      fail bad_row(reader, "the scene has no part named {name}")
-    }
-  }
-
-  rig
+  spec table = csv.table_of(csv.without_bom(text, true), ',')
+  proof csv.table_splits_at_first_record(reader.names, csv.without_bom(text, true), ',')
+  while reader.next() { rows.push(Row { line: reader.line, cells: reader.row }) }
+  rows
 }
 
-fn add_row(edit part: Part, reader: csv.Reader, pose_columns: [Text]) {
-  frame = reader.row[1].trim().to_int() else fail bad_row(reader, "frame must be a whole number")
-  source = Source.from_name(reader.row[2].trim())
-    else fail bad_row(reader, "source must be artist or generated")
-  var pose = List<F64>()
-  for at in label_columns.size..reader.row.size {
-    column = reader.names[at]
-    cell = reader.row[at].trim()
-    if pose_columns.has(column) {
-      pose.push(
-        parse_number(cell)
-          else fail bad_row(reader, "{column} must be a number from -1000000 to 1000000")
-      )
-    } else if not cell.is_empty() {
-      fail bad_row(reader, "{part.name} has no {column}")
+fn clear_keys(edit parts: [Part]) {
+  claim same_parts(parts, old parts) and every part in parts { part.track.keys.is_empty() }
+
+  for edit part in parts { part.track.clear() }
+}
+
+fn add_rows(edit bones: [Part], edit chains: [Part], rows: [Row], header: [Text]) {
+  proved require has_only_rows(bones, 3, rows) and has_only_rows(chains, 6, rows)
+  claim has_only_rows(bones, 3, rows) and has_only_rows(chains, 6, rows)
+  claim same_parts(bones, old bones) and same_parts(chains, old chains)
+  claim if succeeds { keeps_rows(bones, chains, rows) }
+
+  for at, row in rows {
+    invariant keeps_rows(bones, chains, rows[..at])
+
+    if row.is_blank() { continue }
+    name = row.cells[0]
+    if bones.find_where(part => part.name == name) is some(bone) {
+      add_row(edit bones, bone, row, label_columns.size, header)
+    } else if chains.find_where(part => part.name == name) is some(chain) {
+      add_row(edit chains, chain, row, label_columns.size + bone_columns.size, header)
+    } else {
+      fail row.refused("the scene has no part named {name}")
+    }
+  }
+}
+
+fn add_row(edit parts: [Part], at: Size, row: Row, first: Int, header: [Text]) {
+  require at < parts.size, 3 <= first <= 6, row.cells.size > 0, row.cells[0] == parts[at].name
+  claim same_parts(parts, old parts)
+  claim if succeeds { row.is_kept_in(parts, first) }
+  claim every other: Row {
+    if other.is_kept_in(old parts, first) { other.is_kept_in(parts, first) }
+  }
+
+  claim every index, part in parts {
+    every key in part.track.keys {
+      (old parts)[index].track.holds(key) or row.gives(first, part, key)
     }
   }
 
-  part.track.add(Key { frame, pose, source }) catch refusal {
-    fail bad_row(reader, refusal.message)
+  key = row.key(first, parts[at].track.rest.size, header)
+  parts[at].track.add(key) catch refusal { fail row.refused(refusal.message) }
+}
+
+// Reads a key whose pose is in `size` cells from position `first` on. The others have to be empty.
+fn Row.key(self, first: Int, size: Size, header: [Text]) -> Key {
+  require 3 <= first <= 6, first + size <= @cells.size
+  claim if succeeds { @says(first, result.frame, result.pose) }
+
+  frame = @cells[1].trim().to_int() else fail @refused("frame must be a whole number")
+  source =
+    Source.from_name(@cells[2].trim()) else fail @refused("source must be artist or generated")
+  for at in label_columns.size..@cells.size {
+    if not (first <= at < first + size or @cells[at].is_blank()) {
+      fail @refused("{@cells[0]} has no {header[at]}")
+    }
   }
+
+  var pose = List<F64>()
+  for at in first..first + size {
+    pose.push(
+      parse_number(@cells[at].trim())
+        else fail @refused("{header[at]} must be a number from -1000000 to 1000000")
+    )
+  }
+
+  Key { frame, pose, source }
 }
 
 fn parse_number(cell: Str) -> Number? { Number.of(try cell.to_float()) }
-
-fn bad_row(reader: csv.Reader, reason: Str) -> BadRow { BadRow { line: reader.line, reason } }

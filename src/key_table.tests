@@ -45,6 +45,10 @@ test "a bad edit is refused with its line" {
     ("body,12,artist", "body,12,me", 3, "source must be artist or generated"),
     ("-60", "NaN", 3, "y must be a number from -1000000 to 1000000"),
     ("-60,0,,", "-60,0,5,", 3, "body has no bend1"),
+    ("0,-60,0,,", "0,,0,,", 3, "y must be a number from -1000000 to 1000000"),
+    ("tail,12,artist,,,", "tail,12,artist,,,9", 5, "tail has no angle"),
+    ("tail,12,artist", ",12,artist", 5, "the scene has no part named "),
+    ("body,24", "body,12", 4, "there are two different poses for this frame"),
     ("24,artist,0", "24,artist,1", 4, "the loop's last pose has to equal its first"),
   )
   expect read(posed_rig(), posed_table.replace(from, to)) fails BadRow { line, reason }
