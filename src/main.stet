@@ -37,7 +37,25 @@ const bad_input: u8 = 1
 const bad_usage: u8 = 2
 const not_saved: u8 = 3
 
+// A file is only saved once it's been found to be none of the files that were read.
+claim before io.save_or_print(destination, _) {
+  if destination is some(output) {
+    every io.read_text(input, _) returned _ { io.is_same_file(output, input) returned false }
+  }
+}
+
+claim never uses files except [io.read_text, io.is_same_file, io.save_or_print]
+
 fn run_follow(scene_file: cli.File, options: Follow) {
+  claim before follow.add_motion(_, settings) {
+    if options.tolerance is some(chosen) { settings.tolerance == chosen }
+  }
+
+  // The picture and the table are made from the same keys.
+  claim before key_table.write(listed) {
+    picture.svg called and every picture.svg(drawn) returned _ { identical(drawn, listed) }
+  }
+
   require_apart(options.svg, scene_file)
   require_apart(options.table, scene_file)
   require_apart(options.table, options.svg)

@@ -50,6 +50,13 @@ test "no output overwrites the scene, or the other output" with scenarios {
   })
 }
 
+test "the picture stays if the table can't be saved" with scenarios {
+  with_tool(() => {
+    expect run_command("follow in.json --svg out.svg --table nowhere/out.csv").exit_code == 3
+    expect saved_picture().ends_with("</svg>\n")
+  })
+}
+
 test "a damaged scene is drawn or refused" (position: u16, new_byte: u8?) {
   var input = sample().into_bytes()
   index = Int(position) % input.size
@@ -110,6 +117,14 @@ test "play refuses a broken table, and never overwrites its inputs" with scenari
     write_file("keys.csv", run_command("follow in.json --svg out.svg").stdout + "tail,3\n")
     expect run_command("play in.json keys.csv --svg out.svg").exit_code == 1
     expect run_command("play in.json keys.csv --svg {each("keys.csv", "in.json")}").exit_code == 2
+  })
+}
+
+test "a crash or a failing disk leaves the old picture or the new one" with scenarios {
+  with_tool(() => {
+    write_file("keys.csv", "part,frame,source,x,y,angle,bend1,bend2,bend3,bend4\n")
+    write_file("out.svg", "an earlier picture")
+    scenarios.check_all_or_nothing("play in.json keys.csv --svg out.svg")
   })
 }
 
