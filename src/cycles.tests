@@ -1,4 +1,5 @@
 import ./geometry { Capsule }
+import ./plain
 import ./samples { hop, rig_with, straight, with_tail }
 
 // The height of the tip above the root, on each frame.
@@ -13,6 +14,47 @@ test "a tail settles into a loop that peaks after the body does" {
   heights = tip_heights(rig, motion)
   expect heights.size == 24
   expect heights.find_max_by(height => height) is some(peak) and 12 < peak < 18
+}
+
+test "a chain settles on the first cycle that's within 0.05 pixels of the last, on every frame" {
+  rig = rig_with(with_tail(hop, "\"drag\": {each(1, 2, 4)}, {straight}"))
+  chain = rig.scene.chains[0]
+  motion = settle(rig, 0, 50)
+  var simulated = Rope(chain, rig.placements(0)[0])
+  var earlier = run_cycle(edit simulated, rig, 0)
+  for cycle in 2..=motion.cycles {
+    latest = run_cycle(edit simulated, rig, 0)
+    drifts = List.filled_by(24, frame => plain.drift(chain, earlier[frame], latest[frame]))
+    expect drifts.all(drift => drift <= 0.05) == (cycle == motion.cycles)
+    earlier = latest
+  }
+}
+
+test "a chain follows its own bone, whatever other bones and chains there are" {
+  alone = rig_with(with_tail(hop, straight))
+  scarf =
+    `{"name": "scarf", "parent": "post", "at": [9, 9], "length": 50, "bends": [0], "fill": "red"}`
+  crowded = rig_with(
+    with_tail(hop, straight)
+      .replace(`"bones": [`, `"bones": [{"name": "post"}, `)
+      .replace(`"chains": [`, "\"chains\": [{scarf}, ")
+  )
+  expect settle(crowded, 1, 5) == settle(alone, 0, 5)
+}
+
+test "turning the whole scene doesn't change how a chain bends" {
+  turned = hop.replace("\{}", `{"angle": 90}`).replace(`"y": -60`, `"x": 60, "angle": 90`)
+  upright = rig_with(with_tail(hop, straight))
+  turned_poses = settle(rig_with(with_tail(turned, straight)), 0, 3).poses
+  for frame, pose in settle(upright, 0, 3).poses {
+    expect plain.drift(upright.scene.chains[0], pose, turned_poses[frame]) < 0.01
+  }
+}
+
+test "a limp chain that's blown back on itself stops 150 degrees from its rest" {
+  tail = `"length": 100, "bends": [10], "stiffness": 0, "wind": [-300, 100]`
+  still = rig_with(with_tail(hop.replace("-60", "0"), tail))
+  expect settle(still, 0, 40).poses.all(pose => pose[0].is_near(160.0, 0.01))
 }
 
 test "a loop that hasn't settled still has no jump at its seam" {

@@ -25,6 +25,24 @@ test "a pose that the artist gave the tail is kept to the last digit, and eased 
   }
 }
 
+test "a chain eases into her pose over 0.4 seconds, which is 9.6 frames" {
+  pose = `"frame": 12, "chains": {"tail": [120, 0, 0, 0]},`
+  still = hop.replace("-60", "0").replace(`"frame": 12,`, pose)
+  track = followed(with_tail(still, straight)).chains[0].track
+  frame = each(0..24)
+  expect (track.pose_at(frame)[0] < 179.99) == (3 <= frame <= 21)
+}
+
+test "with no tolerance, the keys are the simulation to a hundredth of a degree" {
+  var rig = rig_with(with_tail(hop, straight))
+  motions = add_motion(edit rig, Settings { max_cycles: 20, tolerance: 0.0 })
+  for frame, simulated in motions[0].poses {
+    for joint, bend in rig.chains[0].track.pose_at(frame) {
+      expect bend.is_near(simulated[joint], 0.00501)
+    }
+  }
+}
+
 test "a pose's pull crosses the seam, and stops at her next pose" {
   var artist = Track(8, :free, [0.0])
   artist.add(Key { frame: 0, pose: [32.0], source: :artist })

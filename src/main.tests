@@ -86,6 +86,15 @@ test "the tolerance decides how many keys are left" with scenarios {
   })
 }
 
+test "the default tolerance is 1% of the canvas's longer side" with scenarios {
+  with_tool(() => {
+    write_file("in.json", sample().replace(each(`400`, `300`), "900"))
+    by_default = run_command("follow in.json --svg out.svg")
+    expect by_default.stderr.contains("within 9 px")
+    expect by_default == run_command("follow in.json --svg out.svg --tolerance 9")
+  })
+}
+
 test "the table is printed or saved, and each part ends as it begins" with scenarios {
   with_tool(() => {
     printed = run_command("follow in.json --svg out.svg").stdout

@@ -24,6 +24,18 @@ test "a bone moves and turns with its parent" {
   expect head.angle == 105.0
 }
 
+test "a solid moves and turns with its own bone" {
+  rig = rig_with(`
+    "bones": [{"name": "post"},
+              {"name": "leg", "at": [100, 50], "solids": [{"at": [10, 0], "to": [30, 0], "radius": 4}]}],
+    "keys": [{"frame": 3, "bones": {"leg": {"angle": 90}}}]
+    `)
+  solids = rig.solids(rig.placements(3))
+  expect solids.size == 1 and solids[0].radius == 4.0
+  expect (solids[0].from - point(100.0, 60.0)).length() < 1e-9
+  expect (solids[0].to - point(100.0, 80.0)).length() < 1e-9
+}
+
 test "the simulation follows the body that's drawn, and the same curve between frames" {
   rig = rig_with(hop)
   frame = each(0..=24)
@@ -37,7 +49,8 @@ test "mistakes in the bones are named" {
     == "a: its parent a isn't a bone that's listed before it"
   expect problem_with(`"bones": [{"name": "a", "at": [1e9, 0]}]`).contains("bones[0].at[0]")
   expect problem_with(`"bones": [{"name": "a", "parnet": "b"}]`).contains("parnet")
-  expect problem_with(hop.replace("body", each(" ", "=1+1"))).contains("bones[0].name")
+  expect problem_with(hop.replace("body", each(" ", "=1+1", "+1", "-1", "@a", " =1")))
+    .contains("bones[0].name")
 }
 
 test "mistakes in the keys are named" {

@@ -16,7 +16,13 @@ fn Attribute.on(self, frame: Int) -> Text {
 }
 
 // A path, with the transforms of the groups around it, from the outermost in.
-pub data Figure { fill: Text, path: Attribute, transforms: List<Attribute> }
+pub data Figure {
+  fill: Text,
+  stroke: Text,
+  stroke_width: F64,
+  path: Attribute,
+  transforms: List<Attribute>,
+}
 
 pub fn figures(scene: Scene, svg: Str) -> List<Figure> {
   var found = List<Figure>(), groups = List<Attribute>()
@@ -31,6 +37,8 @@ pub fn figures(scene: Scene, svg: Str) -> List<Figure> {
         expect tag.attributes.size == 4
         found.push(Figure {
           fill: get(tag, "fill"),
+          stroke: get(tag, "stroke"),
+          stroke_width: number(get(tag, "stroke-width")),
           path: Attribute { still: get(tag, "d") },
           transforms: groups,
         })
@@ -94,6 +102,11 @@ pub fn Figure.spots(self, frame: Int) -> List<Spot> {
   @on_canvas(frame, numbers(@path.on(frame)).chunks(2).map(pair => Spot { x: pair[0], y: pair[1] }))
 }
 
+fn Figure.is_painted(self, fill: Color?, stroke: Color?, stroke_width: F64) -> Bool {
+  names = [fill, stroke].map(color => if color is some(chosen) { "{chosen}" } else { "none" })
+  @fill == names[0] and @stroke == names[1] and @stroke_width == stroke_width
+}
+
 type Drawn = shape(Bone, Shape) | silhouette(Chain) | tip(Chain, Color)
 
 // Lists what should be drawn, from the back to the front.
@@ -128,17 +141,18 @@ fn expect_drawn(scene: Scene, table: [Row], drawn: Drawn, figure: Figure, frame:
   match drawn {
     :shape(bone, shape) => {
       expect figure.path.on(frame) == shape.path
+      expect figure.is_painted(shape.fill, shape.stroke, shape.stroke_width)
       marks = [Spot { x: 0.0, y: 0.0 }, Spot { x: 500.0, y: 0.0 }]
       wanted = plain.on_canvas(scene, table, bone.name, frame, marks)
       expect plain.furthest_apart(figure.on_canvas(frame, marks), wanted) < rounding
     }
     :silhouette(chain) => {
-      expect figure.fill == "{chain.fill}"
+      expect figure.is_painted(chain.fill, chain.stroke, chain.stroke_width)
       wanted = around(plain.corners_on_canvas(scene, table, chain, frame))
       expect plain.furthest_apart(figure.spots(frame), wanted) < rounding
     }
     :tip(chain, color) => {
-      expect figure.fill == "{color}"
+      expect figure.is_painted(color, chain.stroke, chain.stroke_width)
       spots = figure.spots(frame)
       for corner in plain.corners_on_canvas(scene, table, chain, frame).last_items(2) {
         expect spots.any(spot => plain.apart(spot, corner) < rounding)
