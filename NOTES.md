@@ -17,7 +17,8 @@
 
 ## Other rules
 - Angles are taken as written, so a key of -170 is most of a turn away from one of 180.
-- A generated motion bends a joint at most 150 degrees from its rest. Her own keys may go further.
+- A generated key bends a joint at most 150 degrees from its rest. Her own keys may go further, and
+  generated ones may then go as far as hers do at that joint.
 - A chain eases into one of her poses over 0.4 seconds, or from her last pose if that's nearer.
 - A chain has settled when two cycles in a row differ by at most 0.05 pixels on every frame.
 - Chains don't collide with one another, and don't pull on the body.

@@ -1,6 +1,7 @@
 // Adds the trailing motion to a rig's chains, around the keys that the artist gave them.
 import ./cycles { Cycles, Motion }
 import ./rig { Rig, same_parts }
+import ./rope
 import ./scene { Amount, Chain }
 import ./thinning
 import ./track { Key, Track, ease }
@@ -120,7 +121,25 @@ fn steered(artist: Track, simulated: [List<F64>], reach: F64) -> List<List<F64>>
     }
   }
 
+  // A pull adds to the swing that's already there, so together they could overbend a joint.
+  for joint in 0..artist.rest.size {
+    (least, most) = bend_range(artist, joint)
+    for edit pose in poses { pose[joint] = pose[joint].clamp(least, most) }
+  }
+
   poses
+}
+
+// A joint may bend as far as the simulation lets it, or further if one of her own poses does.
+fn bend_range(artist: Track, joint: Int) -> (F64, F64) {
+  limit = rope.joint_limit.to_degrees()
+  var least = artist.rest[joint] - limit, most = artist.rest[joint] + limit
+  for key in artist.keys {
+    least = min(least, key.pose[joint])
+    most = max(most, key.pose[joint])
+  }
+
+  (least, most)
 }
 
 // Generated bends are whole hundredths of a degree, so that they're easy to read and to retype.

@@ -43,6 +43,16 @@ test "with no tolerance, the keys are the simulation to a hundredth of a degree"
   }
 }
 
+test "easing into her pose bends a joint no more than 150 degrees, unless she does" {
+  sign = each(-1.0, 1.0)
+  hers = each(100.0, 160.0)
+  pose = "\"frame\": 2, \"chains\": \{\"tail\": [{sign * hers}, 0]}}, \{\"frame\": 12,"
+  leap = hop.replace("-60", "{sign * 400.0}").replace(`"frame": 12,`, pose)
+  track =
+    followed(with_tail(leap, `"length": 60, "bends": [0, 0], "stiffness": 0.2`)).chains[0].track
+  expect track.keys.map(key => key.pose[0].abs()).max() == max(hers, 150.0)
+}
+
 test "a pose's pull crosses the seam, and stops at her next pose" {
   var artist = Track(8, :free, [0.0])
   artist.add(Key { frame: 0, pose: [32.0], source: :artist })

@@ -22,7 +22,7 @@ const joint_damping = 0.04
 
 // How far a joint can be forced from its rest, in radians. This keeps a limp chain from winding
 // round and round, which no loop could close.
-const joint_limit = pi * 5.0 / 6.0
+pub const joint_limit = pi * 5.0 / 6.0
 
 // Solids swell to their full size over this many seconds, so that a chain that was drawn inside one
 // is eased out and not flung.
