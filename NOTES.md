@@ -26,7 +26,7 @@
 - Sliding happens in the simulation. Thinning, her own poses and the blending of unsettled cycles
   may each move a chain into a solid afterward.
 - Generated bends are rounded to 0.01 degrees before thinning. Her numbers are never rounded in the
-  table, though the SVG's coordinates are, to 0.01 pixels.
+  table, though the SVG's are: coordinates to 0.01 pixels, and bones' angles to 0.0001 degrees.
 - The tolerance holds on whole frames. Between them, the SVG moves each point in a straight line.
 - `follow` always leaves a chain a key on frame 0. A part that has none there gets no closing row.
 - `play` takes every key from the table, hers included, and a part with no rows stays at rest.

@@ -65,18 +65,47 @@ cubic whose slope at a key is that of the parabola through the key and its two n
 slopes are also limited, so that it never overshoots your poses.
 
 ## What's proved, and what's tested
-Proved for every input, in runs that finish:
-- Once a scene has been parsed and accepted, each pose that you keyed is among its part's keys, on
-  its frame and with your numbers. Adding the motion and thinning it keep every one.
-- A part's curve gives exactly a key's pose on that key's frame, and exactly its opening pose on
-  the closing frame.
-- Thinning only removes generated keys, and changes none. Afterward, on every frame, a chain's
-  measured drift from its unthinned motion is within the tolerance.
+The proofs cover every input, in runs that finish. The numbers are those of the rules in NOTES.md.
 
-Only tested:
-- That the drift measures the outline's corners correctly, and that the command hands your tolerance
-  to the thinning.
-- Reading the scene, and that good scenes are accepted.
-- That the SVG and the table's text carry those poses, and that the table plays the same picture.
-- The physics and the sliding, a smooth seam, and that no further key could be removed.
-- That an output never overwrites an input.
+**1. Your keys are kept, and play as you posed them.**
+- Proved: once a scene has been parsed and accepted, each pose that you keyed is among its part's
+  keys, on its frame and with your numbers. Adding the motion changes no bone, keeps each of your
+  chain poses, and marks every key that it adds as generated.
+- Proved: on a key's frame, a part's curve gives exactly that pose, and a bone is placed on its
+  parent by exactly those numbers.
+- Only tested: parsing, that good scenes are accepted, that no key is made up as the scene is read,
+  the arithmetic that carries a bone with its parent, and that the table's text has your numbers.
+
+**2. The loop closes.**
+- Proved: each curve and each bone ends exactly as it opens. Each list of values that's animated in
+  the SVG has one for every frame, and its last is the same text as its first.
+- Only tested: the markup around those lists, the text of the table's closing rows, and that the
+  seam is smooth.
+
+**3. Thinning stays within the tolerance.**
+- Proved: thinning only removes generated keys, changes none, and leaves one on frame 0. On every
+  frame, each corner of a chain's outline ends up within `--tolerance` of where it is with a key on
+  every frame. Those keys are its own simulated motion, eased into your poses and rounded.
+- Only tested: working out the corners and the distance between two of them, that the drawing
+  between the corners drifts no further, the easing and the rounding, the default tolerance, and
+  that no further key could be removed.
+
+**4. The picture plays the table.**
+- Proved: `follow` makes the picture and the table from the same keys. If `play` accepts a table,
+  each row that isn't blank is a key of the part that it names, with that row's frame and numbers,
+  and no part has any other key.
+- Only tested: writing the table, that good tables are accepted, the curve between keys, and that
+  the SVG draws each part where its keys put it.
+
+**5. Your files aren't overwritten.**
+- Proved: before a file is saved, the system has said that it's none of the files that were read.
+  The tool changes files in no other way.
+- Only tested: that this sees through links, and that the table doesn't replace the picture.
+- Not checked: where your shell sends a table that's printed, as with `>> scene.json`.
+
+The physics, the sliding, the 150-degree limit and the settling are only tested. The range of each
+number in a scene or a table is checked as it's read.
+
+The tests of rules 1 to 4 run the command on generated scenes, and read its SVG back. They judge it
+by src/plain.tests, a second version of the curves, bones and outlines that shares no code with the
+tool's. No test plays the picture in a real browser.

@@ -211,7 +211,7 @@ pub proof fn bones_close(rig: Rig, closing: [Placement], opening: [Placement], c
 
   if count > 0 {
     bones_close(rig, closing, opening, count - 1)
-    track.loop_closes(rig.bones[count - 1].track)
+    track.loop_closes(rig.bones[count - 1].track)  // Its parent closes, and so does its own pose.
   }
 }
 
