@@ -133,3 +133,18 @@ test "a chain that's rooted inside a solid finds its way out, and settles" {
   expect settle(rig, 0, 40).has_settled()
   expect least_clearance(rig, from_joint: 2).is_near(4.0, 0.3)
 }
+
+// Returns how far a chain gets from its opening pose, in pixels.
+fn sway(chain: Chain, motion: Motion) -> F64 {
+  motion.poses.map(pose => plain.drift(chain, motion.poses[0], pose)).max() else 0.0
+}
+
+// A body that never moves, with this solid and a tail that has these fields.
+fn standing(solid: Str, tail: Str) -> Text {
+  with_tail("\"bones\": [\{\"name\": \"body\", \"solids\": [{solid}]}]", tail)
+}
+
+test "a tail that leans on the solid that it's rooted in comes to rest" {
+  rig = rig_with(standing(`{"at": [15, 15], "radius": 30}`, `"length": 120, "bends": [0, 0, 0, 0]`))
+  expect sway(rig.scene.chains[0], settle(rig, 0, 40)) < 0.5
+}
