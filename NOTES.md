@@ -7,6 +7,9 @@
 - **What does the tolerance measure?** Here it is pixels on the canvas, between the outline of a
   chain as its remaining keys play it and its outline with a key on every frame.
 - **May she key a tail herself?** Here she may. The motion is eased into her pose and out again.
+- **What if a chain is drawn right across a capsule's axis?** Here it stays across, and may be pinned
+  inside the solid or tremble there. It could be refused, or swept off the nearer end, though that
+  can wrench a tail that's rooted deep in the body backward.
 
 ## Rules that must always hold
 1. My own keyframes are never changed, moved or dropped, and each plays exactly as I posed it.

@@ -148,3 +148,54 @@ test "a tail that leans on the solid that it's rooted in comes to rest" {
   rig = rig_with(standing(`{"at": [15, 15], "radius": 30}`, `"length": 120, "bends": [0, 0, 0, 0]`))
   expect sway(rig.scene.chains[0], settle(rig, 0, 40)) < 0.5
 }
+
+type Across = Int where -80 <= it <= 80
+type Aside = Int where 1 <= it <= 50
+type Radius = Int where 5 <= it <= 50
+type Joints = Int where 1 <= it <= 8
+type Tenths = Int where 2 <= it <= 10
+type Width = Int where 0 <= it <= 40
+
+// A straight tail and a solid that may overlap it, root and all. The solid's axis stays on one
+// side, since a chain that's drawn across an axis is an open question in NOTES.md.
+data Leaning {
+  at: (Across, Aside),
+  to: (Across, Aside)?,
+  radius: Radius,
+  is_above: Bool,
+  joints: Joints,
+  length: u8,
+  stiffness: Tenths,
+  widths: [Width; 3],
+  is_heavy: Bool,
+}
+
+fn Leaning.fields(self) -> Text {
+  ends = [@at, @to else @at].map(end => "[{end.0}, {if @is_above { -end.1 } else { end.1 }}]")
+  standing(
+    "\{\"at\": {ends[0]}, \"to\": {ends[1]}, \"radius\": {@radius}}",
+    """
+      "length": {Int(@length) + 40}, "bends": {List.filled(@joints, 0)}, "widths": {@widths[..]},
+      "stiffness": {F64(@stiffness) / 10.0}, "gravity": {if @is_heavy { 900 } else { 0 }}
+      """,
+  )
+}
+
+test "on a body that's standing still, a chain comes to rest wherever a solid is" (
+  leaning: Leaning,
+) {
+  set_time_limit(120s)
+  rig = rig_with(leaning.fields())
+  chain = rig.scene.chains[0]
+  motion = settle(rig, 0, 40)
+  expect motion.has_settled() and sway(chain, motion) < 0.5
+
+  // Each joint is outside the solid, or else on its way out.
+  solid = rig.solids(rig.placements(0))[0]
+  distances = outline.ribs(chain, motion.poses[0])
+    .map(rib => (rib.center() - solid.nearest_on_axis(rib.center())).length())
+  for joint, distance in distances {
+    heading_out = distances[0] + chain.length * F64(joint) / F64(leaning.joints) / 2.0
+    expect distance > min(solid.radius, heading_out) - 1.0
+  }
+}
