@@ -25,7 +25,8 @@
 - A chain eases into one of her poses over 0.4 seconds, or from her last pose if that's nearer.
 - A chain has settled when two cycles in a row differ by at most 0.05 pixels on every frame.
 - Chains don't collide with one another, and don't pull on the body.
-- A chain that's rooted inside a solid may stay inside it near the root, as long as it's heading out.
+- A chain that's rooted inside a solid may stay inside it near the root, as long as it's heading out:
+  each joint that's inside is further from the axis than the root, by half its way along the chain.
 - Sliding happens in the simulation. Thinning, her own poses and the blending of unsettled cycles
   may each move a chain into a solid afterward.
 - Generated bends are rounded to 0.01 degrees before thinning. Her numbers are never rounded in the

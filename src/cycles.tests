@@ -187,7 +187,7 @@ test "on a body that's standing still, a chain comes to rest wherever a solid is
   set_time_limit(120s)
   rig = rig_with(leaning.fields())
   chain = rig.scene.chains[0]
-  motion = settle(rig, 0, 40)
+  motion = settle(rig, 0, 600)
   expect motion.has_settled() and sway(chain, motion) < 0.5
 
   // Each joint is outside the solid, or else on its way out.
@@ -198,4 +198,10 @@ test "on a body that's standing still, a chain comes to rest wherever a solid is
     heading_out = distances[0] + chain.length * F64(joint) / F64(leaning.joints) / 2.0
     expect distance > min(solid.radius, heading_out) - 1.0
   }
+}
+
+test "a chain that's balanced almost upright hasn't settled until it has toppled" {
+  tail = `"length": 220, "bends": [0, 0, 0], "widths": [0], "stiffness": 0.2, "gravity": 900`
+  rig = rig_with(standing(`{"at": [14, 10], "radius": 38}`, tail))
+  expect not settle(rig, 0, 40).has_settled() and settle(rig, 0, 600).has_settled()
 }

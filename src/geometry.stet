@@ -21,7 +21,7 @@ pub fn Placement.then(self, child: Placement) -> Placement {
 }
 
 // Returns how far along a line, from 0 to 1, its nearest point to `target` is.
-pub fn nearest_share(from: Point, to: Point, target: Point) -> F64 {
+fn nearest_share(from: Point, to: Point, target: Point) -> F64 {
   along = to - from
   if along.length_squared() == 0.0 { return 0.0 }
   ((target - from).dot(along) / along.length_squared()).clamp(0.0, 1.0)
@@ -36,4 +36,28 @@ pub fn Capsule.nearest_on_axis(self, target: Point) -> Point {
 
 pub fn Capsule.mix(self, other: Capsule, share: F64) -> Capsule {
   Capsule { from: @from.mix(other.from, share), to: @to.mix(other.to, share), radius: @radius }
+}
+
+// Like a capsule, but its radius changes evenly from one end to the other.
+pub data Taper { from: Point, to: Point, from_radius: F64, to_radius: F64 }
+
+pub fn Taper.radius_at(self, share: F64) -> F64 {
+  @from_radius + (@to_radius - @from_radius) * share
+}
+
+// Returns how far along it, from 0 to 1, `target` is deepest inside, or else nearest to being so.
+// That's toward the wider end from the point opposite `target`, since the sides slope.
+pub fn Taper.deepest_share(self, target: Point) -> F64 {
+  along = @to - @from
+  widening = @to_radius - @from_radius
+  side_squared = along.length_squared() - widening * widening
+
+  // It has no sides if the wider end's circle holds all the rest.
+  if side_squared <= 0.0 {
+    return if widening > 0.0 { 1.0 } else { 0.0 }
+  }
+
+  offset = target - @from
+  shift = along.cross(offset).abs() * widening / side_squared.sqrt()
+  ((offset.dot(along) + shift) / along.length_squared()).clamp(0.0, 1.0)
 }

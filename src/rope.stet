@@ -3,7 +3,7 @@
 // stays stable however roughly the body moves.
 import math { pi, tau }
 import ./banded
-import ./geometry { Capsule, Placement, Point, direction, nearest_share, point }
+import ./geometry { Capsule, Placement, Point, Taper, direction, point }
 import ./outline { link_length, width_at }
 import ./scene { Chain, to_point }
 
@@ -191,30 +191,36 @@ fn Rope.keep_length(edit self, at: Int) {
   @beads[at + 2].at -= excess
 }
 
-// Pushes the chain out of a solid, with no friction. A link comes nearest to a capsule either at
-// one of its own ends or opposite one of the capsule's, so those are the places to try.
+// Pushes the chain out of a solid, with no friction. A link is deepest in a capsule either at one
+// of its own ends or where it's deepest in one of the capsule's, so those are the places to try.
+// Any others would let an overlap grow unseen, and then fling the chain as they came upon it.
 fn Rope.slide_around(edit self, solid: Capsule) {
   root_distance = (@beads[1].at - solid.nearest_on_axis(@beads[1].at)).length()
   for at in 0..@joints.size {
-    inner = @beads[at + 1].at
-    outer = @beads[at + 2].at
-    for share in [
-      nearest_share(inner, outer, solid.from),
-      nearest_share(inner, outer, solid.to),
-      1.0,
-    ] {
+    link = Taper {
+      from: @beads[at + 1].at,
+      to: @beads[at + 2].at,
+      from_radius: @clearance(at, solid, root_distance),
+      to_radius: @clearance(at + 1, solid, root_distance),
+    }
+
+    for share in [link.deepest_share(solid.from), link.deepest_share(solid.to), 1.0] {
       // The inner end belongs to the link before, or else it's the root, which can't be pushed.
-      if share > 1e-6 { @push_out(at, share, solid, root_distance) }
+      if share > 1e-6 { @push_out(at, share, solid, link.radius_at(share)) }
     }
   }
 }
 
-// Moves the point that's `share` of the way along a link clear of a solid. A tail is usually rooted
-// inside the body, so near the root it only has to be heading out, at 30 degrees or more.
-fn Rope.push_out(edit self, at: Int, share: F64, solid: Capsule, root_distance: F64) {
-  half_width = @half_widths[at] + (@half_widths[at + 1] - @half_widths[at]) * share
-  heading_out = root_distance + (F64(at) + share) * @link / 2.0
-  clearance = min(solid.radius + half_width, heading_out) * min(@age / swelling_seconds, 1.0)
+// How far a joint, or the tip, has to be from a solid's axis. A tail is usually rooted inside the
+// body, so near the root it only has to be heading out, by half its distance along the chain.
+fn Rope.clearance(self, at: Int, solid: Capsule, root_distance: F64) -> F64 {
+  heading_out = root_distance + F64(at) * @link / 2.0
+  min(solid.radius + @half_widths[at], heading_out) * min(@age / swelling_seconds, 1.0)
+}
+
+// Moves the point that's `share` of the way along a link to at least `clearance` from a solid's
+// axis.
+fn Rope.push_out(edit self, at: Int, share: F64, solid: Capsule, clearance: F64) {
   contact = @beads[at + 1].at.mix(@beads[at + 2].at, share)
   away = contact - solid.nearest_on_axis(contact)
   if away.length_squared() >= clearance * clearance { return }
