@@ -103,7 +103,7 @@ fn draped(solid: Str, rope_fields: Str = `"slides": true`) -> Rig {
 fn least_clearance(rig: Rig, from_joint: Int = 0) -> F64 {
   solid: Capsule = rig.solids([geometry.Placement {}])[0]
   var least = F64.infinity()
-  for pose in settle(rig, 0, 10).poses {
+  for pose in settle(rig, 0, 40).poses {
     ribs = outline.ribs(rig.scene.chains[0], pose)
     for joint in from_joint..pose.size {
       for tenth in 0..=10 {
@@ -204,4 +204,14 @@ test "a chain that's balanced almost upright hasn't settled until it has toppled
   tail = `"length": 220, "bends": [0, 0, 0], "widths": [0], "stiffness": 0.2, "gravity": 900`
   rig = rig_with(standing(`{"at": [14, 10], "radius": 38}`, tail))
   expect not settle(rig, 0, 40).has_settled() and settle(rig, 0, 600).has_settled()
+}
+
+test "a chain is moved out of a solid even in a loop of two frames" {
+  fields = standing(`{"at": [80, 28], "radius": 35}`, `"length": 120, "bends": [0, 0, 0, 0, 0, 0]`)
+  expect least_clearance(looped(fields, 2, 24)).is_near(4.0, 0.3)
+}
+
+fn looped(fields: Str, frames: Int, fps: Int) -> Rig {
+  timing = "\"frames\": {frames}, \"fps\": {fps}"
+  Rig(scene.parse(samples.scene_with(fields).replace(`"frames": 24`, timing)))
 }
