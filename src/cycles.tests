@@ -215,3 +215,24 @@ fn looped(fields: Str, frames: Int, fps: Int) -> Rig {
   timing = "\"frames\": {frames}, \"fps\": {fps}"
   Rig(scene.parse(samples.scene_with(fields).replace(`"frames": 24`, timing)))
 }
+
+type Frames = Int where 1 <= it <= 12
+type Rate = Int where 12 <= it <= 120
+
+test "a still body's chain settles in the same pose, however short the loop" (
+  frames: Frames,
+  fps: Rate,
+  stiffness: Tenths,
+  gravity: u8,
+  has_solid: Bool,
+) {
+  set_time_limit(120s)
+  fields = standing(
+    if has_solid { `{"at": [-80, 28], "radius": 35}` } else { "" },
+    "\"stiffness\": {F64(stiffness) / 10.0}, \"gravity\": {gravity}, {straight}",
+  )
+  long = looped(fields, 48, 24)
+  motion = settle(looped(fields, frames, fps), 0, 10_000)
+  expect motion.has_settled()
+  expect plain.drift(long.scene.chains[0], settle(long, 0, 40).poses[0], motion.poses[0]) < 0.5
+}
