@@ -23,7 +23,8 @@
 - A generated key bends a joint at most 150 degrees from its rest. Her own keys may go further, and
   generated ones may then go as far as hers do at that joint.
 - A chain eases into one of her poses over 0.4 seconds, or from her last pose if that's nearer.
-- A chain has settled when two cycles in a row differ by at most 0.05 pixels on every frame.
+- A chain has settled when it has repeated a cycle, to within 0.05 pixels on every frame, for at
+  least half a second. So a loop of a few frames may need more `--cycles`.
 - Chains don't collide with one another, and don't pull on the body.
 - A chain that's rooted inside a solid may stay inside it near the root, as long as it's heading out:
   each joint that's inside is further from the axis than the root, by half its way along the chain.

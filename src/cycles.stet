@@ -11,6 +11,10 @@ pub type Cycles = Int where it >= 2
 // Two cycles count as the same if no frame differs by more pixels than this.
 const settled_drift = 0.05
 
+// A cycle has to be repeated for this long. In less, a chain may only seem still, at the turn of a
+// swing or before the solids have swollen.
+const settled_seconds = 0.5
+
 // The body's curves are sampled once for this many steps of the rope, which is about every 4 ms.
 const steps_per_hold = 6
 
@@ -18,9 +22,8 @@ pub data Motion {
   poses: List<List<F64>>,  // One for each frame, from 0 to just before the loop's length.
   cycles: Int,
   unsettled: F64,  // How many pixels the last cycle differed from the one before.
+  has_settled: Bool,
 }
-
-pub fn Motion.has_settled(self) -> Bool { @unsettled <= settled_drift }
 
 // Returns the looping motion of the rig's chain at this position.
 pub fn settle(rig: Rig, at: Int, max_cycles: Cycles) -> Motion {
@@ -29,12 +32,21 @@ pub fn settle(rig: Rig, at: Int, max_cycles: Cycles) -> Motion {
   chain = rig.scene.chains[at]
   var simulated = Rope(chain, rig.placements_at_time(0.0)[rig.chains[at].carrier()])
   var earlier = run_cycle(edit simulated, rig, at), cycles = 1
+  var pattern = earlier, repeats = 0  // A cycle, and how many in a row have matched it.
   loop {
     latest = run_cycle(edit simulated, rig, at)
     cycles += 1
-    unsettled = largest_drift(chain, earlier, latest)
-    if unsettled <= settled_drift or cycles == max_cycles {
-      return Motion { poses: close_loop(earlier, latest), cycles, unsettled }
+    if largest_drift(chain, pattern, latest) <= settled_drift {
+      repeats += 1
+    } else {
+      pattern = latest
+      repeats = 0
+    }
+
+    has_settled = F64(repeats) * F64(rig.scene.frames) >= settled_seconds * rig.scene.fps
+    if has_settled or cycles == max_cycles {
+      unsettled = largest_drift(chain, earlier, latest)
+      return Motion { poses: close_loop(earlier, latest), cycles, unsettled, has_settled }
     }
 
     earlier = latest

@@ -10,7 +10,7 @@ fn tip_heights(rig: Rig, motion: Motion) -> List<F64> {
 test "a tail settles into a loop that peaks after the body does" {
   rig = rig_with(with_tail(hop, straight))
   motion = settle(rig, 0, 50)
-  expect motion.has_settled() and 2 < motion.cycles < 10
+  expect motion.has_settled and 2 < motion.cycles < 10
   heights = tip_heights(rig, motion)
   expect heights.size == 24
   expect heights.find_max_by(height => height) is some(peak) and 12 < peak < 18
@@ -130,7 +130,7 @@ expect least_clearance(draped(`{"at": [5, 60], "radius": 30}`, `"slides": false`
 
 test "a chain that's rooted inside a solid finds its way out, and settles" {
   rig = draped(`{"at": [0, 0], "to": [0, 50], "radius": 15}`)
-  expect settle(rig, 0, 40).has_settled()
+  expect settle(rig, 0, 40).has_settled
   expect least_clearance(rig, from_joint: 2).is_near(4.0, 0.3)
 }
 
@@ -188,7 +188,7 @@ test "on a body that's standing still, a chain comes to rest wherever a solid is
   rig = rig_with(leaning.fields())
   chain = rig.scene.chains[0]
   motion = settle(rig, 0, 600)
-  expect motion.has_settled() and sway(chain, motion) < 0.5
+  expect motion.has_settled and sway(chain, motion) < 0.5
 
   // Each joint is outside the solid, or else on its way out.
   solid = rig.solids(rig.placements(0))[0]
@@ -203,7 +203,7 @@ test "on a body that's standing still, a chain comes to rest wherever a solid is
 test "a chain that's balanced almost upright hasn't settled until it has toppled" {
   tail = `"length": 220, "bends": [0, 0, 0], "widths": [0], "stiffness": 0.2, "gravity": 900`
   rig = rig_with(standing(`{"at": [14, 10], "radius": 38}`, tail))
-  expect not settle(rig, 0, 40).has_settled() and settle(rig, 0, 600).has_settled()
+  expect not settle(rig, 0, 40).has_settled and settle(rig, 0, 600).has_settled
 }
 
 test "a chain is moved out of a solid even in a loop of two frames" {
@@ -233,6 +233,6 @@ test "a still body's chain settles in the same pose, however short the loop" (
   )
   long = looped(fields, 48, 24)
   motion = settle(looped(fields, frames, fps), 0, 10_000)
-  expect motion.has_settled()
+  expect motion.has_settled
   expect plain.drift(long.scene.chains[0], settle(long, 0, 40).poses[0], motion.poses[0]) < 0.5
 }

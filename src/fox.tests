@@ -13,7 +13,7 @@ const fox: [u8] = embed "../examples/fox.json"
 fn followed(tolerance: scene.Amount) -> Rig {
   var rig = Rig(scene.parse(fox))
   motions = follow.add_motion(edit rig, follow.Settings { max_cycles: 40, tolerance })
-  expect motions.all(motion => motion.has_settled())
+  expect motions.all(motion => motion.has_settled)
   rig
 }
 

@@ -79,7 +79,7 @@ fn run_play(scene_file: cli.File, table_file: cli.File, options: Play) {
 }
 
 fn summary(chain: Part, motion: Motion) -> Text {
-  settling = if motion.has_settled() {
+  settling = if motion.has_settled {
     "settled in {motion.cycles} cycles"
   } else {
     "hadn't settled after {motion.cycles} cycles, so {motion.unsettled.to_fixed(2)} px was blended away"
