@@ -236,3 +236,33 @@ test "a still body's chain settles in the same pose, however short the loop" (
   expect motion.has_settled
   expect plain.drift(long.scene.chains[0], settle(long, 0, 40).poses[0], motion.poses[0]) < 0.5
 }
+
+// A body that leaps to this pose by this frame, and comes back by the end of the loop.
+fn leap(frame: Int, x: Int, y: Int, angle: Int) -> Text {
+  hop.replace(`"y": -60`, "\"x\": {x}, \"y\": {y}, \"angle\": {angle}").replace("12,", "{frame},")
+}
+
+// Returns the most that a joint's bend differs from the next one's, on any frame. The first joint
+// is left out, since it also sets the chain's direction.
+fn sharpest_kink(motion: Motion) -> F64 {
+  var sharpest = 0.0
+  for pose in motion.poses {
+    for joint in 2..pose.size {
+      sharpest = max(sharpest, (pose[joint] - pose[joint - 1]).abs())
+    }
+  }
+
+  sharpest
+}
+
+test "an ear of many joints doesn't crumple as the body jumps" {
+  ear = "\"length\": 68, \"bends\": [-108{", 0".repeat(23)}]"
+  expect sharpest_kink(settle(rig_with(with_tail(leap(5, 0, -60, 0), ear)), 0, 40)) < 15.0
+}
+
+test "a scarf of many joints stays out of the solid that it's dragged over" {
+  set_time_limit(120s)
+  body = hop.replace(`"shapes"`, `"solids": [{"at": [50, 50], "radius": 35}], "shapes"`)
+  scarf = "\"length\": 200, \"bends\": {List.filled(96, 0)}, \"stiffness\": 0.2, \"gravity\": 900"
+  expect least_clearance(rig_with(with_tail(body, scarf))).is_near(4.0, 0.3)
+}
