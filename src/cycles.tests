@@ -266,3 +266,25 @@ test "a scarf of many joints stays out of the solid that it's dragged over" {
   scarf = "\"length\": 200, \"bends\": {List.filled(96, 0)}, \"stiffness\": 0.2, \"gravity\": 900"
   expect least_clearance(rig_with(with_tail(body, scarf))).is_near(4.0, 0.3)
 }
+
+type ManyJoints = Int where 16 <= it <= 48
+type Reach = Int where 60 <= it <= 250
+type Springy = Int where 4 <= it <= 10  // In tenths. A limper chain may really fold.
+type Takeoff = Int where 3 <= it <= 12
+type Shift = Int where -60 <= it <= 60
+type Turn = Int where -30 <= it <= 30
+
+test "a springy chain bends in a smooth curve, however finely it's jointed" (
+  joints: ManyJoints,
+  length: Reach,
+  stiffness: Springy,
+  frame: Takeoff,
+  to: (Shift, Shift, Turn),
+) {
+  set_time_limit(120s)
+  tail = """
+    "length": {length}, "bends": {List.filled(joints, 0)}, "stiffness": {F64(stiffness) / 10.0}
+    """
+  rig = rig_with(with_tail(leap(frame, to.0, to.1, to.2), tail))
+  expect sharpest_kink(settle(rig, 0, 2)) < 15.0
+}
