@@ -15,7 +15,7 @@ const settled_drift = 0.05
 // swing or before the solids have swollen.
 const settled_seconds = 0.5
 
-// The body's curves are sampled once for this many steps of the rope, which is about every 4 ms.
+// The body's curves are sampled once for this many steps of the rope: about every 4 ms, or sooner.
 const steps_per_hold = 6
 
 pub data Motion {
@@ -57,7 +57,8 @@ pub fn settle(rig: Rig, at: Int, max_cycles: Cycles) -> Motion {
 fn run_cycle(edit simulated: Rope, rig: Rig, at: Int) -> List<List<F64>> {
   claim result.size == rig.scene.frames
 
-  holds_per_frame = (rope.steps_per_second / F64(steps_per_hold) / rig.scene.fps).ceil().to_int()
+  steps_per_frame = rope.steps_per_second(rig.scene.chains[at]) / rig.scene.fps
+  holds_per_frame = (steps_per_frame / F64(steps_per_hold)).ceil().to_int()
     else panic("the frame rate is at least 0.01")
   seconds = 1.0 / (rig.scene.fps * F64(holds_per_frame * steps_per_hold))
   var poses = List<List<F64>>(), from = hold_at(rig, at, 0.0)

@@ -86,10 +86,18 @@ test "the most violent scenes still give poses within the joints' limits" {
     .replace("12,", "1,")
     .replace(`"shapes"`, `"solids": [{"at": [60, 0], "radius": 30}], "shapes"`)
   air = each(`"drag": 0`, `"drag": 1e6, "wind": [1e6, 0], "gravity": -1e6`)
+  bends = List.filled(each(3, 12), 0)
   tail =
-    "{air}, \"length\": {each(0.01, 120.0, 1e6)}, \"stiffness\": {each(0, 1)}, \"bends\": [0, 0, 0]"
+    "{air}, \"length\": {each(0.01, 120.0, 1e6)}, \"stiffness\": {each(0, 1)}, \"bends\": {bends}"
   motion = settle(rig_with(with_tail(body, tail)), 0, 2)
   expect motion.poses.all(pose => pose.all(bend => bend.abs() < 150.001))
+}
+
+test "a tiny, bent chain that's hurled across the canvas still has poses" {
+  body = hop.replace(`"y": -60`, `"x": 69000, "y": -220, "angle": 10`)
+  tail = `"length": 0.06, "bends": [180, 114], "stiffness": 1`
+  motion = settle(rig_with(with_tail(body, tail)), 0, 3)
+  expect motion.poses.all(pose => (pose[0] - 180.0).abs() < 150.001)
 }
 
 // A limp rope that hangs from the hopping body, over a solid.

@@ -1,14 +1,13 @@
 // The physics of one chain: beads on rigid links, with a damped spring at each joint. Each step
-// moves the beads freely and then corrects them, by extended position-based dynamics (XPBD), which
-// stays stable however roughly the body moves.
+// moves the beads freely and then corrects them, by extended position-based dynamics (XPBD).
 import math { pi, tau }
 import ./banded
 import ./geometry { Capsule, Placement, Point, Taper, direction, point }
 import ./outline { link_length, width_at }
 import ./scene { Chain, to_point }
 
-// A step should last no longer than one over this.
-pub const steps_per_second = 1440.0
+// A step should last no longer than one over this. A chain of many joints needs shorter steps.
+pub fn steps_per_second(chain: Chain) -> F64 { max(1440.0, 90.0 * F64(chain.bends.size)) }
 
 // How fast a chain sways at a stiffness of 0 and of 1, in hertz.
 const limpest_sway = 0.01
@@ -99,11 +98,12 @@ pub fn Rope.step(edit self, seconds: F64, from: Hold, to: Hold, progress: F64) {
     bead.at += pushed * (seconds / (1.0 + @drag * seconds))
   }
 
+  // The lengths come first, since restoring them sharpens any kink in a chain that's being pushed.
+  // If they came after the springs, the damping would keep that kink, and it would grow.
+  @keep_lengths()
   @spring_back(seconds)
-  for at in 0..@joints.size {
-    @keep_within_limit(at)
-    @keep_length(at)
-  }
+  for at in 0..@joints.size { @keep_within_limit(at) }
+  @rein_in()
 
   @age += seconds
   for at, solid in from.solids { @slide_around(solid.mix(to.solids[at], progress)) }
@@ -183,12 +183,40 @@ fn Rope.keep_within_limit(edit self, at: Int) {
   @bend(at, leverage, (joint_limit.copysign(strain) - strain) / leverage.give())
 }
 
-// Restores the length of the link that follows a joint.
-fn Rope.keep_length(edit self, at: Int) {
-  along = @beads[at + 2].at - @beads[at + 1].at
-  excess = (along - along.normalize_or_zero() * @link) / (mobility(at + 1) + 1.0)
-  @beads[at + 1].at += excess * mobility(at + 1)
-  @beads[at + 2].at -= excess
+// The link that follows each joint, from its inner end to its outer.
+fn Rope.links(self) -> List<Point> {
+  List.filled_by(@joints.size, at => @beads[at + 2].at - @beads[at + 1].at)
+}
+
+// Restores the links' lengths, which are also solved together. Taken one at a time, they'd let a
+// chain of many joints stretch, and it wouldn't be where its bends say that it is.
+fn Rope.keep_lengths(edit self) {
+  links = @links()
+  headings = links.map(link => link.normalize_or_zero())
+  var rows = List.filled_by(links.size, at => banded.Row {
+    diagonal: mobility(at + 1) + 1.0,
+    next: headings.get(at + 1).map(next => -headings[at].dot(next)) else 0.0,
+    after_next: 0.0,
+    value: links[at].length() - @link,
+  })
+
+  banded.solve(edit rows)
+  for at, row in rows {
+    pull = headings[at] * row.value
+    @beads[at + 1].at += pull * mobility(at + 1)
+    @beads[at + 2].at -= pull
+  }
+}
+
+// A violent jolt can stretch the links further with each step, until the numbers overflow. So once
+// one is twice its length, they're all laid end to end from the root, with the same headings. That
+// loses the pull of each link on the one before, so it mustn't be done to ordinary motion.
+fn Rope.rein_in(edit self) {
+  links = @links()
+  if links.all(link => link.length() <= 2.0 * @link) { return }
+  for at, link in links {
+    @beads[at + 2].at = @beads[at + 1].at + link.normalize_or_zero() * @link
+  }
 }
 
 // Pushes the chain out of a solid, with no friction. A link is deepest in a capsule either at one

@@ -6,7 +6,7 @@ fn pose_after(fields: Str, end: Placement, seconds: F64) -> List<F64> {
   var rope = Rope(chain, Placement {})
   from = Hold(chain, Placement {})
   to = Hold(chain, end)
-  rate = steps_per_second
+  rate = steps_per_second(chain)
   for step in 1..=(seconds * rate).to_int_clamped() {
     rope.step(1.0 / rate, from, to, min(F64(step) / rate * 10.0, 1.0))
   }
