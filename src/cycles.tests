@@ -296,3 +296,16 @@ test "a springy chain bends in a smooth curve, however finely it's jointed" (
   rig = rig_with(with_tail(leap(frame, to.0, to.1, to.2), tail))
   expect sharpest_kink(settle(rig, 0, 2)) < 15.0
 }
+
+test "a stiff tail is bent aside by a solid, and isn't dented where it touches" {
+  tail = "\"length\": 120, \"bends\": {List.filled(16, 0)}, \"stiffness\": 1"
+  rig = rig_with(standing(`{"at": [80, 28], "radius": 35}`, tail))
+  expect sharpest_kink(settle(rig, 0, 40)) < 2.0
+}
+
+test "a stiff tail rests against a solid in the same pose at 24 and 106 frames a second" {
+  fields = standing(`{"at": [-80, 28], "radius": 35}`, `"stiffness": 1, ` + straight)
+  slow = looped(fields, 48, 24)
+  fast = settle(looped(fields, 1, 106), 0, 10_000)
+  expect plain.drift(slow.scene.chains[0], settle(slow, 0, 40).poses[0], fast.poses[0]) < 0.5
+}
