@@ -309,3 +309,24 @@ test "a stiff tail rests against a solid in the same pose at 24 and 106 frames a
   fast = settle(looped(fields, 1, 106), 0, 10_000)
   expect plain.drift(slow.scene.chains[0], settle(slow, 0, 40).poses[0], fast.poses[0]) < 0.5
 }
+
+type Overlap = Int where 1 <= it <= 15
+type Stiff = Int where 5 <= it <= 10  // In tenths.
+type SomeJoints = Int where 4 <= it <= 16
+
+// With no gravity or wind, the springs only balance the solid's push, so scaling them all alike
+// changes nothing.
+test "a weightless chain that's pressed by a solid takes one shape, however stiff it is" (
+  joints: SomeJoints,
+  stiffness: Stiff,
+  overlap: Overlap,
+  fps: Rate,
+) {
+  set_time_limit(120s)
+  solid = "\{\"at\": [80, {39 - overlap}], \"radius\": 35}"
+  tail = "\"length\": 120, \"bends\": {List.filled(joints, 0)}, \"stiffness\": "
+  soft = rig_with(standing(solid, tail + "0.4"))
+  stiff = looped(standing(solid, tail + "{F64(stiffness) / 10.0}"), fps, fps)
+  shapes = [soft, stiff].map(rig => settle(rig, 0, 40).poses[0])
+  expect plain.drift(soft.scene.chains[0], shapes[0], shapes[1]) < 0.5
+}
