@@ -8,7 +8,7 @@ Build it with `stet build`, and try the nine-tailed fox:
 
     tmp/main follow examples/fox.json --svg tmp/fox.svg --table tmp/fox.csv
 
-Each tail comes out with 8 to 11 keys for its 40 frames. Change, add or delete rows in the table,
+Each tail comes out with about 10 keys for its 40 frames. Change, add or delete rows in the table,
 and then draw it again, with no simulation:
 
     tmp/main play examples/fox.json tmp/fox.csv --svg tmp/fox.svg

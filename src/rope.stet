@@ -6,8 +6,11 @@ import ./geometry { Capsule, Placement, Point, Taper, direction, point }
 import ./outline { link_length, width_at }
 import ./scene { Chain, to_point }
 
-// A step should last no longer than one over this. A chain of many joints needs shorter steps.
-pub fn steps_per_second(chain: Chain) -> F64 { max(1440.0, 90.0 * F64(chain.bends.size)) }
+// A step lasts no longer than one over this. Many joints and stiff springs need shorter steps.
+pub fn steps_per_second(chain: Chain) -> F64 {
+  per_joint = max(90.0, 500.0 * chain.stiffness.powi(2))
+  max(1440.0, per_joint * F64(chain.bends.size))
+}
 
 // How fast a chain sways at a stiffness of 0 and of 1, in hertz.
 const limpest_sway = 0.01
@@ -18,6 +21,11 @@ const tip_softness = 0.08
 
 // A joint's damping divided by its spring, in seconds. It quiets jitter, and leaves slow waves.
 const joint_damping = 0.04
+
+// After the springs have acted, the lengths and the solids nudge single beads. The damping holds on
+// to this share of that. With all of it, the nudges would add up to a dent or a zigzag, and with
+// none, a stiff chain would chatter against a solid. It was chosen by trial.
+const kept_nudge = 0.1
 
 // How far a joint can be forced from its rest, in radians. This keeps a limp chain from winding
 // round and round, which no loop could close.
@@ -41,8 +49,13 @@ pub fn Hold.new(chain: Chain, carrier: Placement, take solids: List<Capsule> = [
 
 type Bead { at: Point, velocity: Point = point(0.0, 0.0), was_at: Point }
 
-// `rest` and `strain`, which is the bend beyond the rest, are in radians.
-type Joint { rest: F64, spring: F64, strain: F64 = 0.0 }
+// The angles are in radians.
+type Joint {
+  rest: F64,
+  spring: F64,
+  strain: F64 = 0.0,  // The bend beyond the rest, at the end of the last step.
+  sprung: F64 = 0.0,  // The strain as the springs left it, before anything else moved the beads.
+}
 
 pub type Rope {
   beads: List<Bead>,
@@ -98,11 +111,9 @@ pub fn Rope.step(edit self, seconds: F64, from: Hold, to: Hold, progress: F64) {
     bead.at += pushed * (seconds / (1.0 + @drag * seconds))
   }
 
-  // The lengths come first, since restoring them sharpens any kink in a chain that's being pushed.
-  // If they came after the springs, the damping would keep that kink, and it would grow.
-  @keep_lengths()
   @spring_back(seconds)
   for at in 0..@joints.size { @keep_within_limit(at) }
+  @keep_lengths()
   @rein_in()
 
   @age += seconds
@@ -163,17 +174,19 @@ fn Rope.spring_back(edit self, seconds: F64) {
   var rows = List.filled_by(@joints.size, at => {
     joint = @joints[at]
     own = levers[at]
+    damped_toward = joint.sprung + (joint.strain - joint.sprung) * kept_nudge
     banded.Row {
       diagonal: own.give() + 1.0 / (joint.spring * seconds * seconds * (1.0 + damping)),
       next: levers.get(at + 1).map(next => own.middle.dot(next.inner) + own.outer.dot(next.middle))
         else 0.0,
       after_next: levers.get(at + 2).map(after => own.outer.dot(after.inner)) else 0.0,
-      value: joint.strain * damping / (1.0 + damping) - @strain_now(at),
+      value: damped_toward * damping / (1.0 + damping) - @strain_now(at),
     }
   })
 
   banded.solve(edit rows)
   for at, row in rows { @bend(at, levers[at], row.value) }
+  for at in 0..@joints.size { @joints[at].sprung = @strain_now(at) }
 }
 
 fn Rope.keep_within_limit(edit self, at: Int) {
