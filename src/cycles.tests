@@ -157,6 +157,20 @@ test "a tail that leans on the solid that it's rooted in comes to rest" {
   expect sway(rig.scene.chains[0], settle(rig, 0, 40)) < 0.5
 }
 
+test "a stiff tail that's forced aside by one end of a capsule isn't jogged by the other" {
+  (solid, tail) = each(
+    (
+      `{"at": [11, 3], "to": [5, 1], "radius": 7}`,
+      `"length": 40, "bends": [0, 0, 0, 0, 0], "stiffness": 0.7, "widths": [0, 1, 0]`,
+    ),
+    (
+      `{"at": [3, 1], "to": [80, 40], "radius": 50}`,
+      `"length": 51, "bends": [0, 0, 0, 0, 0, 0, 0, 0], "stiffness": 0.9, "widths": [24, 26, 4]`,
+    ),
+  )
+  expect settle(rig_with(standing(solid, tail)), 0, 40).has_settled
+}
+
 type Across = Int where -80 <= it <= 80
 type Aside = Int where 1 <= it <= 50
 type Radius = Int where 5 <= it <= 50
