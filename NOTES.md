@@ -7,9 +7,9 @@
 - **What does the tolerance measure?** Here it is pixels on the canvas, between the outline of a
   chain as its remaining keys play it and its outline with a key on every frame.
 - **May she key a tail herself?** Here she may. The motion is eased into her pose and out again.
-- **What if a chain is drawn right across a capsule's axis?** Here it stays across, and may be pinned
-  inside the solid or tremble there. It could be refused, or swept off the nearer end, though that
-  can wrench a tail that's rooted deep in the body backward.
+- **What if a chain is drawn right across a capsule's axis?** Here it's nearly always swept off one
+  end, though not always the nearer. Near its root it may stay across, pinned inside the solid, and
+  nothing says so. Such a scene could be refused instead.
 
 ## Rules that must always hold
 1. My own keyframes are never changed, moved or dropped, and each plays exactly as I posed it.

@@ -171,6 +171,12 @@ test "a stiff tail that's forced aside by one end of a capsule isn't jogged by t
   expect settle(rig_with(standing(solid, tail)), 0, 40).has_settled
 }
 
+test "a tail that's drawn right across a capsule is swept off it" {
+  tail = "\"length\": 120, \"bends\": {List.filled(each(3, 5, 8), 0)}"
+  rig = rig_with(standing(`{"at": [55, -20], "to": [70, 45], "radius": 15}`, tail))
+  expect least_clearance(rig).is_near(4.0, 0.3)
+}
+
 type Across = Int where -80 <= it <= 80
 type Aside = Int where 1 <= it <= 50
 type Radius = Int where 5 <= it <= 50

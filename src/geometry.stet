@@ -34,6 +34,16 @@ pub fn Capsule.nearest_on_axis(self, target: Point) -> Point {
   @from.mix(@to, nearest_share(@from, @to, target))
 }
 
+// Whether the line between two points passes through its axis.
+pub fn Capsule.is_crossed_by(self, from: Point, to: Point) -> Bool {
+  divides(@from, @to, from, to) and divides(from, to, @from, @to)
+}
+
+// Whether the endless line through `from` and `to` has one of the other points on each side.
+fn divides(from: Point, to: Point, first: Point, second: Point) -> Bool {
+  (to - from).cross(first - from) * (to - from).cross(second - from) < 0.0
+}
+
 pub fn Capsule.mix(self, other: Capsule, share: F64) -> Capsule {
   Capsule { from: @from.mix(other.from, share), to: @to.mix(other.to, share), radius: @radius }
 }

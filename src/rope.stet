@@ -245,10 +245,18 @@ fn Rope.slide_around(edit self, solid: Capsule) {
       to_radius: @clearance(at + 1, solid, root_distance),
     }
 
-    for share in [link.deepest_share(solid.from), link.deepest_share(solid.to), 1.0] {
+    // A point is only pushed out of the end that it was found for, since a push from the other
+    // would come and go as the link turned. Across the axis, it takes the whole solid to free it.
+    is_across = solid.is_crossed_by(link.from, link.to)
+    for end in [solid.from, solid.to] {
+      share = link.deepest_share(end)
+      pushing = if is_across { solid } else { Capsule { ..solid, from: end, to: end } }
+
       // The inner end belongs to the link before, or else it's the root, which can't be pushed.
-      if share > 1e-6 { @push_out(at, share, solid, link.radius_at(share)) }
+      if share > 1e-6 { @push_out(at, share, pushing, link.radius_at(share)) }
     }
+
+    @push_out(at, 1.0, solid, link.to_radius)
   }
 }
 
