@@ -10,6 +10,12 @@
 - **What if a chain is drawn right across a capsule's axis?** Here it's nearly always swept off one
   end, though not always the nearer. Near its root it may stay across, pinned inside the solid, and
   nothing says so. Such a scene could be refused instead.
+- **Is a table that she has edited one of "my files"?** Here it isn't protected: running `follow`
+  again with the same `--table` replaces it, edits and all. It could refuse without a `--force`.
+- **What if the scene's keys or length change after the table was made?** Here `play` uses the
+  table's keys, and says nothing. It could warn when her rows differ from the scene's.
+- **Does a chain's key of -170 mean 190, if its rest is 180?** Here angles are taken as written, so
+  the chain swings most of a turn to reach it. It could take the short way round.
 
 ## Rules that must always hold
 1. My own keyframes are never changed, moved or dropped, and each plays exactly as I posed it.
@@ -19,12 +25,13 @@
 5. My files are never overwritten by what's made from them.
 
 ## Other rules
-- Angles are taken as written, so a key of -170 is most of a turn away from one of 180.
 - A generated key bends a joint at most 150 degrees from its rest. Her own keys may go further, and
   generated ones may then go as far as hers do at that joint.
 - A chain eases into one of her poses over 0.4 seconds, or from her last pose if that's nearer.
 - A chain has settled when it has repeated a cycle, to within 0.05 pixels on every frame, for at
   least half a second. So a loop of a few frames may need more `--cycles`.
+- A chain whose links are only a pixel or so long may crumple if the body leaps further than its
+  length in two or three frames. Fewer joints cure that.
 - Chains don't collide with one another, and don't pull on the body.
 - A chain that's rooted inside a solid may stay inside it near the root, as long as it's heading out:
   each joint that's inside is further from the axis than the root, by half its way along the chain.

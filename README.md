@@ -103,8 +103,9 @@ The proofs cover every input, in runs that finish. The numbers are those of the 
 - Only tested: that this sees through links, and that the table doesn't replace the picture.
 - Not checked: where your shell sends a table that's printed, as with `>> scene.json`.
 
-The physics, the sliding, the 150-degree limit and the settling are only tested. The range of each
-number in a scene or a table is checked as it's read.
+For all five, it's only tested that the command saves just what the proved steps made. So are the
+physics, the sliding, the 150-degree limit and the settling. The range of each number in a scene or
+a table is checked as it's read.
 
 The tests of rules 1 to 4 run the command on generated scenes, and read its SVG back. They judge it
 by src/plain.tests, a second version of the curves, bones and outlines that shares no code with the
