@@ -57,6 +57,36 @@ test "the picture stays if the table can't be saved" with scenarios {
   })
 }
 
+// A tail of one joint, on a body that leaps.
+fn leaping() -> Text { scene_with(with_tail(hop, `"length": 100, "bends": [180]`)) }
+
+// A table for that scene, in which she has posed the tail on frame 9.
+const edited = """
+  part,frame,source,x,y,angle,bend1
+  body,0,artist,0,0,0,
+  body,12,artist,0,-60,0,
+  body,24,artist,0,0,0,
+  tail,0,generated,,,,180
+  tail,9,artist,,,,215
+  tail,24,generated,,,,180
+
+  """
+
+fn table_is_in_the_way() -> CommandResult {
+  failed(2, "keys.csv already exists; add --force to replace it")
+}
+
+test "follow keeps a table that exists, and saves nothing" with scenarios {
+  with_tool(() => {
+    table = each(edited[..], "")
+    write_file("in.json", leaping())
+    write_file("keys.csv", table)
+    expect run_command("follow in.json --svg out.svg --table keys.csv") == table_is_in_the_way()
+    expect read_file("keys.csv") == table
+    expect read_file("out.svg") is none
+  })
+}
+
 test "a damaged scene is drawn or refused" (position: u16, new_byte: u8?) {
   var input = sample().into_bytes()
   index = Int(position) % input.size
