@@ -23,6 +23,7 @@ data Play {
 data Follow {
   svg: cli.File,        // where to save the animated picture
   table: cli.File?,     // where to save the keys, as CSV, instead of printing them
+  force: Bool,          // replace the table if it already exists
   tolerance: Amount?,   // pixels a chain may drift as keys go (default: 1% of the canvas)
   cycles: Cycles = 40,  // the most cycles to simulate while the motion settles
 }
@@ -41,6 +42,21 @@ const not_saved: u8 = 3
 claim before io.save_or_print(destination, _) {
   if destination is some(output) {
     every io.read_text(input, _) returned _ { io.is_same_file(output, input) returned false }
+  }
+}
+
+// Unless she says --force, nothing but the picture is saved over an ordinary file.
+claim before io.save_or_print(destination, _) {
+  if destination is some(output) {
+    (any cli.read<Command>(_, _, _, _, _) returned command { may_replace(command, output) })
+      or last io.stat(output) returned some(found) and found.kind is not :file
+  }
+}
+
+spec fn may_replace(command: Command, output: Path) -> Bool {
+  match command {
+    :follow(_, options) => options.force or output == options.svg.path()
+    :play(_, _, options) => output == options.svg.path()
   }
 }
 

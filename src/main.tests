@@ -1,5 +1,6 @@
 // These tests run the real main on a simulated machine.
 import random
+import sim
 import tasks
 import server/scenarios { CommandResult, read_file, run_command, write_file }
 import ./plain { Row }
@@ -84,6 +85,28 @@ test "follow keeps a table that exists, and saves nothing" with scenarios {
     expect run_command("follow in.json --svg out.svg --table keys.csv") == table_is_in_the_way()
     expect read_file("keys.csv") == table
     expect read_file("out.svg") is none
+  })
+}
+
+test "a table that she saves while follow is running is kept" with scenarios {
+  with_tool(() => {
+    write_file("in.json", leaping())
+    operation = each(1..=60)
+    (run, saved) = sim.pause_at_file_operation(
+      operation,
+      1m,
+      () => run_command("follow in.json --svg out.svg --table keys.csv --cycles 2"),
+      _ => {
+        was_free = read_file("keys.csv") is none
+        write_file("keys.csv", edited)
+        was_free
+      },
+    )
+
+    if operation == 60 { expect saved is none }  // So no operation was left out.
+    was_free = saved else return
+    expect read_file("keys.csv") == edited
+    if was_free { expect run == table_is_in_the_way() } else { expect run.exit_code == 0 }
   })
 }
 
