@@ -10,8 +10,8 @@
 - **What if a chain is drawn right across a capsule's axis?** Here it's nearly always swept off one
   end, though not always the nearer. Near its root it may stay across, pinned inside the solid, and
   nothing says so. Such a scene could be refused instead.
-- **Is a table that she has edited one of "my files"?** Here it isn't protected: running `follow`
-  again with the same `--table` replaces it, edits and all. It could refuse without a `--force`.
+- **Should `--svg` refuse to replace a table?** Here only `--table` is checked. The picture replaces
+  any file that the run doesn't read, so a slip such as `--svg keys.csv` loses that table.
 - **What if the scene's keys or length change after the table was made?** Here `play` uses the
   table's keys, and says nothing. It could warn when her rows differ from the scene's.
 - **Does a chain's key of -170 mean 190, if its rest is 180?** Here angles are taken as written, so
@@ -23,6 +23,7 @@
 3. A generated key is removed only if every frame stays within my tolerance without it.
 4. The picture plays the keys in the table, and nothing else.
 5. My files are never overwritten by what's made from them.
+6. An existing table is never replaced unless I say `--force`.
 
 ## Other rules
 - A generated key bends a joint at most 150 degrees from its rest. Her own keys may go further, and
@@ -46,3 +47,6 @@
 - Names are unique among all parts, and can't begin with =, +, - or @, which a spreadsheet would run.
 - An unknown field in a scene is refused, and so is a position or a size beyond a million.
 - The picture is saved before the table, and stays if the table can't be saved.
+- `--table` needs no `--force` for a pipe, a device, a link that leads nowhere, or /dev/stdout.
+- A table that appears while `follow` runs is kept too. If that's in the last moment, the picture has
+  already been saved.

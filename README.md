@@ -15,12 +15,13 @@ and then draw it again, with no simulation:
 
 | Option of `follow` | Meaning |
 |-|-|
-| `--table FILE` | Where to save the table. Without this, it's printed. |
+| `--table FILE` | Where to save the table. Without this, it's printed. If the file exists, `follow` refuses and saves nothing. |
+| `--force` | Replace that file, along with any edits in it. It still can't be the scene or the picture. |
 | `--tolerance N` | How many pixels a chain's outline may drift as keys are removed. The default is 1% of the canvas's longer side. |
 | `--cycles N` | The most cycles to simulate, 40 by default. If a chain hasn't settled by then, its last two cycles are blended, and you're told. |
 
-The exit code is 1 for a mistake in a scene or a table, 2 for a bad option or an unreadable file,
-and 3 if an output couldn't be saved.
+The exit code is 1 for a mistake in a scene or a table, 2 for a bad option, an unreadable file or a
+table that already exists, and 3 if an output couldn't be saved.
 
 ## The scene
 Lengths are in pixels, y points down, and angles are in degrees, clockwise from the right.
@@ -103,7 +104,13 @@ The proofs cover every input, in runs that finish. The numbers are those of the 
 - Only tested: that this sees through links, and that the table doesn't replace the picture.
 - Not checked: where your shell sends a table that's printed, as with `>> scene.json`.
 
-For all five, it's only tested that the command saves just what the proved steps made. So are the
+**6. Your table is only replaced if you say `--force`.**
+- Proved: without it, every file but the picture is saved by a call that fails if a file is there,
+  or else the system has just said that it's no ordinary file, but a pipe, say.
+- Only tested: the message, that no picture is saved, links, and that `--force` does replace it.
+- Not checked: whether `--svg` names a table that the command doesn't read.
+
+For all of these, it's only tested that the command saves just what the proved steps made. So are the
 physics, the sliding, the 150-degree limit and the settling. The range of each number in a scene or
 a table is checked as it's read.
 

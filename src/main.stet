@@ -1,6 +1,7 @@
 // The command line: reads the artist's files, and saves what's made from them.
 import cli
 import csv
+import file_changes { Snapshot }
 import io
 import json
 import system
@@ -60,7 +61,18 @@ spec fn may_replace(command: Command, output: Path) -> Bool {
   }
 }
 
-claim never uses files except [io.read_text, io.is_same_file, io.save_or_print]
+// The other two ways to save both fail if there's a file.
+claim before Snapshot.replace_if_unchanged(expected, _, _, _) { expected.bytes is none }
+
+claim never uses files except [
+  io.read_text,
+  io.is_same_file,
+  io.stat,
+  io.exists,
+  io.save_or_print,
+  io.save_new,
+  Snapshot.replace_if_unchanged,
+]
 
 fn run_follow(scene_file: cli.File, options: Follow) {
   claim before follow.add_motion(_, settings) {
@@ -75,15 +87,23 @@ fn run_follow(scene_file: cli.File, options: Follow) {
   require_apart(options.svg, scene_file)
   require_apart(options.table, scene_file)
   require_apart(options.table, options.svg)
+  table_file = unless_stdout(options.table)
+  protected = if options.force { none } else { table_file }
+  require_no_table(protected)
   var rig = read_rig(scene_file)
   tolerance: Amount = options.tolerance else max(rig.scene.width, rig.scene.height) / 100.0
   settings = follow.Settings { max_cycles: options.cycles, tolerance }
   motions = follow.add_motion(edit rig, settings)
-  save(options.svg, picture.svg(rig))
+  drawing = picture.svg(rig)
+
+  // The simulation can take minutes, and she may have saved a table meanwhile.
+  require_no_table(protected)
+  save(options.svg, drawing)
 
   // Two spellings of a new file can only be recognized once it exists.
   require_apart(options.table, options.svg)
-  save(options.table, key_table.write(rig))
+  table = key_table.write(rig)
+  if protected is some(file) { save_new_table(file, table) } else { save(table_file, table) }
   for at, motion in motions { io.print_error(summary(rig.chains[at], motion)) }
   io.print_error("every frame is within {tolerance} px of the full motion")
 }
@@ -143,6 +163,43 @@ fn require_apart(destination: cli.File?, other: cli.File) {
   if is_same or output.text() == other.text() {
     message = "saving {output.text()} would overwrite {other.text()}"
     fail Failure { exit_code: bad_usage, message }
+  }
+}
+
+// Saving to standard output is printing, even if the shell sends that to a file.
+fn unless_stdout(destination: cli.File?) -> cli.File? {
+  file = try destination
+  if file.text() is "/dev/stdout" | "/dev/fd/1" { none } else { file }
+}
+
+fn require_no_table(destination: cli.File?) {
+  file = destination else return
+  found = io.stat(file.path()) catch e { fail Failure { exit_code: bad_usage, message: "{e}" } }
+  if found?.kind is some(:file) { fail already_exists(file) }
+}
+
+fn already_exists(file: cli.File) -> Failure {
+  Failure {
+    exit_code: bad_usage,
+    message: "{file.text()} already exists; add --force to replace it",
+  }
+}
+
+// Saves the table, unless a file has taken its name, however recently.
+fn save_new_table(file: cli.File, text: Str) {
+  path = file.path()
+  {
+    match io.stat(path)?.kind {
+      some(:file) => fail io.error(path, :exists)
+      some(_) => io.save_or_print(path, add => add(text))  // It's a pipe or a device, say.
+
+      // A link that leads nowhere is followed, which `save_new` wouldn't do.
+      none if io.exists(path) => Snapshot { bytes: none }.replace_if_unchanged(path, text)
+      none => io.save_new(path, text)
+    }
+  } catch e {
+    if e.reason is :exists | :changed { fail already_exists(file) }
+    fail Failure { exit_code: not_saved, message: "{e}" }
   }
 }
 

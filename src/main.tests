@@ -88,6 +88,31 @@ test "follow keeps a table that exists, and saves nothing" with scenarios {
   })
 }
 
+test "--force replaces the table, but never the scene or the picture" with scenarios {
+  with_tool(() => {
+    write_file("in.json", leaping())
+    write_file("keys.csv", edited)
+    forced = "follow in.json --svg out.svg --force --table"
+    expect run_command("{forced} keys.csv").exit_code == 0
+    expect read_file("keys.csv") == run_command("follow in.json --svg out.svg").stdout
+
+    drawn = saved_picture()
+    hers = each("in.json", "out.svg")
+    expect run_command("{forced} ./{hers}") == failed(2, "saving ./{hers} would overwrite {hers}")
+    expect read_file("in.json") == leaping() and saved_picture() == drawn
+  })
+}
+
+test "of two runs that save the same new table at once, one is refused" with scenarios {
+  with_tool(() => {
+    write_file("in.json", leaping())
+    follow = "follow in.json --svg out.svg --table keys.csv --cycles 2 --tolerance"
+    scenarios.check_concurrent("{follow} 0", "{follow} 999", reads: [
+      "play in.json keys.csv --svg /dev/stdout",
+    ])
+  })
+}
+
 test "a table that she saves while follow is running is kept" with scenarios {
   with_tool(() => {
     write_file("in.json", leaping())
