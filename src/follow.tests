@@ -53,6 +53,12 @@ test "easing into her pose bends a joint no more than 150 degrees, unless she do
   expect track.keys.map(key => key.pose[0].abs()).max() == max(hers, 150.0)
 }
 
+test "rounding doesn't carry a bend past the limit" {
+  tail = `"length": 100, "bends": [10.006], "stiffness": 0, "wind": [-300, 100]`
+  track = followed(with_tail(hop.replace("-60", "0"), tail)).chains[0].track
+  expect track.keys.all(key => key.pose[0] == 160.0)
+}
+
 test "a pose's pull crosses the seam, and stops at her next pose" {
   var artist = Track(8, :free, [0.0])
   artist.add(Key { frame: 0, pose: [32.0], source: :artist })

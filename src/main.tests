@@ -224,6 +224,33 @@ fn followed(options: Str) -> (Text, Text) {
 
 fn saved_picture() -> Text { read_file("out.svg") else panic("the picture wasn't saved") }
 
+test "one pose beyond the limit doesn't loosen it for the rest of the loop" with scenarios {
+  with_tool(() => {
+    write_file("in.json", overbent)
+    rows = plain.rows(run_command("follow in.json --svg out.svg --tolerance 0").stdout)
+    tail = rows.filter(row => row.part == "tail")
+    for row in tail {
+      expect row.pose[0].abs() <= if 10 <= row.frame <= 38 { 150.0 } else { 200.0 }
+    }
+
+    // It still eases into her pose, and out of it.
+    for frame in [47, 1] {
+      expect tail.any(row => row.frame == frame and row.pose[0] > 190.0)
+    }
+  })
+}
+
+// She keys the tail beyond the limit on frame 0, and at the limit as the body twists on frame 24.
+const overbent = `
+  {"width": 400, "height": 300, "frames": 48, "bones": [{"name": "body"}],
+   "chains": [{"name": "tail", "parent": "body", "length": 100, "bends": [0], "fill": "red",
+               "stiffness": 0.4}],
+   "keys": [{"frame": 0, "bones": {"body": {"angle": 0}}, "chains": {"tail": [200]}},
+            {"frame": 20, "bones": {"body": {"angle": 0}}},
+            {"frame": 24, "bones": {"body": {"angle": 90}}, "chains": {"tail": [150]}},
+            {"frame": 28, "bones": {"body": {"angle": 0}}}]}
+  `
+
 test "for any scene, the table has her keys and closes, and the picture plays it" (sketch: Sketch)
     with scenarios {
   with_tool(() => {
