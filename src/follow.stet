@@ -26,6 +26,39 @@ spec fn is_keyed_on(track: Track, frame: Int) -> Bool {
   any key in track.keys { key.frame == frame }
 }
 
+// Whether each new key is within 150 degrees of the rest at every joint, or else is no further on
+// that side than a pose of the artist's that the chain is easing into or out of.
+spec fn bends_within_limit(after: Track, artist: Track, reach: F64) -> Bool {
+  every key in after.keys {
+    artist.holds(key) or is_within_limit(key.pose, key.frame, artist, reach)
+  }
+}
+
+spec fn is_within_limit(pose: [F64], frame: Int, artist: Track, reach: F64) -> Bool {
+  pose.size == artist.rest.size and every joint in 0..pose.size {
+    (if pose[joint] > artist.rest[joint] + 150.0 {
+      any hers in artist.keys {
+        is_easing(artist, hers, frame, reach) and pose[joint] <= hers.pose[joint]
+      }
+    })
+      and if pose[joint] < artist.rest[joint] - 150.0 {
+        any hers in artist.keys {
+          is_easing(artist, hers, frame, reach) and pose[joint] >= hers.pose[joint]
+        }
+      }
+  }
+}
+
+// Whether this is her last pose before a frame or her first after it, and less than `reach` away.
+spec fn is_easing(artist: Track, hers: Key, frame: Int, reach: F64) -> Bool {
+  since = artist.frames_between(hers.frame, frame)
+  until = artist.frames_between(frame, hers.frame)
+  F64(since) < reach
+      and (every other in artist.keys { artist.frames_between(other.frame, frame) >= since })
+    or F64(until) < reach
+      and every other in artist.keys { artist.frames_between(frame, other.frame) >= until }
+}
+
 // Returns each chain's simulated motion.
 pub fn add_motion(edit rig: Rig, settings: Settings) -> List<Motion> {
   proved require rig.fits_scene()
@@ -40,6 +73,9 @@ pub fn add_motion(edit rig: Rig, settings: Settings) -> List<Motion> {
   }
 
   claim every chain in rig.chains { is_keyed_on(chain.track, 0) }
+  claim every at in 0..rig.chains.size {
+    bends_within_limit(rig.chains[at].track, (old rig.chains)[at].track, 0.4 * rig.scene.fps)
+  }
 
   // Each chain is simulated, and stays within the tolerance of that motion keyed on every frame.
   claim every at, motion in result {
@@ -77,6 +113,7 @@ fn key_sparsely(
   proved require simulated.size == artist.length
   claim result.is_like(artist) and is_keyed_on(result, 0)
   claim keeps_artists_keys(result, artist) and only_adds_generated(result, artist)
+  claim bends_within_limit(result, artist, reach)
   claim thinning.stays_close(result, key_every_frame(artist, simulated, reach), chain, tolerance)
 
   thinning.thin(key_every_frame(artist, simulated, reach), chain, tolerance)
@@ -86,7 +123,7 @@ fn key_sparsely(
 fn key_every_frame(artist: Track, simulated: [List<F64>], reach: F64) -> Track {
   proved require simulated.size == artist.length
   claim result.is_like(artist) and artist.keys.all(key => result.holds(key))
-  claim only_adds_generated(result, artist)
+  claim only_adds_generated(result, artist) and bends_within_limit(result, artist, reach)
   claim every frame in 0..artist.length { is_keyed_on(result, frame) }
   claim every key in result.keys {
     artist.holds(key) or identical(key.pose, rounded(steered(artist, simulated, reach)[key.frame]))

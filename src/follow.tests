@@ -1,3 +1,4 @@
+import random
 import ./samples { hop, rig_with, straight, with_tail }
 
 fn followed(fields: Str, tolerance: Amount = 0.0) -> Rig {
@@ -57,6 +58,55 @@ test "rounding doesn't carry a bend past the limit" {
   tail = `"length": 100, "bends": [10.006], "stiffness": 0, "wind": [-300, 100]`
   track = followed(with_tail(hop.replace("-60", "0"), tail)).chains[0].track
   expect track.keys.all(key => key.pose[0] == 160.0)
+}
+
+type Frames = Int where 2 <= it <= 30
+type Rest = Int where -360_000 <= it <= 360_000  // In thousandths of a degree.
+type Posings = List<(u8, [Rest; 2])> where it.size <= 5
+
+// The frames that she has keyed are found by stepping each way from a frame, as far as `reach`.
+fn poses_in_reach(artist: Track, frame: Int, reach: F64) -> List<List<F64>> {
+  [-1, 1].filter_map(way => {
+    var steps = 1
+    while F64(steps) < reach {
+      at = (frame + way * steps).floor_mod(artist.length)
+      if artist.keys.first_where(key => key.frame == at) is some(key) { return copy key.pose }
+      steps += 1
+    }
+
+    none
+  })
+}
+
+test "whatever the swing and her poses, a bend only passes the limit as it eases to one that does" (
+  frames: Frames,
+  rest: [Rest; 2],
+  posings: Posings,
+  half_frames: Frames,
+  seed: u64,
+) {
+  var artist = Track(frames, :free, rest.map(bend => F64(bend) / 1000.0))
+  for (frame, bends) in posings {
+    if artist.key_at(Int(frame) % frames) is not none { continue }
+    pose = bends.map(bend => F64(bend) / 1000.0)
+    artist.add(Key { frame: Int(frame) % frames, pose, source: :artist })
+  }
+
+  // The simulation is often at one of its limits.
+  var rng = random.new(seed)
+  swing = List.filled_by(frames, _ => {
+    artist.rest.map(bend => bend + (rng.float() * 600.0 - 300.0).clamp(-150.0, 150.0))
+  })
+
+  reach = F64(half_frames) / 2.0
+  for key in key_every_frame(artist, swing, reach).keys.filter(key => key.source is :generated) {
+    hers = poses_in_reach(artist, key.frame, reach)
+    for joint, bend in key.pose {
+      expect bend <= artist.rest[joint] + 150.0 or hers.any(pose => bend <= pose[joint])
+      expect bend >= artist.rest[joint] - 150.0 or hers.any(pose => bend >= pose[joint])
+      expect bend.to_fixed(2).to_float() == bend
+    }
+  }
 }
 
 test "a pose's pull crosses the seam, and stops at her next pose" {
