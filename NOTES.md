@@ -24,10 +24,12 @@
 4. The picture plays the keys in the table, and nothing else.
 5. My files are never overwritten by what's made from them.
 6. An existing table is never replaced unless I say `--force`.
+7. No generated key bends a joint more than 150 degrees from its rest, except while easing into or
+   out of a pose of mine that does.
 
 ## Other rules
-- A generated key bends a joint at most 150 degrees from its rest. Her own keys may go further, and
-  generated ones may then go as far as hers do at that joint.
+- While it eases, a generated key may pass the 150 degrees only at a joint and on a side where that
+  pose does, and no further. The limit is on the keys: the curve between two may swing past it.
 - A chain eases into one of her poses over 0.4 seconds, or from her last pose if that's nearer.
 - A chain has settled when it has repeated a cycle, to within 0.05 pixels on every frame, for at
   least half a second. So a loop of a few frames may need more `--cycles`.
@@ -38,8 +40,9 @@
   each joint that's inside is further from the axis than the root, by half its way along the chain.
 - Sliding happens in the simulation. Thinning, her own poses and the blending of unsettled cycles
   may each move a chain into a solid afterward.
-- Generated bends are rounded to 0.01 degrees before thinning. Her numbers are never rounded in the
-  table, though the SVG's are: coordinates to 0.01 pixels, and bones' angles to 0.0001 degrees.
+- Generated bends are rounded to 0.01 degrees before thinning, and never past their limit. Her
+  numbers are never rounded in the table, though the SVG's are: coordinates to 0.01 pixels, and
+  bones' angles to 0.0001 degrees.
 - The tolerance holds on whole frames. Between them, the SVG moves each point in a straight line.
 - `follow` always leaves a chain a key on frame 0. A part that has none there gets no closing row.
 - `play` takes every key from the table, hers included, and a part with no rows stays at rest.

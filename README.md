@@ -110,8 +110,15 @@ The proofs cover every input, in runs that finish. The numbers are those of the 
 - Only tested: the message, that no picture is saved, links, and that `--force` does replace it.
 - Not checked: whether `--svg` names a table that the command doesn't read.
 
+**7. A joint isn't overbent.**
+- Proved: no generated key, as rounded, bends a joint more than 150 degrees from its rest, unless
+  your pose just before it or just after it is under 0.4 seconds away, and bends that joint at least
+  as far on that side.
+- Only tested: that the simulation's bends are numbers at all, and that a chain does follow you past
+  the limit.
+
 For all of these, it's only tested that the command saves just what the proved steps made. So are the
-physics, the sliding, the 150-degree limit and the settling. The range of each number in a scene or
+physics, the sliding and the settling. The range of each number in a scene or
 a table is checked as it's read.
 
 The tests of rules 1 to 4 run the command on generated scenes, and read its SVG back. They judge it

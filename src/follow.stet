@@ -9,6 +9,9 @@ import ./track { Key, Track, ease }
 // How long a chain takes to ease into a pose of the artist's, and out of it.
 const easing_seconds = 0.4
 
+// How far a generated key may bend a joint from its rest, in degrees.
+const bend_limit = rope.joint_limit.to_degrees()
+
 pub data Settings { max_cycles: Cycles, tolerance: Amount }
 
 spec fn keeps_artists_keys(after: Track, before: Track) -> Bool {
@@ -126,13 +129,14 @@ fn key_every_frame(artist: Track, simulated: [List<F64>], reach: F64) -> Track {
   claim only_adds_generated(result, artist) and bends_within_limit(result, artist, reach)
   claim every frame in 0..artist.length { is_keyed_on(result, frame) }
   claim every key in result.keys {
-    artist.holds(key) or identical(key.pose, rounded(steered(artist, simulated, reach)[key.frame]))
+    artist.holds(key) or identical(key.pose, steered(artist, simulated, key.frame, reach))
   }
 
   var keyed = copy artist
-  for frame, pose in steered(artist, simulated, reach) {
+  for frame in 0..artist.length {
     if artist.key_at(frame) is not none { continue }
-    keyed.add(Key { frame, pose: rounded(pose), source: :generated }) catch _ {
+    pose = steered(artist, simulated, frame, reach)
+    keyed.add(Key { frame, pose, source: :generated }) catch _ {
       panic("each frame is keyed once, with a bend for each joint")
     }
   }
@@ -140,45 +144,78 @@ fn key_every_frame(artist: Track, simulated: [List<F64>], reach: F64) -> Track {
   keyed
 }
 
-// Bends the motion toward each of the artist's poses. A pose's pull fades out over `reach` frames,
-// or by her next pose if that comes sooner.
-fn steered(artist: Track, simulated: [List<F64>], reach: F64) -> List<List<F64>> {
-  claim result.size == simulated.size
+// How strongly one of the artist's poses draws a frame toward itself, from 0 to 1.
+data Pull { key: Key, strength: F64 }
 
-  var poses = copy simulated
-  for at, key in artist.keys {
-    before = artist.frames_between(artist.keys[artist.previous(at)].frame, key.frame)
-    after = artist.frames_between(key.frame, artist.keys[artist.next(at)].frame)
-    for offset in 1 - before..after {
-      fade = F64(offset.abs()) / min(reach, F64(if offset < 0 { before } else { after }))
-      if fade >= 1.0 { continue }
-      for joint, edit bend in poses[(key.frame + offset).floor_mod(artist.length)] {
-        bend += (key.pose[joint] - simulated[key.frame][joint]) * (1.0 - ease(fade))
-      }
+// A pose's pull fades out over `reach` frames, or by her next pose if that comes sooner.
+fn pulls_on(artist: Track, frame: Int, reach: F64) -> List<Pull> {
+  require 0 <= frame < artist.length
+  claim if not is_keyed_on(artist, frame) {
+    every pull in result {
+      artist.holds(pull.key) and is_easing(artist, pull.key, frame, reach)
     }
   }
 
-  // A pull adds to the swing that's already there, so together they could overbend a joint.
-  for joint in 0..artist.rest.size {
-    (least, most) = bend_range(artist, joint)
-    for edit pose in poses { pose[joint] = pose[joint].clamp(least, most) }
+  var pulls = List<Pull>()
+  (before, after) = artist.keys_around(frame) else return pulls
+  span = min(reach, F64(artist.frames_between(before.frame, after.frame)))
+  since = F64(artist.frames_between(before.frame, frame))
+  until = F64(artist.frames_between(frame, after.frame))
+  if since < span {
+    pulls.push(Pull { key: before, strength: 1.0 - ease(since / span) })
   }
 
-  poses
+  if until < span {
+    pulls.push(Pull { key: after, strength: 1.0 - ease(until / span) })
+  }
+
+  pulls
 }
 
-// A joint may bend as far as the simulation lets it, or further if one of her own poses does.
-fn bend_range(artist: Track, joint: Int) -> (F64, F64) {
-  limit = rope.joint_limit.to_degrees()
-  var least = artist.rest[joint] - limit, most = artist.rest[joint] + limit
-  for key in artist.keys {
-    least = min(least, key.pose[joint])
-    most = max(most, key.pose[joint])
+// Returns the pose for a frame that the artist hasn't keyed: the motion, bent toward her poses.
+fn steered(artist: Track, simulated: [List<F64>], frame: Int, reach: F64) -> List<F64> {
+  require 0 <= frame < artist.length
+  claim if not is_keyed_on(artist, frame) { is_within_limit(result, frame, artist, reach) }
+
+  pulls = pulls_on(artist, frame, reach)
+  List.filled_by(artist.rest.size, joint => {
+    var bend = simulated[frame][joint]
+    for pull in pulls {
+      bend += (pull.key.pose[joint] - simulated[pull.key.frame][joint]) * pull.strength
+    }
+
+    // A pull adds to the swing that's already there, so together they could overbend a joint.
+    (least, most) = bend_range(artist.rest[joint], pulls.map(pull => pull.key.pose[joint]))
+    rounded_within(bend, least, most)
+  })
+}
+
+// A joint may bend as far as the simulation lets it, or as a pose of hers that's pulling on it.
+fn bend_range(rest: F64, hers: [F64]) -> (F64, F64) {
+  claim identical(result.0, rest - 150.0) or any bend in hers { identical(result.0, bend) }
+  claim identical(result.1, rest + 150.0) or any bend in hers { identical(result.1, bend) }
+
+  var least = rest - bend_limit, most = rest + bend_limit
+  for bend in hers {
+    if bend < least { least = bend }
+    if bend > most { most = bend }
   }
 
   (least, most)
 }
 
 // Generated bends are whole hundredths of a degree, so that they're easy to read and to retype.
-// Adding zero turns -0 into 0.
-fn rounded(pose: [F64]) -> List<F64> { pose.map(bend => bend.round_to(2) + 0.0) }
+// This returns the nearest that's in the range. Adding zero turns -0 into 0.
+fn rounded_within(bend: F64, least: F64, most: F64) -> F64 {
+  require -1e6 <= least, least + 1.0 <= most, most <= 1e6
+  claim not (result < least or result > most)
+
+  var hundredths = (bend.clamp(least, most) * 100.0).round()
+  if hundredths / 100.0 < least {
+    hundredths += 1.0
+  } else if hundredths / 100.0 > most {
+    hundredths -= 1.0
+  }
+
+  hundredths / 100.0 + 0.0
+}

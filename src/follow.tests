@@ -114,7 +114,7 @@ test "a pose's pull crosses the seam, and stops at her next pose" {
   artist.add(Key { frame: 0, pose: [32.0], source: :artist })
   artist.add(Key { frame: 2, pose: [0.0], source: :artist })
   still = List.filled(8, copy artist.rest)
-  expect steered(artist, still, 4.0).map(pose => pose[0])
+  expect key_every_frame(artist, still, 4.0).keys.map(key => key.pose[0])
     == [32.0, 16.0, 0.0, 0.0, 0.0, 5.0, 16.0, 27.0]
 }
 

@@ -175,6 +175,13 @@ pub fn Track.key_at(self, frame: Int) -> Key? {
   if key.frame == frame { key } else { none }
 }
 
+// Returns the nearest keys before and after a frame that has none, around the loop.
+pub fn Track.keys_around(self, frame: Int) -> (Key, Key)? {
+  if @keys.is_empty() { return none }
+  before = @previous(@count_before(frame))
+  (@keys[before], @keys[@next(before)])
+}
+
 pub fn Track.pose_at(self, frame: Int) -> List<F64> {
   require 0 <= frame <= @length
 
