@@ -1,21 +1,11 @@
 # Notes
 
 ## Open questions about the spec
-- **What if the artist's last pose differs from her first?** Her keys can't be changed and the loop
-  has to close, so the scene is refused, with the part's name. That includes a whole turn: 360
-  degrees isn't taken to equal 0.
-- **What does the tolerance measure?** Here it is pixels on the canvas, between the outline of a
-  chain as its remaining keys play it and its outline with a key on every frame.
-- **May she key a tail herself?** Here she may. The motion is eased into her pose and out again.
-- **What if a chain is drawn right across a capsule's axis?** Here it's nearly always swept off one
-  end, though not always the nearer. Near its root it may stay across, pinned inside the solid, and
-  nothing says so. Such a scene could be refused instead.
 - **Should `--svg` refuse to replace a table?** Here only `--table` is checked. The picture replaces
   any file that the run doesn't read, so a slip such as `--svg keys.csv` loses that table.
-- **What if the scene's keys or length change after the table was made?** Here `play` uses the
-  table's keys, and says nothing. It could warn when her rows differ from the scene's.
-- **Does a chain's key of -170 mean 190, if its rest is 180?** Here angles are taken as written, so
-  the chain swings most of a turn to reach it. It could take the short way round.
+- **Should `play` accept a table from a longer loop?** Here a row beyond the scene's closing frame is
+  refused with its line, and exit 1, since it has no place in the loop. It could be skipped, with a
+  warning.
 
 ## Rules that must always hold
 1. My own keyframes are never changed, moved or dropped, and each plays exactly as I posed it.
@@ -26,8 +16,14 @@
 6. An existing table is never replaced unless I say `--force`.
 7. No generated key bends a joint more than 150 degrees from its rest, except while easing into or
    out of a pose of mine that does.
+8. `play` never plays keys of mine that differ from the scene's without telling me.
 
 ## Other rules
+- A scene whose last pose differs from its first is refused, even if that's by a whole turn.
+- The tolerance is pixels on the canvas, between the outline of a chain as its remaining keys play
+  it and its outline with a key on every frame.
+- She may key a chain. Its angles are taken as written, so from a rest of 180 to -170 is the long way.
+- Where her shell sends a printed table is her affair.
 - While it eases, a generated key may pass the 150 degrees only at a joint and on a side where that
   pose does, and no further. The limit is on the keys: the curve between two may swing past it.
 - A chain eases into one of her poses over 0.4 seconds, or from her last pose if that's nearer.
@@ -53,3 +49,12 @@
 - `--table` needs no `--force` for a pipe, a device, a link that leads nowhere, or /dev/stdout.
 - A table that appears while `follow` runs is kept too. If that's in the last moment, the picture has
   already been saved.
+- A warning is one line on standard error, and changes no file, printed table or exit code.
+- `play` warns of each part whose `artist` rows aren't exactly the scene's keys, and gives the earliest
+  frame that differs. It also warns if the table has a row on frame 0, but none on the closing frame.
+- Where two rows give the same key, as the opening and closing ones do, it's hers if either says so.
+- `follow` warns of each bend that she keyed more than 180 degrees from its rest.
+- In a warning about a key, the closing frame is frame 0.
+- `follow` warns, once for each bone, if a sliding chain's middle line crosses the axis of one of its
+  capsules on every simulated frame. It has to be the same capsule throughout, and a circle has no axis.
+- Coming within a millionth of a pixel of an axis is touching it, which isn't crossing it.

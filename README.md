@@ -65,6 +65,10 @@ key on frame 0 is repeated on the last frame, so edit both rows. Between keys, e
 cubic whose slope at a key is that of the parabola through the key and its two neighbors. A bone's
 slopes are also limited, so that it never overshoots your poses.
 
+## Limits
+Very rarely, a chain that leans on a solid keeps trembling by up to half a pixel, even on a still
+body. `follow` reports that it hasn't settled, and more `--cycles` won't help.
+
 ## What's proved, and what's tested
 The proofs cover every input, in runs that finish. The numbers are those of the rules in NOTES.md.
 

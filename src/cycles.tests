@@ -185,7 +185,7 @@ type Tenths = Int where 2 <= it <= 10
 type Width = Int where 0 <= it <= 40
 
 // A straight tail and a solid that may overlap it, root and all. The solid's axis stays on one
-// side, since a chain that's drawn across an axis is an open question in NOTES.md.
+// side, since a chain that's drawn across an axis may stay pinned there.
 data Leaning {
   at: (Across, Aside),
   to: (Across, Aside)?,
