@@ -65,6 +65,14 @@ key on frame 0 is repeated on the last frame, so edit both rows. Between keys, e
 cubic whose slope at a key is that of the parabola through the key and its two neighbors. A bone's
 slopes are also limited, so that it never overshoots your poses.
 
+## Warnings
+Each is a line on standard error, and changes no file, printed table or exit code.
+
+| Warning | Meaning |
+|-|-|
+| `NAME: the table differs from the scene on frame F` | `play` plays the table, but that part's `artist` rows aren't the scene's keys. F is the earliest that's changed, missing or extra. |
+| `the table ends on frame L, but the loop ends on frame N` | The table has a row on frame 0 but none on the closing frame, so it may be from a shorter loop. |
+
 ## Limits
 Very rarely, a chain that leans on a solid keeps trembling by up to half a pixel, even on a still
 body. `follow` reports that it hasn't settled, and more `--cycles` won't help.
@@ -120,6 +128,13 @@ The proofs cover every input, in runs that finish. The numbers are those of the 
   as far on that side.
 - Only tested: that the simulation's bends are numbers at all, and that a chain does follow you past
   the limit.
+
+**8. `play` tells you when your keys differ from the scene's.**
+- Proved: if a part's `artist` keys, as read from the table, aren't exactly the scene's, a warning is
+  made for that part, no later than the earliest frame that differs. A line is printed for each
+  warning before anything is drawn.
+- Only tested: reading which rows say `artist`, the words that are printed, that a matching table
+  gets no warning, and the warning about where the table ends.
 
 For all of these, it's only tested that the command saves just what the proved steps made. So are the
 physics, the sliding and the settling. The range of each number in a scene or

@@ -121,6 +121,11 @@ pub fn read(take rig: Rig, text: Str) -> Rig {
   rig
 }
 
+// Returns each row's frame as it's written, which tells a closing row from an opening one.
+pub fn row_frames(rig: Rig, text: Str) -> List<Int> {
+  rows_below(header_for(rig), text).filter(row => not row.is_blank()).map(row => row.frame())
+}
+
 fn rows_below(header: [Text], text: Str) -> List<Row> {
   require not header.is_empty()
   claim if succeeds {
@@ -183,6 +188,13 @@ fn add_row(edit parts: [Part], at: Size, row: Row, first: Int, header: [Text]) {
 
   key = row.key(first, parts[at].track.rest.size, header)
   parts[at].track.add(key) catch refusal { fail row.refused(refusal.message) }
+
+  // An earlier row may have given the same key, and called it generated.
+  if key.source is :artist { parts[at].track.credit_artist(key.frame) }
+}
+
+fn Row.frame(self) -> Int {
+  @cells[1].trim().to_int() else fail @refused("frame must be a whole number")
 }
 
 // Reads a key whose pose is in `size` cells from position `first` on. The others have to be empty.
@@ -190,7 +202,7 @@ fn Row.key(self, first: Int, size: Size, header: [Text]) -> Key {
   require 3 <= first <= 6, first + size <= @cells.size
   claim if succeeds { @says(first, result.frame, result.pose) }
 
-  frame = @cells[1].trim().to_int() else fail @refused("frame must be a whole number")
+  frame = @frame()
   source =
     Source.from_name(@cells[2].trim()) else fail @refused("source must be artist or generated")
   for at in label_columns.size..@cells.size {

@@ -11,6 +11,7 @@ import ./key_table
 import ./picture
 import ./rig { Part, Rig }
 import ./scene { Amount }
+import ./warnings { Warning }
 
 // Adds trailing motion to the tails, ears and scarves of an animated body.
 type Command =
@@ -109,9 +110,27 @@ fn run_follow(scene_file: cli.File, options: Follow) {
 }
 
 fn run_play(scene_file: cli.File, table_file: cli.File, options: Play) {
+  // Nothing is drawn until each difference from the scene's keys has been warned of.
+  claim before picture.svg(played) {
+    last read_rig returned drawn and any warn(found) returned _ {
+      warnings.covers(found, drawn.bones, played.bones)
+        and warnings.covers(found, drawn.chains, played.chains)
+    }
+  }
+
   require_apart(options.svg, scene_file)
   require_apart(options.svg, table_file)
-  save(options.svg, picture.svg(read_table(read_rig(scene_file), table_file)))
+  drawn = read_rig(scene_file)
+  (played, row_frames) = read_table(drawn, table_file)
+  warn(warnings.about_table(drawn, played, row_frames))
+  save(options.svg, picture.svg(played))
+}
+
+// Each takes one line, even if a part's name has a line break.
+fn warn(found: [Warning]) {
+  claim io.print_error.calls.size == found.size
+
+  for warning in found { io.print_error("{system.unquoted_line(warning.message())}") }
 }
 
 fn summary(chain: Part, motion: Motion) -> Text {
@@ -138,9 +157,10 @@ fn read_rig(file: cli.File) -> Rig {
   }
 }
 
-fn read_table(take rig: Rig, file: cli.File) -> Rig {
+// Returns the rig with the table's keys, and the frame of each row.
+fn read_table(rig: Rig, file: cli.File) -> (Rig, List<Int>) {
   source = read(file)
-  key_table.read(rig, source) catch e {
+  (key_table.read(rig, source), key_table.row_frames(rig, source)) catch e {
     reason = match e {
       csv.ParseError(error) => "{error}"
       key_table.BadRow(row) => "line {row.line}: {row.reason}"

@@ -207,6 +207,65 @@ test "play refuses a broken table, and never overwrites its inputs" with scenari
   })
 }
 
+// Plays a table, checks that the picture shows it, and returns the warnings.
+fn warnings_on_playing(scene_text: Str, table: Str) -> List<Text> {
+  write_file("in.json", scene_text)
+  write_file("keys.csv", table)
+  run = run_command("play in.json keys.csv --svg out.svg")
+  expect run.exit_code == 0 and run.stdout == "" and read_file("keys.csv") == table
+  viewer.expect_plays(scene.parse(scene_text), plain.rows(table), saved_picture())
+  run.stderr.lines().map(line => copy line)
+}
+
+fn differs(part: Str, frame: Int) -> Text {
+  "{part}: the table differs from the scene on frame {frame}"
+}
+
+test "play says where her keys are extra, changed or missing" with scenarios {
+  with_tool(() => {
+    expect warnings_on_playing(leaping(), edited) == [differs("tail", 9)]
+    higher = leaping().replace("-60", "-80")
+    expect warnings_on_playing(higher, edited) == [differs("body", 12), differs("tail", 9)]
+
+    unedited = edited.replace("tail,9,artist,,,,215\n", "")
+    expect warnings_on_playing(leaping(), unedited) == []
+    expect warnings_on_playing(higher, unedited) == [differs("body", 12)]
+    missing =
+      unedited.replace("body,12,artist,0,-60,0,\n", each("", "body,12,generated,0,-60,0,\n"))
+    expect warnings_on_playing(leaping(), missing) == [differs("body", 12)]
+  })
+}
+
+test "a key is hers if its opening row or its closing row says so" with scenarios {
+  with_tool(() => {
+    frame = each(0, 24)
+    table = edited
+      .replace("body,{frame},artist", "body,{frame},generated")
+      .replace("tail,{frame},generated", "tail,{frame},artist")
+    expect warnings_on_playing(leaping(), table) == [differs("tail", 0)]
+  })
+}
+
+test "play says if the table is from a shorter loop, and refuses one from a longer" with scenarios {
+  with_tool(() => {
+    longer = leaping().replace(`"frames": 24`, `"frames": 30`)
+    ending = "the table ends on frame 24, but the loop ends on frame 30"
+    expect warnings_on_playing(longer, edited)
+      == [differs("body", 24), differs("tail", 9), copy ending]
+
+    still = longer.replace(hop, `"bones": [{"name": "body"}]`)
+    opening = "part,frame,source,x,y,angle,bend1\ntail,0,generated,,,,180\n"
+    expect warnings_on_playing(still, opening + "tail,24,generated,,,,180\n") == [ending]
+    expect warnings_on_playing(still, opening + "tail,30,generated,,,,180\n") == []
+    expect warnings_on_playing(still, opening.replace(",0,", ",{each(24, 30)},")) == []
+
+    write_file("in.json", leaping().replace(`"frames": 24`, `"frames": 20`))
+    write_file("keys.csv", edited)
+    expect run_command("play in.json keys.csv --svg out.svg")
+      == failed(1, "keys.csv: line 4: the frame is outside the loop")
+  })
+}
+
 test "a crash or a failing disk leaves the old picture or the new one" with scenarios {
   with_tool(() => {
     write_file("keys.csv", "part,frame,source,x,y,angle,bend1,bend2,bend3,bend4\n")
@@ -320,7 +379,73 @@ test "play draws any table that she writes, and none of the scene's own keys" (
   with_tool(() => {
     write_file("in.json", sketch.json())
     write_file("keys.csv", sketch.table(rows))
-    expect run_command("play in.json keys.csv --svg out.svg") == CommandResult {}
+    expect run_command("play in.json keys.csv --svg out.svg")
+      == CommandResult { stderr: warnings_for(sketch, rows) }
     viewer.expect_plays(scene.parse(sketch.json()), rows, saved_picture())
   })
+}
+
+test "for any scene, play warns of just the parts whose artist rows were edited" (
+  sketch: Sketch,
+  seed: u64,
+) with scenarios {
+  var rng = random.new(seed), rows = List<Row>()
+  for hers in sketch.rows() {
+    var row = copy hers
+    match rng.below(12) {
+      0 => continue
+      1 => row.source = "generated"
+      2 => row.pose[rng.below(row.pose.size)] += 1e-9
+      3 => row.frame = rng.below(sketch.frames + 1)
+      else => {}
+    }
+
+    is_taken = rows.any(other => {
+      other.part == row.part and other.frame % sketch.frames == row.frame % sketch.frames
+    })
+
+    if is_taken { continue }
+    if rng.below(4) == 0 { rows.push(Row { ..row, source: "generated" }) }
+    rows.push(row)
+  }
+
+  rng.shuffle(edit rows)
+  with_tool(() => {
+    write_file("in.json", sketch.json())
+    write_file("keys.csv", sketch.table(rows))
+    expect run_command("play in.json keys.csv --svg out.svg")
+      == CommandResult { stderr: warnings_for(sketch, rows) }
+  })
+}
+
+// Works out what `play` has to say about these rows, by comparing them on every frame.
+fn warnings_for(sketch: Sketch, rows: [Row]) -> Text {
+  drawn = scene.parse(sketch.json())
+  names = drawn.bones.map(bone => "{bone.name}") + drawn.chains.map(chain => "{chain.name}")
+  var said = ""
+  for name in names {
+    for frame in 0..sketch.frames {
+      poses = [sketch.rows(), copy rows].map(listed => {
+        listed
+          .first_where(
+            row => row.part == name
+              and row.source == "artist"
+              and row.frame % sketch.frames == frame
+          )
+          .map(row => copy row.pose)
+      })
+
+      if poses[0] != poses[1] {
+        said.add(differs(name.replace("\n", `\x0a`), frame) + "\n")
+        break
+      }
+    }
+  }
+
+  if rows.any(row => row.frame == 0) and not rows.any(row => row.frame == sketch.frames) {
+    last = rows.map(row => row.frame).max() else 0
+    said.add("the table ends on frame {last}, but the loop ends on frame {sketch.frames}\n")
+  }
+
+  said
 }

@@ -78,6 +78,20 @@ pub fn Track.add(edit self, key: Key) {
   }
 }
 
+// Marks the key on this frame, if there is one, as the artist's.
+pub fn Track.credit_artist(edit self, frame: Int) {
+  claim @is_like(old self) and @keys.size == (old @keys).size
+  claim every at, key in old @keys {
+    identical(
+      @keys[at],
+      if key.frame == @within_loop(frame) { Key { ..key, source: :artist } } else { key },
+    )
+  }
+
+  at = @count_before(@within_loop(frame))
+  if at < @keys.size and @keys[at].frame == @within_loop(frame) { @keys[at].source = :artist }
+}
+
 pub fn Track.clear(edit self) { @keys.clear() }
 
 pub fn Track.remove(edit self, at: Int) -> Key {

@@ -1,0 +1,101 @@
+// What the artist is told about when something looks wrong. None of it changes what's made.
+import ./rig { Part, Rig, same_parts }
+import ./track { Key, Track }
+
+pub type Warning = differs(part: Text, frame: Int) | ends_early(last_frame: Int, closing_frame: Int)
+
+pub fn Warning.message(self) -> Text {
+  match self {
+    :differs(part, frame) => "{part}: the table differs from the scene on frame {frame}"
+    :ends_early(last, closing) =>
+      "the table ends on frame {last}, but the loop ends on frame {closing}"
+  }
+}
+
+// Whether the artist has a key with this one's frame and numbers.
+spec fn has_like(track: Track, key: Key) -> Bool {
+  any own in track.keys {
+    own.source is :artist and own.frame == key.frame and own.pose == key.pose
+  }
+}
+
+// Whether one track has a key of the artist's on this frame, which the other lacks.
+spec fn lacks(other: Track, track: Track, frame: Int) -> Bool {
+  any key in track.keys {
+    key.source is :artist and key.frame == frame and not has_like(other, key)
+  }
+}
+
+spec fn differ_on(first: Track, second: Track, frame: Int) -> Bool {
+  lacks(first, second, frame) or lacks(second, first, frame)
+}
+
+// Whether each part is warned of, if any key of the artist's is changed, missing or extra.
+pub spec fn covers(found: [Warning], drawn: [Part], played: [Part]) -> Bool {
+  played.size == drawn.size and every at in 0..drawn.size {
+    every frame in 0..drawn[at].track.length {
+      if differ_on(drawn[at].track, played[at].track, frame) {
+        any warning in found {
+          warning is :differs(name, first) and name == drawn[at].name and first <= frame
+        }
+      }
+    }
+  }
+}
+
+// Compares the scene's keys with a table's. `row_frames` has the frame of each of its rows.
+pub fn about_table(drawn: Rig, played: Rig, row_frames: [Int]) -> List<Warning> {
+  proved require same_parts(played.bones, drawn.bones) and same_parts(played.chains, drawn.chains)
+  claim covers(result, drawn.bones, played.bones) and covers(result, drawn.chains, played.chains)
+
+  var found = differences(drawn.bones, played.bones) + differences(drawn.chains, played.chains)
+  closing = drawn.scene.frames
+  if row_frames.has(0) and row_frames.max() is some(last) and last < closing {
+    found.push(:ends_early(last, closing))
+  }
+
+  found
+}
+
+fn differences(drawn: [Part], played: [Part]) -> List<Warning> {
+  require played.size == drawn.size
+  claim covers(result, drawn, played)
+
+  var found = List<Warning>()
+  for at, part in drawn {
+    invariant covers(found, drawn[..at], played[..at])
+
+    if first_difference(part.track, played[at].track) is some(frame) {
+      found.push(:differs(part.name, frame))
+    }
+  }
+
+  found
+}
+
+fn first_difference(drawn: Track, played: Track) -> Int? {
+  claim if result is some(first) { differ_on(drawn, played, first) }
+  claim every frame in 0..drawn.length {
+    if differ_on(drawn, played, frame) { result is some(first) and first <= frame }
+  }
+
+  (unmatched(drawn, played) + unmatched(played, drawn)).min()
+}
+
+// Returns the frames of the artist's keys that the other track lacks.
+fn unmatched(track: Track, other: Track) -> List<Int> {
+  claim every frame in result { lacks(other, track, frame) }
+  claim every key in track.keys {
+    if key.source is :artist and not has_like(other, key) { result.has(key.frame) }
+  }
+
+  var frames = List<Int>()
+  for key in track.keys {
+    if key.source is :generated { continue }
+    is_matched =
+      other.key_at(key.frame) is some(twin) and twin.source is :artist and twin.pose == key.pose
+    if not is_matched { frames.push(key.frame) }
+  }
+
+  frames
+}
