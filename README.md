@@ -72,6 +72,7 @@ Each is a line on standard error, and changes no file, printed table or exit cod
 |-|-|
 | `NAME: the table differs from the scene on frame F` | `play` plays the table, but that part's `artist` rows aren't the scene's keys. F is the earliest that's changed, missing or extra. |
 | `the table ends on frame L, but the loop ends on frame N` | The table has a row on frame 0 but none on the closing frame, so it may be from a shorter loop. |
+| `NAME, frame F: bend J is more than half a turn from its rest` | `follow` takes your angles as written, so the joint swings the long way round. With a rest of 180, you may mean 190 and not -170. J counts from 1. |
 
 ## Limits
 Very rarely, a chain that leans on a solid keeps trembling by up to half a pixel, even on a still
@@ -137,7 +138,7 @@ The proofs cover every input, in runs that finish. The numbers are those of the 
   gets no warning, and the warning about where the table ends.
 
 For all of these, it's only tested that the command saves just what the proved steps made. So are the
-physics, the sliding and the settling. The range of each number in a scene or
+physics, the sliding, the settling and `follow`'s warnings. The range of each number in a scene or
 a table is checked as it's read.
 
 The tests of rules 1 to 4 run the command on generated scenes, and read its SVG back. They judge it

@@ -286,8 +286,9 @@ fn saved_picture() -> Text { read_file("out.svg") else panic("the picture wasn't
 test "one pose beyond the limit doesn't loosen it for the rest of the loop" with scenarios {
   with_tool(() => {
     write_file("in.json", overbent)
-    rows = plain.rows(run_command("follow in.json --svg out.svg --tolerance 0").stdout)
-    tail = rows.filter(row => row.part == "tail")
+    run = run_command("follow in.json --svg out.svg --tolerance 0")
+    expect warnings_in(run) == [long_way("tail", 0, 1)]
+    tail = plain.rows(run.stdout).filter(row => row.part == "tail")
     for row in tail {
       expect row.pose[0].abs() <= if 10 <= row.frame <= 38 { 150.0 } else { 200.0 }
     }
@@ -309,6 +310,38 @@ const overbent = `
             {"frame": 24, "bones": {"body": {"angle": 90}}, "chains": {"tail": [150]}},
             {"frame": 28, "bones": {"body": {"angle": 0}}}]}
   `
+
+// Returns what `follow` says after its summary.
+fn warnings_in(run: CommandResult) -> List<Text> {
+  expect run.exit_code == 0
+  (_, some(rest)) = run.stderr.cut_text(" of the full motion\n") else panic("there's no summary")
+  rest.lines().map(line => copy line)
+}
+
+fn long_way(chain: Str, frame: Int, bend: Int) -> Text {
+  "{chain}, frame {frame}: bend {bend} is more than half a turn from its rest"
+}
+
+test "follow warns of a bend that goes the long way round, and keeps it" with scenarios {
+  with_tool(() => {
+    body = `
+      "bones": [{"name": "body"}],
+      "keys": [{"frame": 0, "chains": {"tail": [180, 0]}},
+               {"frame": 1, "chains": {"tail": [-170, 180]}}]
+      `
+    fields = with_tail(body, `"length": 100, "bends": [180, 0]`)
+    write_file("in.json", scene_with(fields).replace(`"frames": 24`, `"frames": 2`))
+    run = run_command("follow in.json --svg out.svg")
+    expect warnings_in(run) == [long_way("tail", 1, 1)]
+    expect run.stdout == """
+      part,frame,source,x,y,angle,bend1,bend2
+      tail,0,artist,,,,180,0
+      tail,1,artist,,,,-170,180
+      tail,2,artist,,,,180,0
+
+      """
+  })
+}
 
 test "for any scene, the table has her keys and closes, and the picture plays it" (sketch: Sketch)
     with scenarios {

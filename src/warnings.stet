@@ -2,13 +2,21 @@
 import ./rig { Part, Rig, same_parts }
 import ./track { Key, Track }
 
-pub type Warning = differs(part: Text, frame: Int) | ends_early(last_frame: Int, closing_frame: Int)
+// The trifle is there because 256.1 - 76.1, say, comes out a shade over 180.
+const half_turn = 180.0 + 1e-12
+
+pub type Warning =
+  | differs(part: Text, frame: Int)
+  | ends_early(last_frame: Int, closing_frame: Int)
+  | long_way_round(chain: Text, frame: Int, joint: Int)
 
 pub fn Warning.message(self) -> Text {
   match self {
     :differs(part, frame) => "{part}: the table differs from the scene on frame {frame}"
     :ends_early(last, closing) =>
       "the table ends on frame {last}, but the loop ends on frame {closing}"
+    :long_way_round(chain, frame, joint) =>
+      "{chain}, frame {frame}: bend {joint + 1} is more than half a turn from its rest"
   }
 }
 
@@ -98,4 +106,21 @@ fn unmatched(track: Track, other: Track) -> List<Int> {
   }
 
   frames
+}
+
+// Finds each bend that the artist keyed more than half a turn from its rest.
+pub fn about_bends(rig: Rig) -> List<Warning> {
+  var found = List<Warning>()
+  for chain in rig.chains {
+    for key in chain.track.keys {
+      if key.source is :generated { continue }
+      for joint, bend in key.pose {
+        if (bend - chain.track.rest[joint]).abs() > half_turn {
+          found.push(:long_way_round(chain.name, key.frame, joint))
+        }
+      }
+    }
+  }
+
+  found
 }
