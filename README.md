@@ -73,6 +73,7 @@ Each is a line on standard error, and changes no file, printed table or exit cod
 | `NAME: the table differs from the scene on frame F` | `play` plays the table, but that part's `artist` rows aren't the scene's keys. F is the earliest that's changed, missing or extra. |
 | `the table ends on frame L, but the loop ends on frame N` | The table has a row on frame 0 but none on the closing frame, so it may be from a shorter loop. |
 | `NAME, frame F: bend J is more than half a turn from its rest` | `follow` takes your angles as written, so the joint swings the long way round. With a rest of 180, you may mean 190 and not -170. J counts from 1. |
+| `NAME: stuck across a solid of BONE` | On every frame that `follow` simulated, the chain's middle line crosses the axis of one of that bone's capsules. Move the chain's root or its rest pose, or turn off `slides`. |
 
 ## Limits
 Very rarely, a chain that leans on a solid keeps trembling by up to half a pixel, even on a still

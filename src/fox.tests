@@ -7,6 +7,7 @@ import ./plain
 import ./rig { Rig }
 import ./scene
 import ./viewer
+import ./warnings
 
 const fox: [u8] = embed "../examples/fox.json"
 
@@ -14,6 +15,7 @@ fn followed(tolerance: scene.Amount) -> Rig {
   var rig = Rig(scene.parse(fox))
   motions = follow.add_motion(edit rig, follow.Settings { max_cycles: 40, tolerance })
   expect motions.all(motion => motion.has_settled)
+  expect warnings.about_bends(rig) == [] and warnings.about_motions(rig, motions) == []
   rig
 }
 
@@ -25,6 +27,7 @@ test "the fox's table has few keys, keeps hers, and plays within the tolerance" 
   viewer.expect_plays(drawn.scene, plain.rows(table), picture.svg(thinned))
   played = key_table.read(drawn, table)
   expect played.bones == drawn.bones
+  expect warnings.about_table(drawn, played, key_table.row_frames(drawn, table)) == []
   for at, chain in drawn.scene.chains {
     track = played.chains[at].track
     expect 3 <= track.keys.size <= 12

@@ -44,6 +44,40 @@ fn divides(from: Point, to: Point, first: Point, second: Point) -> Bool {
   (to - from).cross(first - from) * (to - from).cross(second - from) < 0.0
 }
 
+// Anything within this many pixels of an axis is on it. Turning a bone can leave a point that was
+// drawn on one a rounding error to either side.
+const touching = 1e-6
+
+// Whether a path goes from one side of its axis to the other, between the axis's ends. Unlike
+// `is_crossed_by`, it sees a crossing that's at a corner, and isn't misled by rounding.
+pub fn Capsule.is_crossed_by_path(self, path: [Point]) -> Bool {
+  heading = (@to - @from).normalize() else return false
+  length = (@to - @from).length()
+  var last_aside: Point? = none
+  var meetings = List<F64>()  // How far along the axis's line the path has met it since then.
+  for corner in path {
+    // Here x is along the axis, and y is to one side of it.
+    here = point(heading.dot(corner - @from), heading.cross(corner - @from))
+    if here.y.abs() <= touching {
+      meetings.push(here.x)
+      continue
+    }
+
+    if last_aside is some(before) and before.y * here.y < 0.0 {
+      if meetings.is_empty() {
+        meetings.push(before.mix(here, before.y / (before.y - here.y)).x)
+      }
+
+      if meetings.all(along => touching < along < length - touching) { return true }
+    }
+
+    last_aside = here
+    meetings.clear()
+  }
+
+  false
+}
+
 pub fn Capsule.mix(self, other: Capsule, share: F64) -> Capsule {
   Capsule { from: @from.mix(other.from, share), to: @to.mix(other.to, share), radius: @radius }
 }

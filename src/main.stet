@@ -107,7 +107,7 @@ fn run_follow(scene_file: cli.File, options: Follow) {
   if protected is some(file) { save_new_table(file, table) } else { save(table_file, table) }
   for at, motion in motions { io.print_error(summary(rig.chains[at], motion)) }
   io.print_error("every frame is within {tolerance} px of the full motion")
-  warn(warnings.about_bends(rig))
+  warn(warnings.about_bends(rig) + warnings.about_motions(rig, motions))
 }
 
 fn run_play(scene_file: cli.File, table_file: cli.File, options: Play) {

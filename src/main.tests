@@ -343,6 +343,24 @@ test "follow warns of a bend that goes the long way round, and keeps it" with sc
   })
 }
 
+test "follow warns of a chain that's pinned across a capsule" with scenarios {
+  with_tool(() => {
+    body =
+      `"bones": [{"name": "body", "solids": [{"at": [20, -100], "to": [20, 60], "radius": 25}]}]`
+    write_file("in.json", scene_with(with_tail(body, `"length": 120, "bends": [0, 0, 0]`)))
+    run = run_command("follow in.json --svg out.svg --table keys.csv")
+    expect warnings_in(run) == ["tail: stuck across a solid of body"] and run.stdout == ""
+
+    // This one is swept off the capsule's end.
+    freed = body.replace(
+      `[20, -100], "to": [20, 60], "radius": 25`,
+      `[55, -20], "to": [70, 45], "radius": 15`,
+    )
+    write_file("in.json", scene_with(with_tail(freed, `"length": 120, "bends": [0, 0, 0]`)))
+    expect warnings_in(run_command("follow in.json --svg out.svg")) == []
+  })
+}
+
 test "for any scene, the table has her keys and closes, and the picture plays it" (sketch: Sketch)
     with scenarios {
   with_tool(() => {

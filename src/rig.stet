@@ -240,11 +240,7 @@ fn Rig.place(self, poses: [List<F64>]) -> List<Placement> {
 pub fn Rig.solids(self, placements: [Placement]) -> List<Capsule> {
   var capsules = List<Capsule>()
   for at, bone in @scene.bones {
-    for solid in bone.solids {
-      from = placements[at].apply(to_point(solid.at))
-      to = placements[at].apply(to_point(solid.to else solid.at))
-      capsules.push(Capsule { from, to, radius: solid.radius })
-    }
+    for solid in bone.solids { capsules.push(solid.placed(placements[at])) }
   }
 
   capsules

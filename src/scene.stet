@@ -2,7 +2,7 @@
 // how the parts refer to one another.
 import colors { Color }
 import json { Json }
-import ./geometry { Point, point }
+import ./geometry { Capsule, Placement, Point, point }
 import ./track { Length }
 
 // The bounds on numbers are far beyond any drawing, and keep the arithmetic finite.
@@ -41,6 +41,15 @@ pub data Bone is Json {
 
 // What chains slide around: a circle at `at`, which is stretched into a capsule if there's a `to`.
 pub data Solid is Json { at: Pair, to: Pair?, radius: Extent }
+
+// Returns it in the canvas's coordinates, with its bone placed here.
+pub fn Solid.placed(self, bone: Placement) -> Capsule {
+  Capsule {
+    from: bone.apply(to_point(@at)),
+    to: bone.apply(to_point(@to else @at)),
+    radius: @radius,
+  }
+}
 
 // `path` is SVG path data, in the bone's coordinates.
 pub data Shape is Json { path: Text, fill: Color?, stroke: Color?, stroke_width: Amount = 2.0 }

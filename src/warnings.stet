@@ -1,4 +1,6 @@
 // What the artist is told about when something looks wrong. None of it changes what's made.
+import ./cycles { Motion }
+import ./outline
 import ./rig { Part, Rig, same_parts }
 import ./track { Key, Track }
 
@@ -9,6 +11,7 @@ pub type Warning =
   | differs(part: Text, frame: Int)
   | ends_early(last_frame: Int, closing_frame: Int)
   | long_way_round(chain: Text, frame: Int, joint: Int)
+  | stuck(chain: Text, bone: Text)
 
 pub fn Warning.message(self) -> Text {
   match self {
@@ -17,6 +20,7 @@ pub fn Warning.message(self) -> Text {
       "the table ends on frame {last}, but the loop ends on frame {closing}"
     :long_way_round(chain, frame, joint) =>
       "{chain}, frame {frame}: bend {joint + 1} is more than half a turn from its rest"
+    :stuck(chain, bone) => "{chain}: stuck across a solid of {bone}"
   }
 }
 
@@ -119,6 +123,33 @@ pub fn about_bends(rig: Rig) -> List<Warning> {
           found.push(:long_way_round(chain.name, key.frame, joint))
         }
       }
+    }
+  }
+
+  found
+}
+
+// Finds each bone with a capsule that a sliding chain lies across on every frame of its motion.
+pub fn about_motions(rig: Rig, motions: [Motion]) -> List<Warning> {
+  proved require rig.fits_scene()
+
+  placements = List.filled_by(rig.scene.frames, frame => rig.placements(frame))
+  var found = List<Warning>()
+  for at, chain in rig.scene.chains {
+    if not chain.slides { continue }
+    middle_lines = List.filled_by(placements.size, frame => {
+      carrier = placements[frame][rig.chains[at].carrier()]
+      outline.ribs(chain, motions[at].poses[frame]).map(rib => carrier.apply(rib.center()))
+    })
+
+    for owner, bone in rig.scene.bones {
+      is_stuck = bone.solids.any(solid => {
+        every frame in 0..placements.size {
+          solid.placed(placements[frame][owner]).is_crossed_by_path(middle_lines[frame])
+        }
+      })
+
+      if is_stuck { found.push(:stuck(chain.name, bone.name)) }
     }
   }
 

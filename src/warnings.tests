@@ -27,3 +27,60 @@ test "exactly half a turn from any rest gets no warning, and a little more does"
   rig = keyed([F64(rest) / 1e6], [(3, [F64(bend) / 1e6])])
   expect about_bends(rig).size == if excess > 0 { 1 } else { 0 }
 }
+
+// Returns the warnings if a tail that's 120 pixels long has this first bend on each of 24 frames.
+fn stuck_with(body: Str, bends: [F64], slides: Bool = true) -> List<Warning> {
+  rig = rig_with(with_tail(body, "\"length\": 120, \"bends\": [0, 0, 0], \"slides\": {slides}"))
+  poses: List<List<F64>> = bends.map(bend => [bend, 0.0, 0.0])
+  about_motions(rig, [Motion { poses, cycles: 2, unsettled: 0.0, has_settled: true }])
+}
+
+fn capsule(from: [Int], to: [Int]) -> Text { "\{\"at\": {from}, \"to\": {to}, \"radius\": 9}" }
+
+fn bone(name: Str, solids: [Text]) -> Text {
+  "\{\"name\": \"{name}\", \"at\": [213.7, 90.1], \"solids\": [{solids.join(", ")}]}"
+}
+
+const level = [0.0; 24]
+
+test "a crossing counts even at a joint, and a touch doesn't, however the body is turned" (
+  angle: i16,
+) {
+  (from, to, is_crossed) = each(
+    ([20, -9], [20, 9], true),
+    ([40, -9], [40, 9], true),     // It crosses at a joint.
+    ([0, -9], [0, 9], false),      // The root is on the axis.
+    ([120, -9], [120, 9], false),  // The tip is.
+    ([20, 0], [20, 9], false),     // The axis ends on a link.
+    ([40, -9], [40, 0], false),    // It ends on a joint.
+    ([10, 0], [90, 0], false),     // The chain lies along it.
+    ([20, 1], [20, 9], false),
+    ([20, 0], [20, 0], false),  // It's a circle.
+  )
+  keys = "[\{\"frame\": 0, \"bones\": \{\"body\": \{\"angle\": {F64(angle) / 100.0}}}}]"
+  body = "\"bones\": [{bone("body", [capsule(from, to)])}], \"keys\": {keys}"
+  expect stuck_with(body, level).size == if is_crossed { 1 } else { 0 }
+}
+
+test "each bone that a sliding chain is stuck across is named once" {
+  across = [capsule([20, -9], [20, 9]), capsule([60, -9], [60, 9])]
+  bones = [bone("leg", across), bone("head", [capsule([20, 5], [20, 9])]), bone("body", across)]
+  body = "\"bones\": [{bones.join(", ")}]"
+  expect stuck_with(body, level) == [:stuck("tail", "leg"), :stuck("tail", "body")]
+  expect stuck_with(body, level, slides: false) == []
+}
+
+test "a chain isn't stuck if it's off the capsule for one frame, even if it's across another" {
+  solids = [capsule([20, -9], [20, 9]), capsule([-9, 20], [9, 20])]
+  var bends = level
+  bends[each(0, 11, 23)] = 90.0
+  expect stuck_with("\"bones\": [{bone("body", solids)}]", bends) == []
+}
+
+test "a chain isn't stuck if the capsule's bone moves clear of it" {
+  bones = [bone("body", []), bone("leg", [capsule([20, -9], [20, 9])])]
+  lift = each(8, 10)
+  keys = "[\{\"frame\": 0, \"bones\": \{\"leg\": \{}}}, \{\"frame\": 12, \"bones\": \{\"leg\": \{\"y\": {lift}}}}]"
+  found = stuck_with("\"bones\": [{bones.join(", ")}], \"keys\": {keys}", level)
+  expect found.size == if lift < 9 { 1 } else { 0 }
+}
