@@ -42,9 +42,14 @@ const not_saved: u8 = 3
 
 // A file is only saved once it's been found to be none of the files that were read.
 claim before io.save_or_print(destination, _) {
-  if destination is some(output) {
-    every io.read_text(input, _) returned _ { io.is_same_file(output, input) returned false }
-  }
+  if destination is some(output) { is_no_input(output) }
+}
+
+claim before io.save_new(output, _, _) { is_no_input(output) }
+claim before Snapshot.replace_if_unchanged(_, output, _, _) { is_no_input(output) }
+
+spec fn is_no_input(output: Path) -> Bool {
+  every io.read_text(input, _) returned _ { io.is_same_file(output, input) returned false }
 }
 
 // Unless she says --force, nothing but the picture is saved over an ordinary file.
