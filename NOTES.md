@@ -22,7 +22,7 @@
 - A scene whose last pose differs from its first is refused, even if that's by a whole turn.
 - The tolerance is pixels on the canvas, between the outline of a chain as its remaining keys play
   it and its outline with a key on every frame.
-- She may key a chain. Its angles are taken as written, so from a rest of 180 to -170 is the long way.
+- She may key a chain. Its angles are taken as written, even if that's the long way round.
 - Where her shell sends a printed table is her affair.
 - While it eases, a generated key may pass the 150 degrees only at a joint and on a side where that
   pose does, and no further. The limit is on the keys: the curve between two may swing past it.
@@ -47,14 +47,9 @@
 - An unknown field in a scene is refused, and so is a position or a size beyond a million.
 - The picture is saved before the table, and stays if the table can't be saved.
 - `--table` needs no `--force` for a pipe, a device, a link that leads nowhere, or /dev/stdout.
-- A table that appears while `follow` runs is kept too. If that's in the last moment, the picture has
-  already been saved.
-- A warning is one line on standard error, and changes no file, printed table or exit code.
-- `play` warns of each part whose `artist` rows aren't exactly the scene's keys, and gives the earliest
-  frame that differs. It also warns if the table has a row on frame 0, but none on the closing frame.
+- A table that appears while `follow` runs is kept too. If that's at the last moment, the picture
+  has already been saved.
 - Where two rows give the same key, as the opening and closing ones do, it's hers if either says so.
-- `follow` warns of each bend that she keyed more than 180 degrees from its rest.
 - In a warning about a key, the closing frame is frame 0.
-- `follow` warns, once for each bone, if a sliding chain's middle line crosses the axis of one of its
-  capsules on every simulated frame. It has to be the same capsule throughout, and a circle has no axis.
-- Coming within a millionth of a pixel of an axis is touching it, which isn't crossing it.
+- A chain is only called stuck if it's across the same capsule on every frame. Coming within a
+  millionth of a pixel of its axis is touching it, which isn't crossing it. A circle has no axis.

@@ -77,7 +77,7 @@ Each is a line on standard error, and changes no file, printed table or exit cod
 
 ## Limits
 Very rarely, a chain that leans on a solid keeps trembling by up to half a pixel, even on a still
-body. `follow` reports that it hasn't settled, and more `--cycles` won't help.
+body. `follow` reports that it hasn't settled, and more `--cycles` may not help.
 
 ## What's proved, and what's tested
 The proofs cover every input, in runs that finish. The numbers are those of the rules in NOTES.md.
@@ -128,8 +128,8 @@ The proofs cover every input, in runs that finish. The numbers are those of the 
 - Proved: no generated key, as rounded, bends a joint more than 150 degrees from its rest, unless
   your pose just before it or just after it is under 0.4 seconds away, and bends that joint at least
   as far on that side.
-- Only tested: that the simulation's bends are numbers at all, and that a chain does follow you past
-  the limit.
+- Only tested: counting the frames between two keys, that the simulation's bends are numbers at all,
+  and that a chain does follow you past the limit.
 
 **8. `play` tells you when your keys differ from the scene's.**
 - Proved: if a part's `artist` keys, as read from the table, aren't exactly the scene's, a warning is
@@ -138,9 +138,9 @@ The proofs cover every input, in runs that finish. The numbers are those of the 
 - Only tested: reading which rows say `artist`, the words that are printed, that a matching table
   gets no warning, and the warning about where the table ends.
 
-For all of these, it's only tested that the command saves just what the proved steps made. So are the
-physics, the sliding, the settling and `follow`'s warnings. The range of each number in a scene or
-a table is checked as it's read.
+For all of these, it's only tested that the command saves just what the proved steps made. So are
+the physics, the sliding, the settling and `follow`'s warnings. The range of each number in a scene
+or a table is checked as it's read.
 
 The tests of rules 1 to 4 run the command on generated scenes, and read its SVG back. They judge it
 by src/plain.tests, a second version of the curves, bones and outlines that shares no code with the
