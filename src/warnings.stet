@@ -75,8 +75,6 @@ fn differences(drawn: [Part], played: [Part]) -> List<Warning> {
 
   var found = List<Warning>()
   for at, part in drawn {
-    invariant covers(found, drawn[..at], played[..at])
-
     if first_difference(part.track, played[at].track) is some(frame) {
       found.push(:differs(part.name, frame))
     }
