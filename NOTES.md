@@ -1,11 +1,11 @@
 # Notes
 
 ## Open questions about the spec
-- **Should `--svg` refuse to replace a table?** Here only `--table` is checked. The picture replaces
-  any file that the run doesn't read, so a slip such as `--svg keys.csv` loses that table.
-- **Should `play` accept a table from a longer loop?** Here a row beyond the scene's closing frame is
-  refused with its line, and exit 1, since it has no place in the loop. It could be skipped, with a
-  warning.
+- **Should a kept chain get the other row of its opening key?** If `redo` reads a row on frame 0 but
+  none on the closing frame, or the reverse, it writes both, as every table has them. That's one row
+  more than "exactly its rows", and it plays the same.
+- **Should `redo` refuse an `artist` row with a bend beyond 360 degrees?** A scene couldn't hold that
+  pose, but `play` accepts it. Here it's kept, and eased into like any other.
 
 ## Rules that must always hold
 1. My own keyframes are never changed, moved or dropped, and each plays exactly as I posed it.
@@ -14,9 +14,12 @@
 4. The picture plays the keys in the table, and nothing else.
 5. My files are never overwritten by what's made from them.
 6. An existing table is never replaced unless I say `--force`.
-7. No generated key bends a joint more than 150 degrees from its rest, except while easing into or
-   out of a pose of mine that does.
+7. No key that `follow` or `redo` makes bends a joint more than 150 degrees from its rest, except
+   while easing into or out of a pose of mine that does. A row that `redo` keeps may.
 8. `play` never plays keys of mine that differ from the scene's without telling me.
+9. A chain's row that I didn't ask to have redone comes out with the same frame, source and numbers.
+10. `redo` never changes or drops a chain's pose of mine, whether from the scene or the table.
+11. Whatever is redone, the loop closes exactly, and every frame is within my tolerance.
 
 ## Other rules
 - A scene whose last pose differs from its first is refused, even if that's by a whole turn.
@@ -40,16 +43,28 @@
   numbers are never rounded in the table, though the SVG's are: coordinates to 0.01 pixels, and
   bones' angles to 0.0001 degrees.
 - The tolerance holds on whole frames. Between them, the SVG moves each point in a straight line.
-- `follow` always leaves a chain a key on frame 0. A part that has none there gets no closing row.
+- A chain that's followed or redone always has a key on frame 0. A part that has none there gets no
+  closing row.
 - `play` takes every key from the table, hers included, and a part with no rows stays at rest.
 - Within a layer, bones are drawn before chains, each in the order listed.
 - Names are unique among all parts, and can't begin with =, +, - or @, which a spreadsheet would run.
 - An unknown field in a scene is refused, and so is a position or a size beyond a million.
 - The picture is saved before the table, and stays if the table can't be saved.
 - `--table` needs no `--force` for a pipe, a device, a link that leads nowhere, or /dev/stdout.
-- A table that appears while `follow` runs is kept too. If that's at the last moment, the picture
-  has already been saved.
+- A table that appears while `follow` or `redo` runs is kept too. If that's at the last moment, the
+  picture has already been saved.
 - Where two rows give the same key, as the opening and closing ones do, it's hers if either says so.
-- In a warning about a key, the closing frame is frame 0.
+  If `redo` keeps them, each still says what it did.
+- In a warning or a disagreement about a key, the closing frame is frame 0.
+- A table from a longer loop is refused, with the line of its first row that's outside this one.
+- A mistake in the scene or the table is reported before a `--svg` name that ends in `.csv`. After
+  that come `--only`, the range of `--frames`, and then a disagreement.
+- The first and last frames of a range are on the table's curve, unless she has posed them, so a
+  range of one or two frames takes none of the new motion. Half the range is half the way from the
+  first to the last.
+- A pose that's new in the scene is eased into from the range's end, if that's under 0.4 seconds
+  away. So the nearer it is to the end, the more sudden that is.
+- On a kept row's frame, the full motion is that row, neither rounded nor limited.
+- A kept chain's poses are warned of if they go the long way round, but it's never called stuck.
 - A chain is only called stuck if it's across the same capsule on every frame. Coming within a
   millionth of a pixel of its axis is touching it, which isn't crossing it. A circle has no axis.
