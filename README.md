@@ -23,6 +23,9 @@ and then draw it again, with no simulation:
 The exit code is 1 for a mistake in a scene or a table, 2 for a bad option, an unreadable file or a
 table that already exists, and 3 if an output couldn't be saved.
 
+Every command refuses a `--svg` name that ends in `.csv`, in capitals or not, with exit 2, even with
+`--force`. A table under another name isn't protected from `--svg`, unless the command reads it.
+
 ## The scene
 Lengths are in pixels, y points down, and angles are in degrees, clockwise from the right.
 
@@ -121,8 +124,9 @@ The proofs cover every input, in runs that finish. The numbers are those of the 
 **6. Your table is only replaced if you say `--force`.**
 - Proved: without it, every file but the picture is saved by a call that fails if a file is there,
   or else the system has just said that it's no ordinary file, but a pipe, say.
-- Only tested: the message, that no picture is saved, links, and that `--force` does replace it.
-- Not checked: whether `--svg` names a table that the command doesn't read.
+- Only tested: the message, that no picture is saved, links, that `--force` does replace it, and
+  that a `--svg` name that ends in `.csv` is refused.
+- Not checked: whether `--svg` names a table by another name, which the command doesn't read.
 
 **7. A joint isn't overbent.**
 - Proved: no generated key, as rounded, bends a joint more than 150 degrees from its rest, unless

@@ -97,6 +97,7 @@ fn run_follow(scene_file: cli.File, options: Follow) {
   protected = if options.force { none } else { table_file }
   require_no_table(protected)
   var rig = read_rig(scene_file)
+  require_picture_name(options.svg)
   tolerance: Amount = options.tolerance else max(rig.scene.width, rig.scene.height) / 100.0
   settings = follow.Settings { max_cycles: options.cycles, tolerance }
   motions = follow.add_motion(edit rig, settings)
@@ -128,6 +129,7 @@ fn run_play(scene_file: cli.File, table_file: cli.File, options: Play) {
   require_apart(options.svg, table_file)
   drawn = read_rig(scene_file)
   (played, row_frames) = read_table(drawn, table_file)
+  require_picture_name(options.svg)
   warn(warnings.about_table(drawn, played, row_frames))
   save(options.svg, picture.svg(played))
 }
@@ -189,6 +191,13 @@ fn require_apart(destination: cli.File?, other: cli.File) {
   if is_same or output.text() == other.text() {
     message = "saving {output.text()} would overwrite {other.text()}"
     fail Failure { exit_code: bad_usage, message }
+  }
+}
+
+// Every older refusal comes before this one, so call it once the inputs have been read.
+fn require_picture_name(file: cli.File) {
+  if file.text().lower_ascii().ends_with(".csv") {
+    fail Failure { exit_code: bad_usage, message: "{file.text()} is a table's name" }
   }
 }
 

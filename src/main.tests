@@ -103,6 +103,33 @@ test "--force replaces the table, but never the scene or the picture" with scena
   })
 }
 
+test "a picture is never given a table's name, even with --force" with scenarios {
+  with_tool(() => {
+    write_file("in.json", leaping())
+    write_file("keys.csv", edited)
+    write_file("t.csv", edited)
+    command = each("follow in.json", "follow in.json --force --table new", "play in.json keys.csv")
+    name = each("t.csv", "NEW.CSV", "new.svg.Csv", ".csv")
+    before = read_file(name)
+    expect run_command("{command} --svg {name}") == failed(2, "{name} is a table's name")
+    expect read_file(name) == before and read_file("new") is none
+    expect run_command("{command} --svg {name}.svg").exit_code == 0
+  })
+}
+
+test "the other refusals come before the one for a table's name" with scenarios {
+  with_tool(() => {
+    write_file("keys.csv", edited)
+    write_file("bad.json", "[")
+    expect run_command("follow bad.json --svg t.csv").exit_code == 1
+    expect run_command("follow x --svg t.csv") == failed(2, `"x": no such file or folder`)
+    expect run_command("follow in.json --svg t.csv --table keys.csv") == table_is_in_the_way()
+    expect run_command("play in.json keys.csv --svg t.csv").exit_code == 1
+    expect run_command("play in.json keys.csv --svg keys.csv")
+      == failed(2, "saving keys.csv would overwrite keys.csv")
+  })
+}
+
 test "of two runs that save the same new table at once, one is refused" with scenarios {
   with_tool(() => {
     write_file("in.json", leaping())
