@@ -10,7 +10,7 @@ import ./follow
 import ./key_table
 import ./picture
 import ./rig { Part, Rig }
-import ./scene { Amount }
+import ./scene { Amount, Scene }
 import ./warnings { Warning }
 
 // Adds trailing motion to the tails, ears and scarves of an animated body.
@@ -85,32 +85,59 @@ fn run_follow(scene_file: cli.File, options: Follow) {
     if options.tolerance is some(chosen) { settings.tolerance == chosen }
   }
 
+  require_free_outputs(options, scene_file)
+  var rig = read_rig(scene_file)
+  require_picture_name(options.svg)
+  settings = options.settings(rig.scene)
+  motions = follow.add_motion(edit rig, settings)
+  save_outputs(rig, options)
+  report(rig, motions, settings.tolerance)
+}
+
+fn Follow.settings(self, scene: Scene) -> follow.Settings {
+  tolerance: Amount = @tolerance else max(scene.width, scene.height) / 100.0
+  follow.Settings { max_cycles: @cycles, tolerance }
+}
+
+// Returns where the table is saved, if that mustn't replace a file.
+fn Follow.protected(self) -> cli.File? {
+  if @force { none } else { unless_stdout(@table) }
+}
+
+fn require_free_outputs(options: Follow, scene_file: cli.File) {
+  require_apart(options.svg, scene_file)
+  require_apart(options.table, scene_file)
+  require_apart(options.table, options.svg)
+  require_no_table(options.protected())
+}
+
+fn save_outputs(rig: Rig, options: Follow) {
+  proved require rig.fits_scene()
+
   // The picture and the table are made from the same keys.
   claim before key_table.write(listed) {
     picture.svg called and every picture.svg(drawn) returned _ { identical(drawn, listed) }
   }
 
-  require_apart(options.svg, scene_file)
-  require_apart(options.table, scene_file)
-  require_apart(options.table, options.svg)
-  table_file = unless_stdout(options.table)
-  protected = if options.force { none } else { table_file }
-  require_no_table(protected)
-  var rig = read_rig(scene_file)
-  require_picture_name(options.svg)
-  tolerance: Amount = options.tolerance else max(rig.scene.width, rig.scene.height) / 100.0
-  settings = follow.Settings { max_cycles: options.cycles, tolerance }
-  motions = follow.add_motion(edit rig, settings)
   drawing = picture.svg(rig)
 
   // The simulation can take minutes, and she may have saved a table meanwhile.
-  require_no_table(protected)
+  require_no_table(options.protected())
   save(options.svg, drawing)
 
   // Two spellings of a new file can only be recognized once it exists.
   require_apart(options.table, options.svg)
   table = key_table.write(rig)
-  if protected is some(file) { save_new_table(file, table) } else { save(table_file, table) }
+  if options.protected() is some(file) {
+    save_new_table(file, table)
+  } else {
+    save(unless_stdout(options.table), table)
+  }
+}
+
+fn report(rig: Rig, motions: [Motion], tolerance: Amount) {
+  proved require rig.fits_scene()
+
   for at, motion in motions { io.print_error(summary(rig.chains[at], motion)) }
   io.print_error("every frame is within {tolerance} px of the full motion")
   warn(warnings.about_bends(rig) + warnings.about_motions(rig, motions))
