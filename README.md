@@ -13,10 +13,14 @@ and then draw it again, with no simulation:
 
     tmp/main play examples/fox.json tmp/fox.csv --svg tmp/fox.svg
 
-| Option of `follow` | Meaning |
+If you then change the scene, add the motion again without losing your edits:
+
+    tmp/main redo examples/fox.json tmp/fox.csv --svg tmp/fox.svg --table tmp/fox2.csv
+
+| Option of `follow` and `redo` | Meaning |
 |-|-|
-| `--table FILE` | Where to save the table. Without this, it's printed. If the file exists, `follow` refuses and saves nothing. |
-| `--force` | Replace that file, along with any edits in it. It still can't be the scene or the picture. |
+| `--table FILE` | Where to save the table. Without this, it's printed. If the file exists, the command refuses and saves nothing. |
+| `--force` | Replace that file, along with any edits in it. It still can't be the scene, the picture or the table that `redo` reads. |
 | `--tolerance N` | How many pixels a chain's outline may drift as keys are removed. The default is 1% of the canvas's longer side. |
 | `--cycles N` | The most cycles to simulate, 40 by default. If a chain hasn't settled by then, its last two cycles are blended, and you're told. |
 
@@ -68,12 +72,21 @@ key on frame 0 is repeated on the last frame, so edit both rows. Between keys, e
 cubic whose slope at a key is that of the parabola through the key and its two neighbors. A bone's
 slopes are also limited, so that it never overshoots your poses.
 
+## Redoing
+`redo` reads a table as `play` does. A chain's `artist` rows count as poses in the scene, so it makes
+just what `follow` would if you'd copied them there. Bones always come from the scene.
+
+It never guesses which of your poses is newer. If the scene poses a chain on a frame where the table
+has an `artist` row with other numbers, it saves nothing, and exits with 1 and
+`NAME, frame F: the table and the scene disagree`.
+
 ## Warnings
-Each is a line on standard error, and changes no file, printed table or exit code.
+Each is a line on standard error, and changes no file, printed table or exit code. `play` gives the
+first two, and `follow` the last two. `redo` gives them all, but the first only for a bone.
 
 | Warning | Meaning |
 |-|-|
-| `NAME: the table differs from the scene on frame F` | `play` plays the table, but that part's `artist` rows aren't the scene's keys. F is the earliest that's changed, missing or extra. |
+| `NAME: the table differs from the scene on frame F` | That part's `artist` rows aren't the scene's keys. F is the earliest that's changed, missing or extra. `play` goes by the table, and `redo` by the scene. |
 | `the table ends on frame L, but the loop ends on frame N` | The table has a row on frame 0 but none on the closing frame, so it may be from a shorter loop. |
 | `NAME, frame F: bend J is more than half a turn from its rest` | `follow` takes your angles as written, so the joint swings the long way round. With a rest of 180, you may mean 190 and not -170. J counts from 1. |
 | `NAME: stuck across a solid of BONE` | On every frame that `follow` simulated, the chain's middle line crosses the axis of one of that bone's capsules. Move the chain's root or its rest pose, or turn off `slides`. |

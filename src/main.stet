@@ -9,6 +9,7 @@ import ./cycles { Cycles, Motion }
 import ./follow
 import ./key_table
 import ./picture
+import ./redo
 import ./rig { Part, Rig }
 import ./scene { Amount, Scene }
 import ./warnings { Warning }
@@ -17,6 +18,8 @@ import ./warnings { Warning }
 type Command =
   | follow(scene: cli.File, Follow)  // add the motion, and save it as a picture and a table of keys
   | play(scene: cli.File, table: cli.File, Play)  // draw a table of keys again, after editing it
+  // add the motion again, and keep a table's edits
+  | redo(scene: cli.File, table: cli.File, Follow)
 
 data Play {
   svg: cli.File,  // where to save the animated picture
@@ -62,7 +65,7 @@ claim before io.save_or_print(destination, _) {
 
 spec fn may_replace(command: Command, output: Path) -> Bool {
   match command {
-    :follow(_, options) => options.force or output == options.svg.path()
+    :follow(_, options) | :redo(_, _, options) => options.force or output == options.svg.path()
     :play(_, _, options) => output == options.svg.path()
   }
 }
@@ -92,6 +95,23 @@ fn run_follow(scene_file: cli.File, options: Follow) {
   motions = follow.add_motion(edit rig, settings)
   save_outputs(rig, options)
   report(rig, motions, settings.tolerance)
+}
+
+fn run_redo(scene_file: cli.File, table_file: cli.File, options: Follow) {
+  require_apart(options.svg, table_file)
+  require_apart(options.table, table_file)
+  require_free_outputs(options, scene_file)
+  var rig = read_rig(scene_file)
+  (played, row_frames) = read_table(rig, table_file)
+  require_picture_name(options.svg)
+  settings = options.settings(rig.scene)
+  motions = redo.redo_chains(edit rig, played.chains, settings) catch problem {
+    fail Failure { exit_code: bad_input, message: problem.message() }
+  }
+
+  save_outputs(rig, options)
+  report(rig, motions, settings.tolerance)
+  warn(warnings.about_bones(rig, played) + warnings.about_ending(rig, row_frames))
 }
 
 fn Follow.settings(self, scene: Scene) -> follow.Settings {
@@ -275,6 +295,7 @@ fn run(command: Command) {
   match command {
     :follow(scene_file, options) => run_follow(scene_file, options)
     :play(scene_file, table_file, options) => run_play(scene_file, table_file, options)
+    :redo(scene_file, table_file, options) => run_redo(scene_file, table_file, options)
   }
 }
 

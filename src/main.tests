@@ -108,7 +108,12 @@ test "a picture is never given a table's name, even with --force" with scenarios
     write_file("in.json", leaping())
     write_file("keys.csv", edited)
     write_file("t.csv", edited)
-    command = each("follow in.json", "follow in.json --force --table new", "play in.json keys.csv")
+    command = each(
+      "follow in.json",
+      "follow in.json --force --table new",
+      "play in.json keys.csv",
+      "redo in.json keys.csv --force --table new",
+    )
     name = each("t.csv", "NEW.CSV", "new.svg.Csv", ".csv")
     before = read_file(name)
     expect run_command("{command} --svg {name}") == failed(2, "{name} is a table's name")
@@ -124,8 +129,9 @@ test "the other refusals come before the one for a table's name" with scenarios 
     expect run_command("follow bad.json --svg t.csv").exit_code == 1
     expect run_command("follow x --svg t.csv") == failed(2, `"x": no such file or folder`)
     expect run_command("follow in.json --svg t.csv --table keys.csv") == table_is_in_the_way()
-    expect run_command("play in.json keys.csv --svg t.csv").exit_code == 1
-    expect run_command("play in.json keys.csv --svg keys.csv")
+    command = each("play", "redo")
+    expect run_command("{command} in.json keys.csv --svg t.csv").exit_code == 1
+    expect run_command("{command} in.json keys.csv --svg keys.csv")
       == failed(2, "saving keys.csv would overwrite keys.csv")
   })
 }
@@ -526,4 +532,133 @@ fn warnings_for(sketch: Sketch, rows: [Row]) -> Text {
   }
 
   said
+}
+
+// A tail of one joint that rests at 180 degrees, on a body that has these keys.
+fn one_tail(keys: Str = "") -> Text {
+  body = "\"bones\": [\{\"name\": \"body\"}], \"keys\": [{keys}]"
+  scene_with(with_tail(body, `"length": 100, "bends": [180]`))
+}
+
+fn posing(chain: Str, frame: Int, bend: F64) -> Text {
+  "\{\"frame\": {frame}, \"chains\": \{\"{chain}\": [{bend}]}}"
+}
+
+fn table_of(rows: [Str]) -> Text {
+  "part,frame,source,x,y,angle,bend1\n" + rows.map(row => "{row}\n").join("")
+}
+
+// Runs `redo`, and checks that it leaves its inputs alone, and saves nothing if it's refused.
+fn redone(scene_text: Str, table: Str, options: Str = "") -> CommandResult {
+  write_file("in.json", scene_text)
+  write_file("keys.csv", table)
+  before = [read_file("out.svg"), read_file("new.csv")]
+  run = run_command("redo in.json keys.csv --svg out.svg {options}")
+  expect read_file("in.json") == scene_text and read_file("keys.csv") == table
+  if run.exit_code != 0 {
+    expect [read_file("out.svg"), read_file("new.csv")] == before
+  }
+
+  run
+}
+
+fn disagree(chain: Str, frame: Int) -> CommandResult {
+  failed(1, "{chain}, frame {frame}: the table and the scene disagree")
+}
+
+test "redo takes her poses from the table and the scene, and bones from the scene" with scenarios {
+  with_tool(() => {
+    keys = `{"frame": 0, "bones": {"body": {"y": 10}}}, ` + posing("tail", 18, 160.0)
+    run = redone(
+      one_tail(keys),
+      table_of([
+        "body,0,artist,0,0,0,",
+        "body,24,artist,0,0,0,",
+        "tail,0,generated,,,,170",
+        "tail,6,artist,,,,215.125",
+        "tail,18,generated,,,,190",
+        "tail,24,generated,,,,170",
+      ]),
+    )
+    expect warnings_in(run) == [differs("body", 0)]
+    expect run.stdout == table_of([
+      "body,0,artist,0,10,0,",
+      "body,24,artist,0,10,0,",
+      "tail,0,generated,,,,184.79",
+      "tail,3,generated,,,,206.75",
+      "tail,6,artist,,,,215.125",
+      "tail,9,generated,,,,206.75",
+      "tail,15,generated,,,,165.03",
+      "tail,18,artist,,,,160",
+      "tail,21,generated,,,,165.03",
+      "tail,24,generated,,,,184.79",
+    ])
+  })
+}
+
+test "for any scene, redo makes what follow would if her rows were in the scene" (
+  sketch: Sketch,
+  seed: u64,
+) with scenarios {
+  // Each pose of a chain is in the scene, in the table or in both.
+  var rng = random.new(seed)
+  in_scene = sketch.rows().filter(row => not sketches.is_chain(row.part) or rng.below(2) == 0)
+  in_table = sketch.rows().map(row => {
+    is_stale = sketches.is_chain(row.part) and in_scene.has(row) and rng.below(2) == 0
+    if is_stale {
+      Row { ..row, source: "generated", pose: row.pose.map(_ => 7.0) }
+    } else {
+      row
+    }
+  })
+
+  with_tool(() => {
+    write_file("in.json", sketch.json())
+    (table, svg) = followed("--tolerance 3")
+    run = redone(sketch.json_with(in_scene), sketch.table(in_table), "--cycles 2 --tolerance 3")
+    expect run.exit_code == 0 and run.stdout == table and saved_picture() == svg
+  })
+}
+
+test "redo refuses two different poses for one frame, and names the earliest" with scenarios {
+  with_tool(() => {
+    table =
+      table_of(["tail,0,generated,,,,180", "tail,9,artist,,,,215", "tail,24,generated,,,,180"])
+    expect redone(one_tail(posing("tail", 9, 210.0)), table) == disagree("tail", 9)
+    expect warnings_in(redone(one_tail(posing("tail", 9, 215.0)), table)) == []
+
+    both = one_tail("{posing("tail", 9, 210.0)}, {posing("tail", 24, 181.0)}")
+    expect redone(both, table.replace("24,generated", "24,artist")) == disagree("tail", 0)
+  })
+}
+
+test "redo refuses the tables that play does" with scenarios {
+  with_tool(() => {
+    row = each("tail,25,generated,,,,180", "ear,3,artist,,,,0", "tail,3", "body,3,artist,0,0,x,")
+    run = redone(one_tail(), table_of([row]))
+    expect run.exit_code == 1 and run == run_command("play in.json keys.csv --svg out.svg")
+  })
+}
+
+test "redo warns of a table that ends early, and of a far bend in one" with scenarios {
+  with_tool(() => {
+    run = redone(one_tail(), table_of(["tail,0,generated,,,,180", "tail,20,artist,,,,400"]))
+    expect warnings_in(run)
+      == [long_way("tail", 20, 1), "the table ends on frame 20, but the loop ends on frame 24"]
+    expect run.stdout.contains("tail,20,artist,,,,400\n")
+  })
+}
+
+test "redo never replaces the table that it reads, and another only with --force" with scenarios {
+  with_tool(() => {
+    force = each("", "--force")
+    expect redone(leaping(), edited, "--table ./keys.csv {force}")
+      == failed(2, "saving ./keys.csv would overwrite keys.csv")
+
+    write_file("new.csv", "earlier")
+    expect redone(leaping(), edited, "--table new.csv")
+      == failed(2, "new.csv already exists; add --force to replace it")
+    expect redone(leaping(), edited, "--table new.csv --force").stdout == ""
+    expect read_file("new.csv") == redone(leaping(), edited).stdout
+  })
 }

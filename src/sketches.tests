@@ -33,6 +33,8 @@ data Pose { frame: u8, values: [Value; 4] }
 const bone_names: List<Text> = ["body", "body, upper", " the \"head\" ", "part"]
 const chain_names: List<Text> = ["tail", "tail 2", "écharpe\nrouge"]
 
+pub fn is_chain(name: Str) -> Bool { chain_names.has(name) }
+
 // Returns the artist's keys, each as a row. One for the opening pose may be on the closing frame.
 pub fn Sketch.rows(self) -> List<Row> {
   var rows = List<Row>()
@@ -56,10 +58,13 @@ fn Sketch.rows_for(self, part: Str, poses: [Pose], size: Int) -> List<Row> {
   rows
 }
 
-pub fn Sketch.json(self) -> Text {
+pub fn Sketch.json(self) -> Text { @json_with(@rows()) }
+
+// Returns the scene with these keys in place of its own.
+pub fn Sketch.json_with(self, rows: [Row]) -> Text {
   bones = List.filled_by(@bones.size, at => @bone_json(at))
   chains = List.filled_by(@chains.size, at => @chain_json(at))
-  keys = @rows().map(row => key_json(row))
+  keys = rows.map(row => key_json(row))
   """
     \{"width": 400, "height": 300, "frames": {@frames}, "fps": {if @is_slow { 12.5 } else { 30.0 }},
      "bones": [{bones.join(", ")}],

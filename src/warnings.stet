@@ -60,13 +60,22 @@ pub fn about_table(drawn: Rig, played: Rig, row_frames: [Int]) -> List<Warning> 
   proved require same_parts(played.bones, drawn.bones) and same_parts(played.chains, drawn.chains)
   claim covers(result, drawn.bones, played.bones) and covers(result, drawn.chains, played.chains)
 
-  var found = differences(drawn.bones, played.bones) + differences(drawn.chains, played.chains)
+  about_bones(drawn, played)
+    + differences(drawn.chains, played.chains)
+    + about_ending(drawn, row_frames)
+}
+
+pub fn about_bones(drawn: Rig, played: Rig) -> List<Warning> {
+  differences(drawn.bones, played.bones)
+}
+
+pub fn about_ending(drawn: Rig, row_frames: [Int]) -> List<Warning> {
   closing = drawn.scene.frames
   if row_frames.has(0) and row_frames.max() is some(last) and last < closing {
-    found.push(:ends_early(last, closing))
+    return [:ends_early(last, closing)]
   }
 
-  found
+  []
 }
 
 fn differences(drawn: [Part], played: [Part]) -> List<Warning> {

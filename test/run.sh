@@ -33,6 +33,10 @@ for way in soft- hard- here/ below/../; do
   refused follow scene.json --svg out.svg --table "${way}scene.json"
   refused play scene.json keys.csv --svg "${way}scene.json"
   refused play scene.json keys.csv --svg "${way}keys.csv"
+  refused redo scene.json keys.csv --force --svg "${way}scene.json"
+  refused redo scene.json keys.csv --force --svg "${way}keys.csv"
+  refused redo scene.json keys.csv --force --svg out.svg --table "${way}scene.json"
+  refused redo scene.json keys.csv --force --svg out.svg --table "${way}keys.csv"
 done
 
 # This link leads nowhere until the picture has been saved.
