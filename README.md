@@ -76,9 +76,13 @@ slopes are also limited, so that it never overshoots your poses.
 `redo` reads a table as `play` does. A chain's `artist` rows count as poses in the scene, so it makes
 just what `follow` would if you'd copied them there. Bones always come from the scene.
 
-It never guesses which of your poses is newer. If the scene poses a chain on a frame where the table
-has an `artist` row with other numbers, it saves nothing, and exits with 1 and
-`NAME, frame F: the table and the scene disagree`.
+**`--only NAME`**, which may be repeated, redoes just those chains. Every other keeps its rows, isn't
+simulated, and is reported as `NAME: kept`.
+
+It never guesses which of your poses is newer. It saves nothing, and exits with 1 and
+`NAME, frame F: the table and the scene disagree`, if the scene poses a chain:
+- on a frame where the table has an `artist` row with other numbers, or
+- where nothing is being redone, unless the table has that pose as an `artist` row.
 
 ## Warnings
 Each is a line on standard error, and changes no file, printed table or exit code. `play` gives the

@@ -7,7 +7,7 @@ import ./thinning
 import ./track { Key, Track, ease }
 
 // How long a chain takes to ease into a pose of the artist's, and out of it.
-const easing_seconds = 0.4
+pub const easing_seconds = 0.4
 
 // How far a generated key may bend a joint from its rest, in degrees.
 const bend_limit = rope.joint_limit.to_degrees()
@@ -106,7 +106,7 @@ pub fn add_motion(edit rig: Rig, settings: Settings) -> List<Motion> {
 }
 
 // Keys every frame of a motion around the artist's keys, and then thins it.
-fn key_sparsely(
+pub fn key_sparsely(
   artist: Track,
   simulated: [List<F64>],
   reach: F64,

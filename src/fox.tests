@@ -15,7 +15,8 @@ fn followed(tolerance: scene.Amount) -> Rig {
   var rig = Rig(scene.parse(fox))
   motions = follow.add_motion(edit rig, follow.Settings { max_cycles: 40, tolerance })
   expect motions.all(motion => motion.has_settled)
-  expect warnings.about_bends(rig) == [] and warnings.about_motions(rig, motions) == []
+  expect warnings.about_bends(rig) == []
+    and warnings.about_motions(rig, motions.map(motion => some(motion))) == []
   rig
 }
 

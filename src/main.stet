@@ -19,7 +19,7 @@ type Command =
   | follow(scene: cli.File, Follow)  // add the motion, and save it as a picture and a table of keys
   | play(scene: cli.File, table: cli.File, Play)  // draw a table of keys again, after editing it
   // add the motion again, and keep a table's edits
-  | redo(scene: cli.File, table: cli.File, Follow)
+  | redo(scene: cli.File, table: cli.File, Follow, Redo)
 
 data Play {
   svg: cli.File,  // where to save the animated picture
@@ -33,9 +33,14 @@ data Follow {
   cycles: Cycles = 40,  // the most cycles to simulate while the motion settles
 }
 
+data Redo {
+  only: List<Text>,  // redo just this chain, and keep the others' rows
+}
+
 Command is cli.Cli
 Follow is cli.Cli
 Play is cli.Cli
+Redo is cli.Cli { only as "--only NAME" }
 
 type Failure { exit_code: u8, message: Text }
 
@@ -65,7 +70,7 @@ claim before io.save_or_print(destination, _) {
 
 spec fn may_replace(command: Command, output: Path) -> Bool {
   match command {
-    :follow(_, options) | :redo(_, _, options) => options.force or output == options.svg.path()
+    :follow(_, options) | :redo(_, _, options, _) => options.force or output == options.svg.path()
     :play(_, _, options) => output == options.svg.path()
   }
 }
@@ -94,10 +99,10 @@ fn run_follow(scene_file: cli.File, options: Follow) {
   settings = options.settings(rig.scene)
   motions = follow.add_motion(edit rig, settings)
   save_outputs(rig, options)
-  report(rig, motions, settings.tolerance)
+  report(rig, motions.map(motion => some(motion)), settings.tolerance)
 }
 
-fn run_redo(scene_file: cli.File, table_file: cli.File, options: Follow) {
+fn run_redo(scene_file: cli.File, table_file: cli.File, options: Follow, asked: Redo) {
   require_apart(options.svg, table_file)
   require_apart(options.table, table_file)
   require_free_outputs(options, scene_file)
@@ -105,8 +110,10 @@ fn run_redo(scene_file: cli.File, table_file: cli.File, options: Follow) {
   (played, row_frames) = read_table(rig, table_file)
   require_picture_name(options.svg)
   settings = options.settings(rig.scene)
-  motions = redo.redo_chains(edit rig, played.chains, settings) catch problem {
-    fail Failure { exit_code: bad_input, message: problem.message() }
+  request = redo.Request { only: asked.only }
+  motions = redo.redo_chains(edit rig, played.chains, request, settings) catch problem {
+    exit_code = if problem is :disagree(_, _) { bad_input } else { bad_usage }
+    fail Failure { exit_code, message: problem.message() }
   }
 
   save_outputs(rig, options)
@@ -155,7 +162,7 @@ fn save_outputs(rig: Rig, options: Follow) {
   }
 }
 
-fn report(rig: Rig, motions: [Motion], tolerance: Amount) {
+fn report(rig: Rig, motions: [Motion?], tolerance: Amount) {
   proved require rig.fits_scene()
 
   for at, motion in motions { io.print_error(summary(rig.chains[at], motion)) }
@@ -188,7 +195,8 @@ fn warn(found: [Warning]) {
   for warning in found { io.print_error("{system.unquoted_line(warning.message())}") }
 }
 
-fn summary(chain: Part, motion: Motion) -> Text {
+fn summary(chain: Part, simulated: Motion?) -> Text {
+  motion = simulated else return "{chain.name}: kept"
   settling = if motion.has_settled {
     "settled in {motion.cycles} cycles"
   } else {
@@ -295,7 +303,8 @@ fn run(command: Command) {
   match command {
     :follow(scene_file, options) => run_follow(scene_file, options)
     :play(scene_file, table_file, options) => run_play(scene_file, table_file, options)
-    :redo(scene_file, table_file, options) => run_redo(scene_file, table_file, options)
+    :redo(scene_file, table_file, options, asked) =>
+      run_redo(scene_file, table_file, options, asked)
   }
 }
 

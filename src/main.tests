@@ -544,7 +544,7 @@ fn posing(chain: Str, frame: Int, bend: F64) -> Text {
   "\{\"frame\": {frame}, \"chains\": \{\"{chain}\": [{bend}]}}"
 }
 
-fn table_of(rows: [Str]) -> Text {
+fn table_of(rows: [Text]) -> Text {
   "part,frame,source,x,y,angle,bend1\n" + rows.map(row => "{row}\n").join("")
 }
 
@@ -660,5 +660,73 @@ test "redo never replaces the table that it reads, and another only with --force
       == failed(2, "new.csv already exists; add --force to replace it")
     expect redone(leaping(), edited, "--table new.csv --force").stdout == ""
     expect read_file("new.csv") == redone(leaping(), edited).stdout
+  })
+}
+
+// That scene with an ear too, which is listed after the tail and rests at 270 degrees.
+fn tail_and_ear(keys: Str = "") -> Text {
+  ear = `{"name": "ear", "parent": "body", "length": 40, "bends": [270], "fill": "red"}`
+  one_tail(keys).replace("[180]}", "[180]}, {ear}")
+}
+
+const swaying: List<Text> = [
+  "tail,0,generated,,,,170",
+  "tail,12,generated,,,,190",
+  "tail,24,generated,,,,170",
+]
+
+const at_rest: List<Text> = ["tail,0,generated,,,,180", "tail,24,generated,,,,180"]
+
+const ear_rows: List<Text> = [
+  "ear,3,generated,,,,260",
+  "ear,7,generated,,,,281.125",
+  "ear,15,artist,,,,270",
+]
+
+test "--only redoes the chains that it names, and keeps the rest" with scenarios {
+  with_tool(() => {
+    kept = each(ear_rows[..], [])
+    table = table_of(swaying + kept)
+    run = redone(tail_and_ear(), table, "--only tail")
+    expect run.stdout == table_of(at_rest + kept)
+    expect run.stderr.starts_with("tail: 1 key, settled in 2 cycles\near: kept\n")
+    viewer.expect_plays(scene.parse(tail_and_ear()), plain.rows(run.stdout), saved_picture())
+    expect redone(tail_and_ear(), table, "--only ear --only tail --only ear")
+      == redone(tail_and_ear(), table)
+  })
+}
+
+test "--only refuses a name that's no chain's" with scenarios {
+  with_tool(() => {
+    name = each("body", "Tail")
+    expect redone(one_tail(), table_of(at_rest), "--only tail --only {name}")
+      == failed(2, "no chain is named {name}")
+  })
+}
+
+test "a kept chain's poses in the scene have to be artist rows already" with scenarios {
+  with_tool(() => {
+    table = table_of(swaying + ear_rows)
+    expect redone(tail_and_ear(posing("ear", 15, 270.0)), table, "--only tail").exit_code == 0
+    (frame, bend) = each((3, 260.0), (4, 270.0), (15, 271.0))
+    ear = posing("ear", frame, bend)
+    expect redone(tail_and_ear(ear), table, "--only tail") == disagree("ear", frame)
+
+    // The first chain in the scene is named, though the ear's frame is earlier.
+    both = tail_and_ear("{ear}, {posing("tail", 20, 170.0)}")
+    expect redone(both, table + "tail,20,artist,,,,171\n", "--only tail") == disagree("tail", 20)
+  })
+}
+
+test "redo only calls a chain stuck if it has simulated it" with scenarios {
+  with_tool(() => {
+    solids = `"solids": [{"at": [20, -100], "to": [20, 60], "radius": 25}]`
+    pinned = tail_and_ear()
+      .replace(`"name": "body"`, `"name": "body", ` + solids)
+      .replace(`100, "bends": [180]`, `120, "bends": [0, 0, 0]`)
+    table = "part,frame,source,x,y,angle,bend1,bend2,bend3\ntail,3,generated,,,,0,0,0\n"
+    expect warnings_in(redone(pinned, table, "--only tail"))
+      == ["tail: stuck across a solid of body"]
+    expect warnings_in(redone(pinned, table, "--only ear")) == []
   })
 }

@@ -1,40 +1,87 @@
 // Makes a rig's chains again, around the work that the artist has done in a table.
 import ./cycles { Motion }
-import ./follow { Settings }
+import ./follow { Settings, easing_seconds }
 import ./rig { Part, Rig, same_parts }
 import ./track { Track }
 
-pub type Problem = disagree(chain: Text, frame: Int)
+// What she has asked to have redone. With no names, that's every chain.
+pub data Request { only: List<Text> = [] }
+
+// How much of one chain is redone.
+type Scope = nothing | whole_loop
+
+fn Request.scope(self, played: Part) -> Scope {
+  if @only.is_empty() or @only.has(played.name) { :whole_loop } else { :nothing }
+}
+
+fn Scope.covers(self, _frame: Int) -> Bool { self is :whole_loop }
+
+pub type Problem = no_such_chain(name: Text) | disagree(chain: Text, frame: Int)
 
 pub fn Problem.message(self) -> Text {
   match self {
+    :no_such_chain(name) => "no chain is named {name}"
     :disagree(chain, frame) => "{chain}, frame {frame}: the table and the scene disagree"
   }
 }
 
-// Returns each chain's simulated motion. `table` has the same chains, with the table's keys.
-pub fn redo_chains(edit rig: Rig, table: [Part], settings: Settings) -> List<Motion> {
+// Returns each chain's simulated motion, or none if it's kept. `table` has the same chains as the
+// rig, with the table's keys.
+pub fn redo_chains(
+  edit rig: Rig,
+  table: [Part],
+  request: Request,
+  settings: Settings,
+) -> List<Motion?> {
   proved require rig.fits_scene() and same_parts(table, rig.chains)
 
-  for at, chain in rig.chains {
-    if first_disagreement(chain.track, table[at].track) is some(frame) {
-      fail Problem.disagree(chain.name, frame)
+  check(rig, table, request)
+  reach = easing_seconds * rig.scene.fps
+  var motions = List<Motion?>()
+  for at, played in table {
+    if request.scope(played) is :nothing {
+      rig.chains[at].track = played.track
+      motions.push(none)
+      continue
     }
+
+    motion = cycles.settle(rig, at, settings.max_cycles)
+    rig.chains[at].track = follow.key_sparsely(
+      all_poses(rig.chains[at].track, played.track),
+      motion.poses,
+      reach,
+      rig.scene.chains[at],
+      settings.tolerance,
+    )
+    motions.push(motion)
+  }
+
+  motions
+}
+
+fn check(rig: Rig, table: [Part], request: Request) {
+  for name in request.only {
+    if not table.any(chain => chain.name == name) { fail Problem.no_such_chain(name) }
   }
 
   for at, played in table {
-    rig.chains[at].track = all_poses(rig.chains[at].track, played.track)
+    if first_disagreement(rig.chains[at].track, played.track, request.scope(played))
+        is some(frame) {
+      fail Problem.disagree(played.name, frame)
+    }
   }
-
-  follow.add_motion(edit rig, settings)
 }
 
-// Returns the earliest frame on which the scene has a pose that the table contradicts.
-fn first_disagreement(drawn: Track, played: Track) -> Int? {
-  for pose in drawn.keys {
-    if played.key_at(pose.frame) is some(row) and row.source is :artist and row.pose != pose.pose {
-      return pose.frame
+// Returns the earliest frame on which the scene has a pose that the table contradicts, or that
+// couldn't be added without changing what's to be kept.
+fn first_disagreement(drawn: Track, played: Track, scope: Scope) -> Int? {
+  for posed in drawn.keys {
+    agrees = match played.key_at(posed.frame) {
+      some(row) if row.source is :artist => row.pose == posed.pose
+      else => scope.covers(posed.frame)
     }
+
+    if not agrees { return posed.frame }
   }
 
   none

@@ -137,16 +137,18 @@ pub fn about_bends(rig: Rig) -> List<Warning> {
 }
 
 // Finds each bone with a capsule that a sliding chain lies across on every frame of its motion.
-pub fn about_motions(rig: Rig, motions: [Motion]) -> List<Warning> {
+// A chain that wasn't simulated has none.
+pub fn about_motions(rig: Rig, motions: [Motion?]) -> List<Warning> {
   proved require rig.fits_scene()
 
   placements = List.filled_by(rig.scene.frames, frame => rig.placements(frame))
   var found = List<Warning>()
   for at, chain in rig.scene.chains {
+    motion = motions[at] else continue
     if not chain.slides { continue }
     middle_lines = List.filled_by(placements.size, frame => {
       carrier = placements[frame][rig.chains[at].carrier()]
-      outline.ribs(chain, motions[at].poses[frame]).map(rib => carrier.apply(rib.center()))
+      outline.ribs(chain, motion.poses[frame]).map(rib => carrier.apply(rib.center()))
     })
 
     for owner, bone in rig.scene.bones {
