@@ -29,21 +29,85 @@ pub spec fn only_drops_generated(thinned: Track, full: Track) -> Bool {
   }
 }
 
-// Removes the keys that matter least first. The first key stays, to open and close the loop.
+pub spec fn keeps_pinned(thinned: Track, full: Track, pinned: Set<Int>) -> Bool {
+  every key in full.keys {
+    if pinned.has(key.frame) { thinned.holds(key) }
+  }
+}
+
 pub fn thin(full: Track, chain: Chain, tolerance: Amount) -> Track {
   claim stays_close(result, full, chain, tolerance)
   claim only_drops_generated(result, full)
 
-  var thinned = copy full
+  remove_spare(full, Set(), full, chain, tolerance)
+}
+
+// Likewise, but the keys on the `pinned` frames stay, and it starts from just those and the ones on
+// the `preferred` frames. It only takes another where they aren't enough.
+pub fn thin_from(
+  full: Track,
+  pinned: Set<Int>,
+  preferred: Set<Int>,
+  chain: Chain,
+  tolerance: Amount,
+) -> Track {
+  claim stays_close(result, full, chain, tolerance)
+  claim only_drops_generated(result, full) and keeps_pinned(result, full, pinned)
+
+  var sparse = full.filter(key => {
+    key.frame == 0 or key.source is :artist or pinned.has(key.frame) or preferred.has(key.frame)
+  })
+
+  add_needed(edit sparse, full, chain, tolerance)
+  remove_spare(sparse, pinned, full, chain, tolerance)
+}
+
+// Wherever the curve strays between two keys, this keys the frame where it strays furthest. The
+// full track has to have a key on every frame.
+fn add_needed(edit sparse: Track, full: Track, chain: Chain, tolerance: Amount) {
+  proved require only_drops_generated(sparse, full)
+  claim stays_close(sparse, full, chain, tolerance) and only_drops_generated(sparse, full)
+  claim every key in old sparse.keys { sparse.holds(key) }
+
+  var unchecked = List.filled_by(full.length, frame => frame)
+  while unchecked.last() is some(frame) {
+    if drift_at(frame, sparse, full, chain) <= tolerance {
+      _ = unchecked.pop()
+      continue
+    }
+
+    worst = sparse.span_around(frame).max_by(other => drift_at(other, sparse, full, chain))
+      else panic("a span isn't empty")
+    at = sparse.insert(full.key_at(worst) else panic("every frame has a key"))
+    unchecked.append(sparse.frames_shaped_by(at))
+  }
+}
+
+// Removes the keys that matter least first. The first key stays, to open and close the loop.
+fn remove_spare(
+  start: Track,
+  pinned: Set<Int>,
+  full: Track,
+  chain: Chain,
+  tolerance: Amount,
+) -> Track {
+  proved require stays_close(start, full, chain, tolerance)
+  proved require only_drops_generated(start, full) and keeps_pinned(start, full, pinned)
+  claim stays_close(result, full, chain, tolerance)
+  claim only_drops_generated(result, full) and keeps_pinned(result, full, pinned)
+
+  var thinned = copy start
   var costs = List<Cost?>()  // For each key, or none if it has to stay.
-  for at in 0..thinned.keys.size { costs.push(removal_cost(edit thinned, at, full, chain)) }
+  for at in 0..thinned.keys.size {
+    costs.push(removal_cost(edit thinned, at, pinned, full, chain))
+  }
 
   while cheapest(costs, tolerance) is some(at) {
     // Closeness is always to the full track, and never to the one that the last removal left.
     invariant stays_close(thinned, full, chain, tolerance)
 
     // The costs only choose the order. This measures again, and decides.
-    if not remove_if_close(edit thinned, at, full, chain, tolerance) {
+    if not remove_if_close(edit thinned, at, pinned, full, chain, tolerance) {
       costs[at] = none
       continue
     }
@@ -51,29 +115,33 @@ pub fn thin(full: Track, chain: Chain, tolerance: Amount) -> Track {
     _ = costs.remove(at)
     for offset in -cost_reach..cost_reach {
       near = (at + offset).floor_mod(costs.size)
-      costs[near] = removal_cost(edit thinned, near, full, chain)
+      costs[near] = removal_cost(edit thinned, near, pinned, full, chain)
     }
   }
 
   thinned
 }
 
-fn has_to_stay(thinned: Track, at: Int) -> Bool { at == 0 or thinned.keys[at].source is :artist }
+fn has_to_stay(thinned: Track, at: Int, pinned: Set<Int>) -> Bool {
+  at == 0 or thinned.keys[at].source is :artist or pinned.has(thinned.keys[at].frame)
+}
 
 // Returns whether the key was removed.
 fn remove_if_close(
   edit thinned: Track,
   at: Int,
+  pinned: Set<Int>,
   full: Track,
   chain: Chain,
   tolerance: F64,
 ) -> Bool {
   proved require stays_close(thinned, full, chain, tolerance)
     and only_drops_generated(thinned, full)
+    and keeps_pinned(thinned, full, pinned)
   claim stays_close(thinned, full, chain, tolerance)
-  claim only_drops_generated(thinned, full)
+  claim only_drops_generated(thinned, full) and keeps_pinned(thinned, full, pinned)
 
-  if has_to_stay(thinned, at) { return false }
+  if has_to_stay(thinned, at, pinned) { return false }
   spec whole = thinned
   frames = thinned.frames_shaped_by(at)
   key = thinned.remove(at)
@@ -93,10 +161,16 @@ fn remove_if_close(
 }
 
 // Tries the track without a key, and puts the key back.
-fn removal_cost(edit thinned: Track, at: Int, full: Track, chain: Chain) -> Cost? {
+fn removal_cost(
+  edit thinned: Track,
+  at: Int,
+  pinned: Set<Int>,
+  full: Track,
+  chain: Chain,
+) -> Cost? {
   claim identical(thinned, old thinned)
 
-  if has_to_stay(thinned, at) { return none }
+  if has_to_stay(thinned, at, pinned) { return none }
   frames = thinned.frames_shaped_by(at)
   key = thinned.remove(at)
   var drift = 0.0

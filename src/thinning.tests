@@ -76,6 +76,32 @@ test "every frame stays close, her keys stay, and no other key could go" (
   }
 }
 
+test "pinned keys stay, and if they're enough, no other is taken" {
+  pinned = Set.of(List.filled_by(12, at => at * 8))
+  expect thin_from(wave(96), pinned, Set(), tail(), 2.0).keys.map(key => key.frame) == pinned.keys()
+}
+
+test "from any start, every frame stays close, pinned keys stay, and no other key could go" (
+  steps: Steps,
+  tolerance: u8,
+) {
+  full = full_track(steps.map(step => (F64(step.0), F64(step.1))), frame => steps[frame].2 % 7 == 1)
+  frames = full.keys.map(key => key.frame)
+  pinned = Set.of(frames.filter(frame => steps[frame].2 % 5 == 1))
+  preferred = Set.of(frames.filter(frame => steps[frame].2 % 3 == 1))
+  thinned = thin_from(full, pinned, preferred, tail(), F64(tolerance))
+  expect is_close_throughout(full, thinned, F64(tolerance))
+  expect thinned.keys.all(key => full.keys.has(key))
+  for key in full.keys {
+    if key.source is :artist or key.frame == 0 or pinned.has(key.frame) {
+      expect thinned.keys.has(key)
+    } else if thinned.keys.has(key) {
+      fewer = thinned.filter(other => other.frame != key.frame)
+      expect not is_close_throughout(full, fewer, F64(tolerance))
+    }
+  }
+}
+
 type Joints = Int where 1 <= it <= 5
 type Sway = List<[i8; 5]> where 1 <= it.size <= 24
 

@@ -94,6 +94,21 @@ pub fn Track.credit_artist(edit self, frame: Int) {
 
 pub fn Track.clear(edit self) { @keys.clear() }
 
+pub fn Track.filter(self, keeps: fn(Key) -> Bool) -> Track {
+  Track { ..self, keys: @keys.filter(keeps) }
+}
+
+// Adds a key on a frame that has none, after the first key's, and returns its position.
+pub fn Track.insert(edit self, take key: Key) -> Int {
+  require key.frame < @length, key.pose.size == @rest.size, @key_at(key.frame) is none
+  require not @keys.is_empty(), @keys[0].frame < key.frame
+  claim is_without(old self, self, result) and identical(@keys[result], old key)
+
+  at = @count_before(key.frame)
+  @put_back(at, key)
+  at
+}
+
 pub fn Track.remove(edit self, at: Int) -> Key {
   require 0 < at < @keys.size
   claim identical(result, (old @keys)[at]) and is_without(self, old self, at)
@@ -154,6 +169,9 @@ pub fn Track.frames_shaped_by(self, at: Int) -> List<Int> {
 
   @span(@previous(@previous(at))) + @span(@previous(at)) + @span(at) + @span(@next(at))
 }
+
+// Returns the frames from the key before a frame that has none, to just before the key after it.
+pub fn Track.span_around(self, frame: Int) -> List<Int> { @span(@previous(@count_before(frame))) }
 
 // Returns the frames from a key to just before the next.
 fn Track.span(self, at: Int) -> List<Int> {
