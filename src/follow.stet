@@ -173,20 +173,36 @@ fn pulls_on(artist: Track, frame: Int, reach: F64) -> List<Pull> {
 }
 
 // Returns the pose for a frame that the artist hasn't keyed: the motion, bent toward her poses.
-fn steered(artist: Track, simulated: [List<F64>], frame: Int, reach: F64) -> List<F64> {
+pub fn steered(artist: Track, simulated: [List<F64>], frame: Int, reach: F64) -> List<F64> {
+  require 0 <= frame < artist.length
+  claim if not is_keyed_on(artist, frame) { is_within_limit(result, frame, artist, reach) }
+
+  // A pull adds to the swing that's already there, so together they could overbend a joint.
+  limited(artist, pulled(artist, simulated, frame, reach), frame, reach)
+}
+
+// Bends a motion toward the keys around a frame that has none.
+pub fn pulled(toward: Track, motion: [List<F64>], frame: Int, reach: F64) -> List<F64> {
+  pulls = pulls_on(toward, frame, reach)
+  List.filled_by(toward.rest.size, joint => {
+    var bend = motion[frame][joint]
+    for pull in pulls {
+      bend += (pull.key.pose[joint] - motion[pull.key.frame][joint]) * pull.strength
+    }
+
+    bend
+  })
+}
+
+// Rounds and limits a pose for a generated key on this frame.
+pub fn limited(artist: Track, pose: [F64], frame: Int, reach: F64) -> List<F64> {
   require 0 <= frame < artist.length
   claim if not is_keyed_on(artist, frame) { is_within_limit(result, frame, artist, reach) }
 
   pulls = pulls_on(artist, frame, reach)
   List.filled_by(artist.rest.size, joint => {
-    var bend = simulated[frame][joint]
-    for pull in pulls {
-      bend += (pull.key.pose[joint] - simulated[pull.key.frame][joint]) * pull.strength
-    }
-
-    // A pull adds to the swing that's already there, so together they could overbend a joint.
     (least, most) = bend_range(artist.rest[joint], pulls.map(pull => pull.key.pose[joint]))
-    rounded_within(bend, least, most)
+    rounded_within(pose[joint], least, most)
   })
 }
 

@@ -1,0 +1,64 @@
+import random
+
+// A track of one joint that rests at 0 degrees.
+fn track_of(length: Length, source: track.Source, keys: [(Int, F64)]) -> Track {
+  var made = Track(length, :free, [0.0])
+  for (frame, bend) in keys { made.add(Key { frame, pose: [bend], source }) }
+  made
+}
+
+// Returns the full motion if the simulation stays at rest, and easing takes 4 frames.
+fn bends(played: Track, poses: [(Int, F64)], range: FrameRange) -> List<F64> {
+  still = List.filled(played.length, copy played.rest)
+  artist = track_of(played.length, :artist, poses)
+  key_every_frame(artist, played, range, still, 4.0).keys.map(key => key.pose[0])
+}
+
+test "the motion fades in from each end of the range, even over the seam" {
+  turn = each(0..14)
+  range = FrameRange { first: (1 + turn) % 14, last: (11 + turn) % 14 }
+  found = bends(track_of(14, :generated, [(0, 32.0)]), [], range)
+  expect found[turn..] + found[..turn]
+    == [32.0, 32.0, 27.0, 16.0, 5.0, 0.0, 0.0, 0.0, 5.0, 16.0, 27.0, 32.0, 32.0, 32.0]
+}
+
+test "a short range fades over half its width" {
+  level = track_of(7, :generated, [(0, 32.0)])
+  expect bends(level, [], FrameRange { first: 1, last: 5 })
+    == [32.0, 32.0, 16.0, 0.0, 16.0, 32.0, 32.0]
+  expect bends(level, [], FrameRange { first: 3, last: each(3, 4) }) == List.filled(7, 32.0)
+}
+
+test "a new pose near the range's end is eased into, with no jump at the end" {
+  found =
+    bends(track_of(14, :generated, [(0, 0.0)]), [(3, 32.0)], FrameRange { first: 1, last: 11 })
+  expect found[..9] == [0.0, 0.0, 17.72, 32.0, 27.0, 16.0, 5.0, 0.0, 0.0]
+}
+
+test "outside the range, the table's curve is rounded and limited, but its rows aren't" {
+  range = FrameRange { first: 2, last: 2 }
+  expect bends(track_of(4, :generated, [(1, 200.125)]), [], range) == [150.0, 200.125, 150.0, 150.0]
+  expect bends(track_of(4, :generated, [(1, 20.126)]), [], range) == [20.13, 20.126, 20.13, 20.13]
+
+  // Near a pose of hers that's beyond the limit, a key may go as far as that.
+  expect bends(track_of(10, :artist, [(0, 170.0)]), [(0, 170.0)], FrameRange { first: 5, last: 5 })
+    == [170.0, 170.0, 170.0, 170.0, 150.0, 150.0, 150.0, 170.0, 170.0, 170.0]
+}
+
+test "past the fades, the motion is just what follow would make, wherever her poses are" (
+  seed: u64,
+) {
+  var rng = random.new(seed)
+  first = rng.below(24)
+  range = FrameRange { first, last: (first + 8 + rng.below(15)) % 24 }
+  posed = List.filled_by(24, frame => frame).filter(frame => range.has(frame) and rng.below(6) == 0)
+  artist = track_of(24, :artist, posed.map(frame => (frame, rng.float() * 400.0 - 200.0)))
+  played = track_of(24, :generated, [(3, rng.float() * 400.0), (15, rng.float() * -400.0)])
+  swing: List<List<F64>> = List.filled_by(24, _ => [rng.float() * 300.0 - 150.0])
+  full = key_every_frame(artist, played, range, swing, 4.0)
+  for steps in 4..=range.width(24) - 4 {
+    frame = (first + steps) % 24
+    if posed.has(frame) { continue }
+    expect full.pose_at(frame) == follow.steered(artist, swing, frame, 4.0)
+  }
+}
