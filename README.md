@@ -79,6 +79,15 @@ just what `follow` would if you'd copied them there. Bones always come from the 
 **`--only NAME`**, which may be repeated, redoes just those chains. Every other keeps its rows, isn't
 simulated, and is reported as `NAME: kept`.
 
+**`--frames A-B`** redoes just frames A to B, both included, which run over the loop's seam if A is
+greater. Each is from 0 to one less than the loop's length. For each chain that's redone:
+- Outside the range, every row is kept, and the full motion is the table's own curve.
+- Inside, the `generated` rows are replaced. The motion fades from the table's curve at each end to
+  the new one, over 0.4 seconds or half the range if that's less, and still eases into your poses.
+- A key is only added outside the range on frame 0, or where the tolerance needs it. That can happen
+  because a new key changes its neighbors' slopes, or the table's curve passes the 150-degree limit.
+- If it has no rows, or the range is every frame, it's redone over the whole loop.
+
 It never guesses which of your poses is newer. It saves nothing, and exits with 1 and
 `NAME, frame F: the table and the scene disagree`, if the scene poses a chain:
 - on a frame where the table has an `artist` row with other numbers, or

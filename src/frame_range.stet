@@ -4,6 +4,23 @@ import ./track { Length }
 
 pub data FrameRange { first: Size, last: Size }
 
+pub FrameRange is Shown {
+  fn text(self) -> Text { "{@first}-{@last}" }
+}
+
+pub FrameRange is FromText {
+  misfit = "must be two whole numbers, such as 12-36"
+
+  fn read(text: Str) -> FrameRange? {
+    (first, last) = text.cut('-')
+    FrameRange { first: try parse_frame(first), last: try parse_frame(try last) }
+  }
+}
+
+fn parse_frame(digits: Str) -> Size? { Size.of(try digits.parse_digits(10)) }
+
+pub fn FrameRange.fits(self, length: Length) -> Bool { @first < length and @last < length }
+
 pub fn FrameRange.has(self, frame: Int) -> Bool {
   if @first <= @last { @first <= frame <= @last } else { frame >= @first or frame <= @last }
 }

@@ -7,6 +7,7 @@ import json
 import system
 import ./cycles { Cycles, Motion }
 import ./follow
+import ./frame_range { FrameRange }
 import ./key_table
 import ./picture
 import ./redo
@@ -34,13 +35,14 @@ data Follow {
 }
 
 data Redo {
-  only: List<Text>,  // redo just this chain, and keep the others' rows
+  only: List<Text>,     // redo just this chain, and keep the others' rows
+  frames: FrameRange?,  // redo just these frames, and keep the rows on the others
 }
 
 Command is cli.Cli
 Follow is cli.Cli
 Play is cli.Cli
-Redo is cli.Cli { only as "--only NAME" }
+Redo is cli.Cli { only as "--only NAME", frames as "--frames A-B" }
 
 type Failure { exit_code: u8, message: Text }
 
@@ -110,7 +112,7 @@ fn run_redo(scene_file: cli.File, table_file: cli.File, options: Follow, asked: 
   (played, row_frames) = read_table(rig, table_file)
   require_picture_name(options.svg)
   settings = options.settings(rig.scene)
-  request = redo.Request { only: asked.only }
+  request = redo.Request { only: asked.only, frames: asked.frames }
   motions = redo.redo_chains(edit rig, played.chains, request, settings) catch problem {
     exit_code = if problem is :disagree(_, _) { bad_input } else { bad_usage }
     fail Failure { exit_code, message: problem.message() }

@@ -730,3 +730,101 @@ test "redo only calls a chain stuck if it has simulated it" with scenarios {
     expect warnings_in(redone(pinned, table, "--only ear")) == []
   })
 }
+
+test "--frames runs over the seam, and keeps rows that thinning could remove" with scenarios {
+  with_tool(() => {
+    rows = [0, 4, 5, 12, 19, 20, 24].map(frame => "tail,{frame},generated,,,,180")
+    run = redone(one_tail(), table_of(rows), "--frames 20-4")
+    expect run.stdout == table_of([0, 5, 12, 19, 24].map(frame => "tail,{frame},generated,,,,180"))
+    expect run.stderr.starts_with("tail: 4 keys, settled in ")
+  })
+}
+
+test "--frames plays the old table outside the range, and the new motion inside" with scenarios {
+  with_tool(() => {
+    longer = one_tail().replace(`"frames": 24`, `"frames": 48`)
+    table = table_of([
+      "tail,0,generated,,,,200",
+      "tail,5,generated,,,,210.125",
+      "tail,24,generated,,,,230",
+      "tail,40,generated,,,,205",
+      "tail,48,generated,,,,200",
+    ])
+    run = redone(longer, table, "--frames 12-36 --table new.csv")
+    expect run.exit_code == 0 and run.stdout == "" and run.stderr.contains("settled")
+
+    drawn = scene.parse(longer)
+    before = plain.rows(table)
+    after = plain.rows(read_file("new.csv") else panic("the table wasn't saved"))
+    expect after.filter(row => not (12 <= row.frame <= 36)) == before.filter(row => row.frame != 24)
+    tail = drawn.chains[0]
+    for frame in 37..=48 + 11 {
+      poses = [before, after].map(rows => plain.bends(drawn, rows, tail, frame % 48))
+      expect plain.drift(tail, poses[0], poses[1]) <= 4.0
+    }
+
+    expect plain.drift(tail, [180.0], plain.bends(drawn, after, tail, 24)) <= 4.0
+  })
+}
+
+test "a range of every frame, or a chain with no rows, is redone over the whole loop"
+    with scenarios {
+  with_tool(() => {
+    posed = tail_and_ear(posing("ear", 2, 250.0))
+    whole = redone(posed, table_of(swaying))
+    expect redone(posed, table_of(swaying), "--frames {each("0-23", "7-6", "23-22")}") == whole
+    expect redone(posed, table_of(swaying), "--frames 10-20 --only ear")
+      == redone(posed, table_of(swaying), "--only ear")
+    expect whole.exit_code == 0
+  })
+}
+
+test "--frames has to be two frames of the loop" with scenarios {
+  with_tool(() => {
+    expect redone(one_tail(), table_of(at_rest), "--frames {each("0-24", "24-3")}")
+      == failed(2, "--frames must be from 0 to 23")
+    for range in [
+      "",
+      "3",
+      "3-",
+      "-3",
+      "-1-3",
+      "1--3",
+      "1.5-3",
+      "1-2-3",
+      "a-b",
+      "1-{"9".repeat(30)}",
+    ] {
+      expect redone(one_tail(), table_of(at_rest), "--frames={range}").exit_code == 2
+    }
+  })
+}
+
+test "a pose in the scene has to be in the range, or an artist row already" with scenarios {
+  with_tool(() => {
+    posed = one_tail(posing("tail", 9, 210.0))
+    expect redone(posed, table_of(at_rest), "--frames {each("10-20", "10-7")}")
+      == disagree("tail", 9)
+    for range in ["9-20", "20-9", "9-9"] {
+      run = redone(posed, table_of(at_rest), "--frames {range}")
+      expect run.stdout.contains("tail,9,artist,,,,210\n")
+    }
+
+    table = table_of(at_rest + ["tail,9,artist,,,,210"])
+    expect redone(posed, table, "--frames 10-20").exit_code == 0
+  })
+}
+
+test "redoing a range of a scene that hasn't changed adds no key outside it" with scenarios {
+  with_tool(() => {
+    write_file("in.json", leaping())
+    (table, _) = followed("--tolerance 0.5")
+    (first, last) = (each(1, 3, 6, 8, 11), each(12, 14, 17, 22))
+    run = redone(leaping(), table, "--cycles 2 --tolerance 0.5 --frames {first}-{last}")
+    outside = [table, run.stdout].map(text => {
+      plain.rows(text).filter(row => not (first <= row.frame <= last))
+    })
+
+    expect outside[0] == outside[1]
+  })
+}

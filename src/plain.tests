@@ -134,8 +134,10 @@ pub fn on_canvas(scene: Scene, table: [Row], name: Str, frame: Int, spots: [Spot
   if bone.parent is some(parent) { on_canvas(scene, table, parent, frame, moved) } else { moved }
 }
 
+pub fn bends(scene: Scene, table: [Row], chain: Chain, frame: Int) -> List<F64> {
+  pose(scene, table, chain.name, frame, is_bone: false) else chain.bends.map(bend => F64(bend))
+}
+
 pub fn corners_on_canvas(scene: Scene, table: [Row], chain: Chain, frame: Int) -> List<Spot> {
-  bends =
-    pose(scene, table, chain.name, frame, is_bone: false) else chain.bends.map(bend => F64(bend))
-  on_canvas(scene, table, chain.parent, frame, corners(chain, bends))
+  on_canvas(scene, table, chain.parent, frame, corners(chain, bends(scene, table, chain, frame)))
 }

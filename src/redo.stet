@@ -1,26 +1,42 @@
 // Makes a rig's chains again, around the work that the artist has done in a table.
 import ./cycles { Motion }
 import ./follow { Settings, easing_seconds }
+import ./frame_range { FrameRange }
 import ./rig { Part, Rig, same_parts }
+import ./splice
 import ./track { Track }
 
-// What she has asked to have redone. With no names, that's every chain.
-pub data Request { only: List<Text> = [] }
+// What she has asked to have redone. With no names it's every chain, and with no range, every
+// frame.
+pub data Request { only: List<Text> = [], frames: FrameRange? }
 
 // How much of one chain is redone.
-type Scope = nothing | whole_loop
+type Scope = nothing | within(FrameRange) | whole_loop
 
 fn Request.scope(self, played: Part) -> Scope {
-  if @only.is_empty() or @only.has(played.name) { :whole_loop } else { :nothing }
+  if not (@only.is_empty() or @only.has(played.name)) { return :nothing }
+  range = @frames else return :whole_loop
+  is_every_frame = range.width(played.track.length) == played.track.length - 1
+  if is_every_frame or played.track.keys.is_empty() { :whole_loop } else { :within(range) }
 }
 
-fn Scope.covers(self, _frame: Int) -> Bool { self is :whole_loop }
+fn Scope.covers(self, frame: Int) -> Bool {
+  match self {
+    :nothing => false
+    :within(range) => range.has(frame)
+    :whole_loop => true
+  }
+}
 
-pub type Problem = no_such_chain(name: Text) | disagree(chain: Text, frame: Int)
+pub type Problem =
+  | no_such_chain(name: Text)
+  | outside_loop(length: Int)
+  | disagree(chain: Text, frame: Int)
 
 pub fn Problem.message(self) -> Text {
   match self {
     :no_such_chain(name) => "no chain is named {name}"
+    :outside_loop(length) => "--frames must be from 0 to {length - 1}"
     :disagree(chain, frame) => "{chain}, frame {frame}: the table and the scene disagree"
   }
 }
@@ -36,32 +52,44 @@ pub fn redo_chains(
   proved require rig.fits_scene() and same_parts(table, rig.chains)
 
   check(rig, table, request)
-  reach = easing_seconds * rig.scene.fps
   var motions = List<Motion?>()
   for at, played in table {
-    if request.scope(played) is :nothing {
-      rig.chains[at].track = played.track
-      motions.push(none)
-      continue
-    }
-
-    motion = cycles.settle(rig, at, settings.max_cycles)
-    rig.chains[at].track = follow.key_sparsely(
-      all_poses(rig.chains[at].track, played.track),
-      motion.poses,
-      reach,
-      rig.scene.chains[at],
-      settings.tolerance,
-    )
+    (track, motion) = redo_chain(rig, at, played.track, request.scope(played), settings)
+    rig.chains[at].track = track
     motions.push(motion)
   }
 
   motions
 }
 
+fn redo_chain(
+  rig: Rig,
+  at: Int,
+  played: Track,
+  scope: Scope,
+  settings: Settings,
+) -> (Track, Motion?) {
+  if scope is :nothing { return (played, none) }
+  motion = cycles.settle(rig, at, settings.max_cycles)
+  artist = all_poses(rig.chains[at].track, played)
+  reach = easing_seconds * rig.scene.fps
+  chain = rig.scene.chains[at]
+  track = if scope is :within(range) {
+    splice.key_sparsely(artist, played, range, motion.poses, reach, chain, settings.tolerance)
+  } else {
+    follow.key_sparsely(artist, motion.poses, reach, chain, settings.tolerance)
+  }
+
+  (track, motion)
+}
+
 fn check(rig: Rig, table: [Part], request: Request) {
   for name in request.only {
     if not table.any(chain => chain.name == name) { fail Problem.no_such_chain(name) }
+  }
+
+  if request.frames is some(range) and not range.fits(rig.scene.frames) {
+    fail Problem.outside_loop(rig.scene.frames)
   }
 
   for at, played in table {
@@ -89,8 +117,8 @@ fn first_disagreement(drawn: Track, played: Track, scope: Scope) -> Int? {
 
 // Returns her poses from both the table and the scene, which have to agree.
 fn all_poses(drawn: Track, played: Track) -> Track {
-  var poses = Track(played.length, played.curve, played.rest)
-  for key in played.keys.filter(key => key.source is :artist) + drawn.keys {
+  var poses = played.filter(row => row.source is :artist)
+  for key in drawn.keys {
     poses.add(key) catch _ { panic("the table and the scene agree") }
   }
 

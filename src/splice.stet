@@ -4,7 +4,41 @@
 // and any new ones from the scene, which are inside the range.
 import ./follow
 import ./frame_range { FrameRange }
+import ./scene { Amount, Chain }
+import ./thinning
 import ./track { Key, Length, Track, ease }
+
+// Thins the full motion around the rows that are kept.
+pub fn key_sparsely(
+  artist: Track,
+  played: Track,
+  range: FrameRange,
+  simulated: [List<F64>],
+  reach: F64,
+  chain: Chain,
+  tolerance: Amount,
+) -> Track {
+  full = key_every_frame(artist, played, range, simulated, reach)
+  kept = frames_of(played.filter(row => not range.has(row.frame)))
+  inside = frames_of(full.filter(key => range.has(key.frame)))
+  first_try = thinning.thin_from(full, kept, inside, chain, tolerance)
+  if not adds_outside(first_try, kept, range) { return first_try }
+
+  // Each key that was added outside the range is needed, but maybe only because of the others, or
+  // because the keys inside have moved. So see if it can do without them all.
+  for preferred in [frames_of(first_try).intersection(inside), frames_of(played)] {
+    other = thinning.thin_from(full, kept, preferred, chain, tolerance)
+    if not adds_outside(other, kept, range) { return other }
+  }
+
+  first_try
+}
+
+fn frames_of(track: Track) -> Set<Int> { Set.of(track.keys.map(key => key.frame)) }
+
+fn adds_outside(thinned: Track, kept: Set<Int>, range: FrameRange) -> Bool {
+  thinned.keys.any(key => key.frame != 0 and not kept.has(key.frame) and not range.has(key.frame))
+}
 
 // Returns the full motion, which has a key on every frame.
 pub fn key_every_frame(
