@@ -28,7 +28,7 @@ test "the fox's table has few keys, keeps hers, and plays within the tolerance" 
   viewer.expect_plays(drawn.scene, plain.rows(table), picture.svg(thinned))
   played = key_table.read(drawn, table)
   expect played.bones == drawn.bones
-  expect warnings.about_table(drawn, played, key_table.row_frames(drawn, table)) == []
+  expect warnings.about_table(drawn, played, key_table.labels(drawn, table)) == []
   for at, chain in drawn.scene.chains {
     track = played.chains[at].track
     expect 3 <= track.keys.size <= 12

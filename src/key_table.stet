@@ -14,20 +14,32 @@ fn header_for(rig: Rig) -> List<Text> {
   label_columns + bone_columns + bend_columns(most_joints)
 }
 
-pub fn write(rig: Rig) -> Text {
+// What a row says before its pose. Its frame tells a closing row from an opening one.
+pub data Label { part: Text, frame: Int, source: Source }
+
+// Two rows can give one key different sources. The `kept` rows are written with those that they
+// had.
+pub fn write(rig: Rig, kept: [Label] = []) -> Text {
+  var sources = Map<(Text, Int), List<Source>>()
+  for row in kept {
+    sources.get_or_insert((row.part, row.frame), []).push_unique(row.source)
+  }
+
   header = header_for(rig)
   var out = csv.Writer.for_programs(',', line_ending: :lf)
   out.write_row(header)
   for (parts, skipped) in [(rig.bones[..], 0), (rig.chains[..], bone_columns.size)] {
     for part in parts {
       for key in rows(part.track) {
-        var cells: List<Text> = [part.name, "{key.frame}", key.source.name]
-        cells.grow_by(skipped, "")
+        for source in sources.get((part.name, key.frame)) else [key.source] {
+          var cells: List<Text> = [part.name, "{key.frame}", source.name]
+          cells.grow_by(skipped, "")
 
-        // These are the shortest digits that read back as exactly the same number.
-        for value in key.pose { cells.push(value.without_exponent()) }
-        cells.grow_to(header.size, "")
-        out.write_row(cells)
+          // These are the shortest digits that read back as exactly the same number.
+          for value in key.pose { cells.push(value.without_exponent()) }
+          cells.grow_to(header.size, "")
+          out.write_row(cells)
+        }
       }
     }
   }
@@ -121,9 +133,10 @@ pub fn read(take rig: Rig, text: Str) -> Rig {
   rig
 }
 
-// Returns each row's frame as it's written, which tells a closing row from an opening one.
-pub fn row_frames(rig: Rig, text: Str) -> List<Int> {
-  rows_below(header_for(rig), text).filter(row => not row.is_blank()).map(row => row.frame())
+pub fn labels(rig: Rig, text: Str) -> List<Label> {
+  rows_below(header_for(rig), text)
+    .filter(row => not row.is_blank())
+    .map(row => Label { part: row.cells[0], frame: row.frame(), source: row.source() })
 }
 
 fn rows_below(header: [Text], text: Str) -> List<Row> {
@@ -197,14 +210,17 @@ fn Row.frame(self) -> Int {
   @cells[1].trim().to_int() else fail @refused("frame must be a whole number")
 }
 
+fn Row.source(self) -> Source {
+  Source.from_name(@cells[2].trim()) else fail @refused("source must be artist or generated")
+}
+
 // Reads a key whose pose is in `size` cells from position `first` on. The others have to be empty.
 fn Row.key(self, first: Int, size: Size, header: [Text]) -> Key {
   require 3 <= first <= 6, first + size <= @cells.size
   claim if succeeds { @says(first, result.frame, result.pose) }
 
   frame = @frame()
-  source =
-    Source.from_name(@cells[2].trim()) else fail @refused("source must be artist or generated")
+  source = @source()
   for at in label_columns.size..@cells.size {
     if not (first <= at < first + size or @cells[at].is_blank()) {
       fail @refused("{@cells[0]} has no {header[at]}")

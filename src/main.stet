@@ -8,7 +8,7 @@ import system
 import ./cycles { Cycles, Motion }
 import ./follow
 import ./frame_range { FrameRange }
-import ./key_table
+import ./key_table { Label }
 import ./picture
 import ./redo
 import ./rig { Part, Rig }
@@ -109,7 +109,7 @@ fn run_redo(scene_file: cli.File, table_file: cli.File, options: Follow, asked: 
   require_apart(options.table, table_file)
   require_free_outputs(options, scene_file)
   var rig = read_rig(scene_file)
-  (played, row_frames) = read_table(rig, table_file)
+  (played, rows) = read_table(rig, table_file)
   require_picture_name(options.svg)
   settings = options.settings(rig.scene)
   request = redo.Request { only: asked.only, frames: asked.frames }
@@ -118,9 +118,9 @@ fn run_redo(scene_file: cli.File, table_file: cli.File, options: Follow, asked: 
     fail Failure { exit_code, message: problem.message() }
   }
 
-  save_outputs(rig, options)
+  save_outputs(rig, options, kept: rows.filter(row => request.keeps(played.chains, row)))
   report(rig, motions, settings.tolerance)
-  warn(warnings.about_bones(rig, played) + warnings.about_ending(rig, row_frames))
+  warn(warnings.about_bones(rig, played) + warnings.about_ending(rig, rows))
 }
 
 fn Follow.settings(self, scene: Scene) -> follow.Settings {
@@ -140,11 +140,11 @@ fn require_free_outputs(options: Follow, scene_file: cli.File) {
   require_no_table(options.protected())
 }
 
-fn save_outputs(rig: Rig, options: Follow) {
+fn save_outputs(rig: Rig, options: Follow, kept: [Label] = []) {
   proved require rig.fits_scene()
 
   // The picture and the table are made from the same keys.
-  claim before key_table.write(listed) {
+  claim before key_table.write(listed, _) {
     picture.svg called and every picture.svg(drawn) returned _ { identical(drawn, listed) }
   }
 
@@ -156,7 +156,7 @@ fn save_outputs(rig: Rig, options: Follow) {
 
   // Two spellings of a new file can only be recognized once it exists.
   require_apart(options.table, options.svg)
-  table = key_table.write(rig)
+  table = key_table.write(rig, kept)
   if options.protected() is some(file) {
     save_new_table(file, table)
   } else {
@@ -184,9 +184,9 @@ fn run_play(scene_file: cli.File, table_file: cli.File, options: Play) {
   require_apart(options.svg, scene_file)
   require_apart(options.svg, table_file)
   drawn = read_rig(scene_file)
-  (played, row_frames) = read_table(drawn, table_file)
+  (played, rows) = read_table(drawn, table_file)
   require_picture_name(options.svg)
-  warn(warnings.about_table(drawn, played, row_frames))
+  warn(warnings.about_table(drawn, played, rows))
   save(options.svg, picture.svg(played))
 }
 
@@ -222,10 +222,10 @@ fn read_rig(file: cli.File) -> Rig {
   }
 }
 
-// Returns the rig with the table's keys, and the frame of each row.
-fn read_table(rig: Rig, file: cli.File) -> (Rig, List<Int>) {
+// Returns the rig with the table's keys, and the label of each row.
+fn read_table(rig: Rig, file: cli.File) -> (Rig, List<Label>) {
   source = read(file)
-  (key_table.read(rig, source), key_table.row_frames(rig, source)) catch e {
+  (key_table.read(rig, source), key_table.labels(rig, source)) catch e {
     reason = match e {
       csv.ParseError(error) => "{error}"
       key_table.BadRow(row) => "line {row.line}: {row.reason}"

@@ -828,3 +828,29 @@ test "redoing a range of a scene that hasn't changed adds no key outside it" wit
     expect outside[0] == outside[1]
   })
 }
+
+test "two kept rows that give one key each keep their own source" with scenarios {
+  with_tool(() => {
+    sources = each(["generated", "artist"], ["artist", "generated"])
+    ear: List<Text> = [
+      "ear,0,{sources[0]},,,,270",
+      "ear,5,{sources[0]},,,,270",
+      "ear,5,{sources[1]},,,,270",
+      "ear,24,{sources[1]},,,,270",
+    ]
+    table = table_of(at_rest + ear)
+    expect redone(tail_and_ear(), table, each("--only tail", "--frames 9-12")).stdout == table
+
+    // Once they're redone, they're simply her poses.
+    expect redone(tail_and_ear(), table).stdout
+      == table_of(at_rest + [0, 5, 24].map(frame => "ear,{frame},artist,,,,270"))
+  })
+}
+
+test "a kept chain's opening key is written on the closing frame too" with scenarios {
+  with_tool(() => {
+    table = table_of(["ear,{each(0, 24)},artist,,,,260"])
+    expect redone(tail_and_ear(), table, "--only tail").stdout
+      == table_of(at_rest + ["ear,0,artist,,,,260", "ear,24,artist,,,,260"])
+  })
+}

@@ -2,6 +2,7 @@
 import ./cycles { Motion }
 import ./follow { Settings, easing_seconds }
 import ./frame_range { FrameRange }
+import ./key_table { Label }
 import ./rig { Part, Rig, same_parts }
 import ./splice
 import ./track { Track }
@@ -26,6 +27,13 @@ fn Scope.covers(self, frame: Int) -> Bool {
     :within(range) => range.has(frame)
     :whole_loop => true
   }
+}
+
+// Whether a row is one of these chains', and isn't redone.
+pub fn Request.keeps(self, table: [Part], row: Label) -> Bool {
+  table.any(played => {
+    played.name == row.part and not @scope(played).covers(row.frame % played.track.length)
+  })
 }
 
 pub type Problem =

@@ -1,5 +1,6 @@
 // What the artist is told about when something looks wrong. None of it changes what's made.
 import ./cycles { Motion }
+import ./key_table { Label }
 import ./outline
 import ./rig { Part, Rig, same_parts }
 import ./track { Key, Track }
@@ -55,22 +56,21 @@ pub spec fn covers(found: [Warning], drawn: [Part], played: [Part]) -> Bool {
   }
 }
 
-// Compares the scene's keys with a table's. `row_frames` has the frame of each of its rows.
-pub fn about_table(drawn: Rig, played: Rig, row_frames: [Int]) -> List<Warning> {
+// Compares the scene's keys with a table's.
+pub fn about_table(drawn: Rig, played: Rig, rows: [Label]) -> List<Warning> {
   proved require same_parts(played.bones, drawn.bones) and same_parts(played.chains, drawn.chains)
   claim covers(result, drawn.bones, played.bones) and covers(result, drawn.chains, played.chains)
 
-  about_bones(drawn, played)
-    + differences(drawn.chains, played.chains)
-    + about_ending(drawn, row_frames)
+  about_bones(drawn, played) + differences(drawn.chains, played.chains) + about_ending(drawn, rows)
 }
 
 pub fn about_bones(drawn: Rig, played: Rig) -> List<Warning> {
   differences(drawn.bones, played.bones)
 }
 
-pub fn about_ending(drawn: Rig, row_frames: [Int]) -> List<Warning> {
+pub fn about_ending(drawn: Rig, rows: [Label]) -> List<Warning> {
   closing = drawn.scene.frames
+  row_frames = rows.map(row => row.frame)
   if row_frames.has(0) and row_frames.max() is some(last) and last < closing {
     return [:ends_early(last, closing)]
   }
