@@ -4,6 +4,7 @@ import sim
 import tasks
 import server/scenarios { CommandResult, read_file, run_command, write_file }
 import ./plain { Row }
+import ./rework { Rework, row_on }
 import ./samples { hop, scene_with, straight, with_tail }
 import ./sketches { Sketch }
 import ./viewer
@@ -852,5 +853,81 @@ test "a kept chain's opening key is written on the closing frame too" with scena
     table = table_of(["ear,{each(0, 24)},artist,,,,260"])
     expect redone(tail_and_ear(), table, "--only tail").stdout
       == table_of(at_rest + ["ear,0,artist,,,,260", "ear,24,artist,,,,260"])
+  })
+}
+
+fn reworked(sketch: Sketch, work: Rework, options: Str) -> CommandResult {
+  redone(sketch.json_with(work.posed), sketch.table(work.table), "--cycles 2 {options}")
+}
+
+test "whatever is redone, her poses and the other rows are kept, or else it's refused" (
+  sketch: Sketch,
+  seed: u64,
+) with scenarios {
+  with_tool(() => {
+    work = Rework(sketch, seed)
+    run = reworked(sketch, work, work.options())
+    if work.disagreement() is some((name, frame)) {
+      expect run == disagree(name.replace("\n", `\x0a`), frame)
+      return
+    }
+
+    expect run.exit_code == 0
+    rows = plain.rows(run.stdout)
+    viewer.expect_plays(work.scene, rows, saved_picture())
+    expect rows.filter(row => row.frame == sketch.frames)
+      == rows.filter(row => row.frame == 0).map(row => Row { ..row, frame: sketch.frames })
+    for chain in work.scene.chains {
+      if work.is_named(chain) { expect row_on(rows, chain, 0) is not none }
+      for frame in 0..sketch.frames {
+        (before, after) = (row_on(work.table, chain, frame), row_on(rows, chain, frame))
+        if work.pose_on(chain, frame) is some(hers) {
+          expect after == hers
+        } else if not work.is_named(chain) or before is not none and not work.redoes(chain, frame) {
+          expect after == before
+        } else if after is some(made) {
+          expect made.source == "generated" and made.pose == work.limited(chain, frame, made.pose)
+          expect made.pose.all(bend => bend.to_fixed(2).to_float() == bend)
+        }
+      }
+    }
+  })
+}
+
+test "whatever is redone stays close to the full motion, with no needless key outside the range" (
+  sketch: Sketch,
+  seed: u64,
+  quarter_pixels: u8,
+) with scenarios {
+  with_tool(() => {
+    work = Rework(sketch, seed)
+    if work.disagreement() is not none { return }
+    tolerance = F64(quarter_pixels) / 4.0
+    fresh = plain.rows(reworked(sketch, work, "--tolerance 0").stdout)
+    full = plain.rows(reworked(sketch, work, "--tolerance 0 {work.options()}").stdout)
+    rows = plain.rows(reworked(sketch, work, "--tolerance {tolerance} {work.options()}").stdout)
+    for chain in work.scene.chains.filter(chain => work.is_named(chain)) {
+      for frame in 0..sketch.frames {
+        wanted = work.full_motion(chain, frame, fresh) else continue
+
+        // Rounding goes the further way if the nearer would pass the limit.
+        for joint, bend in plain.bends(work.scene, full, chain, frame) {
+          expect bend.is_near(wanted[joint], 0.01001)
+        }
+      }
+
+      expect work.drift(chain, rows, full) <= tolerance + 1e-9
+      added = rows.filter(row => {
+        row.part == chain.name
+          and 0 < row.frame < sketch.frames
+          and not (work.redoes(chain, row.frame) or work.table.has(row))
+      })
+
+      for key in added {
+        for gone in [[copy key], added] {
+          expect work.drift(chain, rows.filter(row => not gone.has(row)), full) > tolerance - 1e-9
+        }
+      }
+    }
   })
 }
