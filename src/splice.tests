@@ -1,4 +1,5 @@
 import random
+import ./samples { chain_with }
 
 // A track of one joint that rests at 0 degrees.
 fn track_of(length: Length, source: track.Source, keys: [(Int, F64)]) -> Track {
@@ -61,4 +62,29 @@ test "past the fades, the motion is just what follow would make, wherever her po
     if posed.has(frame) { continue }
     expect full.pose_at(frame) == follow.steered(artist, swing, frame, 4.0)
   }
+}
+
+// Returns the frames that have keys once a range has been brought to rest, to within 2 pixels.
+fn keyed_frames(played: Track, range: FrameRange) -> List<Int> {
+  still = List.filled(played.length, copy played.rest)
+  tail = chain_with(`"length": 100, "bends": [0]`)
+  artist = track_of(played.length, :artist, [])
+  key_sparsely(artist, played, range, still, 4.0, tail, 2.0).keys.map(key => key.frame)
+}
+
+test "keys aren't left outside the range if they're only needed for one another" {
+  played = track_of(16, :generated, [(0, 10.0), (5, 0.0), (10, 40.0)])
+  expect keyed_frames(played, FrameRange { first: 2, last: 6 }) == [0, 2, 5, 10]
+}
+
+test "no key is added outside the range if the table's own frames would do" {
+  played = track_of(12, :generated, [(0, 0.0), (3, 50.0), (11, 0.0)])
+  expect keyed_frames(played, FrameRange { first: 10, last: 10 }) == [0, 3, 11]
+}
+
+test "keys are added outside the range on frame 0, and where the curve passes the limit" {
+  range = FrameRange { first: 5, last: 5 }
+  expect keyed_frames(track_of(8, :generated, [(3, 20.0)]), range) == [0, 3]
+  far = keyed_frames(track_of(8, :generated, [(3, 200.0)]), range)
+  expect far.has(2) and far.has(3) and far.has(4)
 }
