@@ -108,6 +108,10 @@ first two, and `follow` the last two. `redo` gives them all, but the first only 
 Very rarely, a chain that leans on a solid keeps trembling by up to half a pixel, even on a still
 body. `follow` reports that it hasn't settled, and more `--cycles` may not help.
 
+If you redo a range with a far tighter tolerance than the table was made with, the keys that are added
+outside it can spread a long way, since each one changes the slopes beside it. They're all on the
+table's curve, and none could be removed by itself.
+
 ## What's proved, and what's tested
 The proofs cover every input, in runs that finish. The numbers are those of the rules in NOTES.md.
 
@@ -135,9 +139,9 @@ The proofs cover every input, in runs that finish. The numbers are those of the 
   that no further key could be removed.
 
 **4. The picture plays the table.**
-- Proved: `follow` makes the picture and the table from the same keys. If `play` accepts a table,
-  each row that isn't blank is a key of the part that it names, with that row's frame and numbers,
-  and no part has any other key.
+- Proved: `follow` and `redo` make the picture and the table from the same keys. If a table is
+  accepted, each row that isn't blank is read as a key of the part that it names, with that row's
+  frame and numbers, and no part has any other key.
 - Only tested: writing the table, that good tables are accepted, the curve between keys, and that
   the SVG draws each part where its keys put it.
 
@@ -155,9 +159,9 @@ The proofs cover every input, in runs that finish. The numbers are those of the 
 - Not checked: whether `--svg` names a table by another name, which the command doesn't read.
 
 **7. A joint isn't overbent.**
-- Proved: no generated key, as rounded, bends a joint more than 150 degrees from its rest, unless
-  your pose just before it or just after it is under 0.4 seconds away, and bends that joint at least
-  as far on that side.
+- Proved: no key that `follow` or `redo` makes, as rounded, bends a joint more than 150 degrees from
+  its rest, unless your pose just before it or just after it is under 0.4 seconds away, and bends
+  that joint at least as far on that side. The rows that `redo` keeps aren't limited.
 - Only tested: counting the frames between two keys, that the simulation's bends are numbers at all,
   and that a chain does follow you past the limit.
 
@@ -168,10 +172,29 @@ The proofs cover every input, in runs that finish. The numbers are those of the 
 - Only tested: reading which rows say `artist`, the words that are printed, that a matching table
   gets no warning, and the warning about where the table ends.
 
+**9. `redo` keeps what you didn't ask it to redo.**
+- Proved: a chain that `--only` leaves out has exactly the keys that were read from the table. Any
+  other keeps each key that's outside `--frames`, with its frame, source and numbers.
+- Only tested: parsing the options, reading and writing each row's source, the text of the numbers,
+  that the rows inside the range are replaced, and that a key is only added outside it if it's needed.
+
+**10. `redo` keeps your poses.**
+- Proved: unless it refuses, each chain has every `artist` key that was read from the table and every
+  pose from the scene, on its frame, with its numbers and marked as yours. No bone is changed.
+- Only tested: that it refuses no more than it should, which disagreement it names, and that with no
+  options it makes what `follow` would.
+
+**11. What's redone closes, and stays within the tolerance.**
+- Proved: the loop closes as in rule 2. Each chain that's redone has a key on frame 0, and on every
+  frame its outline is within `--tolerance` of its full motion, measured as in rule 3.
+- Only tested: that with `--frames` the full motion is the table's curve outside the range, fades to
+  the new motion inside, and eases into your poses.
+
 For all of these, it's only tested that the command saves just what the proved steps made. So are
-the physics, the sliding, the settling and `follow`'s warnings. The range of each number in a scene
+the physics, the sliding, the settling and the warnings of `follow` and `redo`. The range of each number in a scene
 or a table is checked as it's read.
 
 The tests of rules 1 to 4 run the command on generated scenes, and read its SVG back. They judge it
 by src/plain.tests, a second version of the curves, bones and outlines that shares no code with the
-tool's. No test plays the picture in a real browser.
+tool's. Those of rules 9 to 11 also use src/rework.tests, a second version of `redo`'s rules. No test
+plays the picture in a real browser.

@@ -14,18 +14,18 @@ const bend_limit = rope.joint_limit.to_degrees()
 
 pub data Settings { max_cycles: Cycles, tolerance: Amount }
 
-spec fn keeps_artists_keys(after: Track, before: Track) -> Bool {
+pub spec fn keeps_artists_keys(after: Track, before: Track) -> Bool {
   after.length == before.length and every key in before.keys {
     if key.source is :artist { after.holds(key) }
   }
 }
 
 // Whether every new key is marked as generated, so that none is passed off as the artist's.
-spec fn only_adds_generated(after: Track, before: Track) -> Bool {
+pub spec fn only_adds_generated(after: Track, before: Track) -> Bool {
   every key in after.keys { key.source is :generated or before.holds(key) }
 }
 
-spec fn is_keyed_on(track: Track, frame: Int) -> Bool {
+pub spec fn is_keyed_on(track: Track, frame: Int) -> Bool {
   any key in track.keys { key.frame == frame }
 }
 
@@ -37,7 +37,7 @@ spec fn bends_within_limit(after: Track, artist: Track, reach: F64) -> Bool {
   }
 }
 
-spec fn is_within_limit(pose: [F64], frame: Int, artist: Track, reach: F64) -> Bool {
+pub spec fn is_within_limit(pose: [F64], frame: Int, artist: Track, reach: F64) -> Bool {
   pose.size == artist.rest.size and every joint in 0..pose.size {
     (if pose[joint] > artist.rest[joint] + 150.0 {
       any hers in artist.keys {
@@ -123,7 +123,7 @@ pub fn key_sparsely(
 }
 
 // Generates a key for each frame that the artist hasn't keyed.
-fn key_every_frame(artist: Track, simulated: [List<F64>], reach: F64) -> Track {
+pub fn key_every_frame(artist: Track, simulated: [List<F64>], reach: F64) -> Track {
   proved require simulated.size == artist.length
   claim result.is_like(artist) and artist.keys.all(key => result.holds(key))
   claim only_adds_generated(result, artist) and bends_within_limit(result, artist, reach)

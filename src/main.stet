@@ -105,6 +105,12 @@ fn run_follow(scene_file: cli.File, options: Follow) {
 }
 
 fn run_redo(scene_file: cli.File, table_file: cli.File, options: Follow, asked: Redo) {
+  claim before redo.redo_chains(_, _, request, settings) {
+    request.only == asked.only
+      and request.frames == asked.frames
+      and if options.tolerance is some(chosen) { settings.tolerance == chosen }
+  }
+
   require_apart(options.svg, table_file)
   require_apart(options.table, table_file)
   require_free_outputs(options, scene_file)

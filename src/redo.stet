@@ -1,10 +1,11 @@
 // Makes a rig's chains again, around the work that the artist has done in a table.
 import ./cycles { Motion }
-import ./follow { Settings, easing_seconds }
+import ./follow { Settings, easing_seconds, is_keyed_on, is_within_limit, keeps_artists_keys }
 import ./frame_range { FrameRange }
 import ./key_table { Label }
-import ./rig { Part, Rig, same_parts }
+import ./rig { Part, Rig, is_all_artists, same_parts }
 import ./splice
+import ./thinning
 import ./track { Track }
 
 // What she has asked to have redone. With no names it's every chain, and with no range, every
@@ -49,6 +50,46 @@ pub fn Problem.message(self) -> Text {
   }
 }
 
+spec fn Request.names(self, chain: Part) -> Bool { @only.is_empty() or @only.has(chain.name) }
+
+// Whether she asked for this frame of this chain. It's worded apart from `scope`, which it checks.
+spec fn Request.asks_for(self, chain: Part, frame: Int) -> Bool {
+  @names(chain)
+    and if @frames is some(range) {
+      if range.first > range.last {
+        not (range.last < frame < range.first)
+      } else {
+        range.first <= frame <= range.last
+      }
+    }
+}
+
+// Whether each of the scene's poses is there, on its frame, with its numbers and marked as hers.
+spec fn has_poses(after: Track, drawn: Track) -> Bool {
+  every posed in drawn.keys {
+    any key in after.keys {
+      key.frame == posed.frame
+        and key.source is :artist
+        and (identical(key, posed) or key.pose == posed.pose)
+    }
+  }
+}
+
+// Whether each key is her pose, a row that's kept, or else is generated and within the limit.
+spec fn only_adds_limited(
+  after: Track,
+  artist: Track,
+  played: Track,
+  scope: Scope,
+  reach: F64,
+) -> Bool {
+  every key in after.keys {
+    artist.holds(key)
+      or not scope.covers(key.frame) and played.holds(key)
+      or key.source is :generated and is_within_limit(key.pose, key.frame, artist, reach)
+  }
+}
+
 // Returns each chain's simulated motion, or none if it's kept. `table` has the same chains as the
 // rig, with the table's keys.
 pub fn redo_chains(
@@ -57,17 +98,49 @@ pub fn redo_chains(
   request: Request,
   settings: Settings,
 ) -> List<Motion?> {
-  proved require rig.fits_scene() and same_parts(table, rig.chains)
+  proved require rig.fits_scene() and same_parts(table, rig.chains) and is_all_artists(rig.chains)
+  claim identical(rig.scene, old rig.scene) and identical(rig.bones, old rig.bones)
+  claim same_parts(rig.chains, old rig.chains)
+  claim if succeeds { result.size == table.size }
 
-  check(rig, table, request)
-  var motions = List<Motion?>()
-  for at, played in table {
-    (track, motion) = redo_chain(rig, at, played.track, request.scope(played), settings)
-    rig.chains[at].track = track
-    motions.push(motion)
+  // What she didn't ask to have redone is kept.
+  claim if succeeds {
+    every at, played in table {
+      (request.names(played)
+          or identical(rig.chains[at].track, played.track) and result[at] is none)
+        and every row in played.track.keys {
+          request.asks_for(played, row.frame) or rig.chains[at].track.holds(row)
+        }
+    }
   }
 
-  motions
+  // So are her poses, from the table and from the scene.
+  claim if succeeds {
+    every at, played in table {
+      keeps_artists_keys(rig.chains[at].track, played.track)
+        and has_poses(rig.chains[at].track, (old rig.chains)[at].track)
+    }
+  }
+
+  // Each chain that she named is simulated, so what `redo_chain` claims of its keys holds here.
+  claim if succeeds {
+    every at, played in table {
+      if request.names(played) {
+        (track, motion) = redo_chain(old rig, at, played.track, request.scope(played), settings)
+        identical(rig.chains[at].track, track)
+          and identical(result[at], motion)
+          and motion is not none
+      }
+    }
+  }
+
+  check(rig, table, request)
+  redone = List.filled_by(table.size, at => {
+    redo_chain(rig, at, table[at].track, request.scope(table[at]), settings)
+  })
+
+  for at, (track, _) in redone { rig.chains[at].track = track }
+  redone.map(((_, motion)) => motion)
 }
 
 fn redo_chain(
@@ -77,6 +150,26 @@ fn redo_chain(
   scope: Scope,
   settings: Settings,
 ) -> (Track, Motion?) {
+  proved require rig.fits_scene() and 0 <= at < rig.chains.size
+  proved require played.is_like(rig.chains[at].track) and agree(rig.chains[at].track, played, scope)
+  claim result.0.is_like(played) and (result.1 is none) == (scope is :nothing)
+  claim if scope is :nothing { identical(result.0, played) } else { is_keyed_on(result.0, 0) }
+  claim every row in played.keys { scope.covers(row.frame) or result.0.holds(row) }
+  claim keeps_artists_keys(result.0, played) and has_poses(result.0, rig.chains[at].track)
+  claim if result.1 is some(motion) {
+    artist = all_poses(rig.chains[at].track, played)
+    reach = 0.4 * rig.scene.fps
+    full = if scope is :within(range) {
+      splice.key_every_frame(artist, played, range, motion.poses, reach)
+    } else {
+      follow.key_every_frame(artist, motion.poses, reach)
+    }
+
+    identical(motion, cycles.settle(rig, at, settings.max_cycles))
+      and thinning.stays_close(result.0, full, rig.scene.chains[at], settings.tolerance)
+      and only_adds_limited(result.0, artist, played, scope, reach)
+  }
+
   if scope is :nothing { return (played, none) }
   motion = cycles.settle(rig, at, settings.max_cycles)
   artist = all_poses(rig.chains[at].track, played)
@@ -92,6 +185,14 @@ fn redo_chain(
 }
 
 fn check(rig: Rig, table: [Part], request: Request) {
+  proved require same_parts(table, rig.chains) and is_all_artists(rig.chains)
+  claim if succeeds and request.frames is some(range) { range.fits(rig.scene.frames) }
+  claim if succeeds {
+    every at, played in table {
+      agree(rig.chains[at].track, played.track, request.scope(played))
+    }
+  }
+
   for name in request.only {
     if not table.any(chain => chain.name == name) { fail Problem.no_such_chain(name) }
   }
@@ -108,9 +209,24 @@ fn check(rig: Rig, table: [Part], request: Request) {
   }
 }
 
+// Whether each of the scene's poses is an artist row, or else is to be redone and has no such row.
+spec fn agree(drawn: Track, played: Track, scope: Scope) -> Bool {
+  every posed in drawn.keys {
+    posed.source is :artist
+      and ((any row in played.keys {
+        row.frame == posed.frame and row.source is :artist and row.pose == posed.pose
+      })
+        or scope.covers(posed.frame)
+          and every row in played.keys { row.frame != posed.frame or row.source is :generated })
+  }
+}
+
 // Returns the earliest frame on which the scene has a pose that the table contradicts, or that
 // couldn't be added without changing what's to be kept.
 fn first_disagreement(drawn: Track, played: Track, scope: Scope) -> Int? {
+  proved require every posed in drawn.keys { posed.source is :artist }
+  claim (result is none) == agree(drawn, played, scope)
+
   for posed in drawn.keys {
     agrees = match played.key_at(posed.frame) {
       some(row) if row.source is :artist => row.pose == posed.pose
@@ -125,6 +241,15 @@ fn first_disagreement(drawn: Track, played: Track, scope: Scope) -> Int? {
 
 // Returns her poses from both the table and the scene, which have to agree.
 fn all_poses(drawn: Track, played: Track) -> Track {
+  proved require drawn.is_like(played) and every posed in drawn.keys { posed.source is :artist }
+  claim result.is_like(played) and keeps_artists_keys(result, played) and has_poses(result, drawn)
+  claim every key in result.keys {
+    key.source is :artist
+      and (played.holds(key)
+        or drawn.holds(key)
+          and every row in played.keys { row.frame != key.frame or row.source is :generated })
+  }
+
   var poses = played.filter(row => row.source is :artist)
   for key in drawn.keys {
     poses.add(key) catch _ { panic("the table and the scene agree") }

@@ -105,7 +105,7 @@ spec fn has_keyframes(bones: [Part], chains: [Part], keyframes: [Keyframe]) -> B
   }
 }
 
-spec fn is_all_artists(parts: [Part]) -> Bool {
+pub spec fn is_all_artists(parts: [Part]) -> Bool {
   every part in parts {
     every key in part.track.keys { key.source is :artist }
   }

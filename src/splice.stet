@@ -2,11 +2,37 @@
 //
 // Here `played` is the chain's track as the table has it. `artist` has all her poses: the table's,
 // and any new ones from the scene, which are inside the range.
-import ./follow
+import ./follow { is_keyed_on, is_within_limit, keeps_artists_keys }
 import ./frame_range { FrameRange }
 import ./scene { Amount, Chain }
 import ./thinning
 import ./track { Key, Length, Track, ease }
+
+// Whether her poses include each artist row of the table, and any others are inside the range.
+pub spec fn agrees(artist: Track, played: Track, range: FrameRange) -> Bool {
+  artist.is_like(played)
+    and keeps_artists_keys(artist, played)
+    and every hers in artist.keys { range.has(hers.frame) or played.holds(hers) }
+}
+
+pub spec fn keeps_outside(after: Track, played: Track, range: FrameRange) -> Bool {
+  every row in played.keys { range.has(row.frame) or after.holds(row) }
+}
+
+// Whether each key is her pose, a row that's kept, or else is generated and within the limit.
+pub spec fn only_adds_limited(
+  after: Track,
+  artist: Track,
+  played: Track,
+  range: FrameRange,
+  reach: F64,
+) -> Bool {
+  every key in after.keys {
+    artist.holds(key)
+      or not range.has(key.frame) and played.holds(key)
+      or key.source is :generated and is_within_limit(key.pose, key.frame, artist, reach)
+  }
+}
 
 // Thins the full motion around the rows that are kept.
 pub fn key_sparsely(
@@ -18,6 +44,17 @@ pub fn key_sparsely(
   chain: Chain,
   tolerance: Amount,
 ) -> Track {
+  proved require agrees(artist, played, range)
+  claim result.is_like(artist) and is_keyed_on(result, 0)
+  claim keeps_artists_keys(result, artist) and keeps_outside(result, played, range)
+  claim only_adds_limited(result, artist, played, range, reach)
+  claim thinning.stays_close(
+    result,
+    key_every_frame(artist, played, range, simulated, reach),
+    chain,
+    tolerance,
+  )
+
   full = key_every_frame(artist, played, range, simulated, reach)
   kept = frames_of(played.filter(row => not range.has(row.frame)))
   inside = frames_of(full.filter(key => range.has(key.frame)))
@@ -48,14 +85,29 @@ pub fn key_every_frame(
   simulated: [List<F64>],
   reach: F64,
 ) -> Track {
+  proved require agrees(artist, played, range)
+  claim result.is_like(artist) and artist.keys.all(key => result.holds(key))
+  claim keeps_outside(result, played, range)
+  claim only_adds_limited(result, artist, played, range, reach)
+  claim every frame in 0..artist.length { is_keyed_on(result, frame) }
+
   curve = List.filled_by(played.length, frame => played.pose_at(frame))
 
   // The table's curve has to ease into a new pose too, but it can't be moved at the range's ends.
   var anchors = copy artist
-  for frame in [range.first, range.last] { key_if_free(edit anchors, frame, curve[frame]) }
+  for frame in [range.first, range.last] {
+    if anchors.key_at(frame) is none { generate(edit anchors, frame, curve[frame]) }
+  }
 
   var keyed = copy artist
   for frame in 0..artist.length {
+    invariant artist.keys.all(key => keyed.holds(key))
+    invariant every key in keyed.keys { artist.holds(key) or key.frame < frame }
+    invariant every done in 0..frame { is_keyed_on(keyed, done) }
+    invariant every row in played.keys {
+      row.frame >= frame or range.has(row.frame) or keyed.holds(row)
+    }
+
     if artist.key_at(frame) is not none { continue }
     pose = if range.has(frame) {
       before = if anchors.key_at(frame) is some(end) {
@@ -73,16 +125,20 @@ pub fn key_every_frame(
       follow.limited(artist, curve[frame], frame, reach)
     }
 
-    key_if_free(edit keyed, frame, pose)
+    generate(edit keyed, frame, pose)
   }
 
   keyed
 }
 
-fn key_if_free(edit track: Track, frame: Int, pose: [F64]) {
-  if track.key_at(frame) is not none { return }
+fn generate(edit track: Track, frame: Int, take pose: List<F64>) {
+  require 0 <= frame < track.length
+  claim if not is_keyed_on(old track, frame) {
+    track.holds(Key { frame, pose: old pose, source: :generated })
+  }
+
   track.add(Key { frame, pose, source: :generated }) catch _ {
-    panic("the frame is in the loop, and there's a bend for each joint")
+    panic("each frame is keyed once, with a bend for each joint")
   }
 }
 

@@ -71,15 +71,38 @@ fn add_needed(edit sparse: Track, full: Track, chain: Chain, tolerance: Amount) 
 
   var unchecked = List.filled_by(full.length, frame => frame)
   while unchecked.last() is some(frame) {
+    invariant only_drops_generated(sparse, full)
+    invariant every key in old sparse.keys { sparse.holds(key) }
+    invariant every other in 0..full.length {
+      unchecked.has(other) or is_close(chain, full.pose_at(other), sparse.pose_at(other), tolerance)
+    }
+
     if drift_at(frame, sparse, full, chain) <= tolerance {
+      prove is_close(chain, full.pose_at(frame), sparse.pose_at(frame), tolerance)
+      spec waiting = unchecked
       _ = unchecked.pop()
+      prove every other in waiting { other == frame or unchecked.has(other) }
       continue
     }
 
     worst = sparse.span_around(frame).max_by(other => drift_at(other, sparse, full, chain))
       else panic("a span isn't empty")
+    spec fewer = sparse
     at = sparse.insert(full.key_at(worst) else panic("every frame has a key"))
+    spec waiting = unchecked
     unchecked.append(sparse.frames_shaped_by(at))
+    prove every other in 0..full.length {
+      if waiting.has(other) or sparse.is_shaped_by(at, other) { unchecked.has(other) }
+    }
+
+    // The frames that aren't checked again can't have moved.
+    prove every other in 0..full.length {
+      if not sparse.is_shaped_by(at, other) {
+        identical(fewer.pose_at(other), sparse.pose_at(other))
+      }
+    } by {
+      track.removal_is_local(fewer, sparse, at, other)
+    }
   }
 }
 

@@ -103,6 +103,8 @@ pub fn Track.insert(edit self, take key: Key) -> Int {
   require key.frame < @length, key.pose.size == @rest.size, @key_at(key.frame) is none
   require not @keys.is_empty(), @keys[0].frame < key.frame
   claim is_without(old self, self, result) and identical(@keys[result], old key)
+  claim every own in @keys { identical(own, old key) or (old self).holds(own) }
+  claim every kept in old @keys { @holds(kept) }
 
   at = @count_before(key.frame)
   @put_back(at, key)
