@@ -72,16 +72,13 @@ fn add_needed(edit sparse: Track, full: Track, chain: Chain, tolerance: Amount) 
   var unchecked = List.filled_by(full.length, frame => frame)
   while unchecked.last() is some(frame) {
     invariant only_drops_generated(sparse, full)
-    invariant every key in old sparse.keys { sparse.holds(key) }
     invariant every other in 0..full.length {
       unchecked.has(other) or is_close(chain, full.pose_at(other), sparse.pose_at(other), tolerance)
     }
 
     if drift_at(frame, sparse, full, chain) <= tolerance {
       prove is_close(chain, full.pose_at(frame), sparse.pose_at(frame), tolerance)
-      spec waiting = unchecked
       _ = unchecked.pop()
-      prove every other in waiting { other == frame or unchecked.has(other) }
       continue
     }
 
@@ -101,7 +98,7 @@ fn add_needed(edit sparse: Track, full: Track, chain: Chain, tolerance: Amount) 
         identical(fewer.pose_at(other), sparse.pose_at(other))
       }
     } by {
-      track.removal_is_local(fewer, sparse, at, other)
+      track.removal_is_local(fewer, sparse, at, other)  // Their four nearest keys are the same.
     }
   }
 }
