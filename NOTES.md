@@ -4,8 +4,8 @@
 - **Should a kept chain get the other row of its opening key?** If `redo` reads a row on frame 0 but
   none on the closing frame, or the reverse, it writes both, as every table has them. That's one row
   more than "exactly its rows", and it plays the same.
-- **Should `redo` refuse an `artist` row with a bend beyond 360 degrees?** A scene couldn't hold that
-  pose, but `play` accepts it. Here it's kept, and eased into like any other.
+- **Should `redo` refuse an `artist` row with a bend beyond 360 degrees?** A scene couldn't hold
+  that pose, but `play` accepts it. Here it's kept, and eased into like any other.
 
 ## Rules that must always hold
 1. My own keyframes are never changed, moved or dropped, and each plays exactly as I posed it.
@@ -35,8 +35,9 @@
 - A chain whose links are only a pixel or so long may crumple if the body leaps further than its
   length in two or three frames. Fewer joints cure that.
 - Chains don't collide with one another, and don't pull on the body.
-- A chain that's rooted inside a solid may stay inside it near the root, as long as it's heading out:
-  each joint that's inside is further from the axis than the root, by half its way along the chain.
+- A chain that's rooted inside a solid may stay inside it near the root, as long as it's heading
+  out: each joint that's inside is further from the axis than the root, by half its way along the
+  chain.
 - Sliding happens in the simulation. Thinning, her own poses and the blending of unsettled cycles
   may each move a chain into a solid afterward.
 - Generated bends are rounded to 0.01 degrees before thinning, and never past their limit. Her
@@ -47,7 +48,8 @@
   closing row.
 - `play` takes every key from the table, hers included, and a part with no rows stays at rest.
 - Within a layer, bones are drawn before chains, each in the order listed.
-- Names are unique among all parts, and can't begin with =, +, - or @, which a spreadsheet would run.
+- Names are unique among all parts, and can't begin with =, +, - or @, which a spreadsheet would
+  run.
 - An unknown field in a scene is refused, and so is a position or a size beyond a million.
 - The picture is saved before the table, and stays if the table can't be saved.
 - `--table` needs no `--force` for a pipe, a device, a link that leads nowhere, or /dev/stdout.

@@ -73,11 +73,11 @@ cubic whose slope at a key is that of the parabola through the key and its two n
 slopes are also limited, so that it never overshoots your poses.
 
 ## Redoing
-`redo` reads a table as `play` does. A chain's `artist` rows count as poses in the scene, so it makes
-just what `follow` would if you'd copied them there. Bones always come from the scene.
+`redo` reads a table as `play` does. A chain's `artist` rows count as poses in the scene, so it
+makes just what `follow` would if you'd copied them there. Bones always come from the scene.
 
-**`--only NAME`**, which may be repeated, redoes just those chains. Every other keeps its rows, isn't
-simulated, and is reported as `NAME: kept`.
+**`--only NAME`**, which may be repeated, redoes just those chains. Every other keeps its rows,
+isn't simulated, and is reported as `NAME: kept`.
 
 **`--frames A-B`** redoes just frames A to B, both included, which run over the loop's seam if A is
 greater. Each is from 0 to one less than the loop's length. For each chain that's redone:
@@ -108,9 +108,9 @@ first two, and `follow` the last two. `redo` gives them all, but the first only 
 Very rarely, a chain that leans on a solid keeps trembling by up to half a pixel, even on a still
 body. `follow` reports that it hasn't settled, and more `--cycles` may not help.
 
-If you redo a range with a far tighter tolerance than the table was made with, the keys that are added
-outside it can spread a long way, since each one changes the slopes beside it. They're all on the
-table's curve, and none could be removed by itself.
+If you redo a range with a far tighter tolerance than the table was made with, the keys that are
+added outside it can spread a long way, since each one changes the slopes beside it. They're all on
+the table's curve, and none could be removed by itself.
 
 ## What's proved, and what's tested
 The proofs cover every input, in runs that finish. The numbers are those of the rules in NOTES.md.
@@ -166,8 +166,8 @@ The proofs cover every input, in runs that finish. The numbers are those of the 
   and that a chain does follow you past the limit.
 
 **8. `play` tells you when your keys differ from the scene's.**
-- Proved: if a part's `artist` keys, as read from the table, aren't exactly the scene's, a warning is
-  made for that part, no later than the earliest frame that differs. A line is printed for each
+- Proved: if a part's `artist` keys, as read from the table, aren't exactly the scene's, a warning
+  is made for that part, no later than the earliest frame that differs. A line is printed for each
   warning before anything is drawn.
 - Only tested: reading which rows say `artist`, the words that are printed, that a matching table
   gets no warning, and the warning about where the table ends.
@@ -176,11 +176,12 @@ The proofs cover every input, in runs that finish. The numbers are those of the 
 - Proved: a chain that `--only` leaves out has exactly the keys that were read from the table. Any
   other keeps each key that's outside `--frames`, with its frame, source and numbers.
 - Only tested: parsing the options, reading and writing each row's source, the text of the numbers,
-  that the rows inside the range are replaced, and that a key is only added outside it if it's needed.
+  that the rows inside the range are replaced, and that a key is only added outside it if it's
+  needed.
 
 **10. `redo` keeps your poses.**
-- Proved: unless it refuses, each chain has every `artist` key that was read from the table and every
-  pose from the scene, on its frame, with its numbers and marked as yours. No bone is changed.
+- Proved: unless it refuses, each chain has every `artist` key that was read from the table and
+  every pose from the scene, on its frame, with its numbers and marked as yours. No bone is changed.
 - Only tested: that it refuses no more than it should, which disagreement it names, and that with no
   options it makes what `follow` would.
 
@@ -191,10 +192,10 @@ The proofs cover every input, in runs that finish. The numbers are those of the 
   the new motion inside, and eases into your poses.
 
 For all of these, it's only tested that the command saves just what the proved steps made. So are
-the physics, the sliding, the settling and the warnings of `follow` and `redo`. The range of each number in a scene
-or a table is checked as it's read.
+the physics, the sliding, the settling and the warnings of `follow` and `redo`. The range of each
+number in a scene or a table is checked as it's read.
 
 The tests of rules 1 to 4 run the command on generated scenes, and read its SVG back. They judge it
 by src/plain.tests, a second version of the curves, bones and outlines that shares no code with the
-tool's. Those of rules 9 to 11 also use src/rework.tests, a second version of `redo`'s rules. No test
-plays the picture in a real browser.
+tool's. Those of rules 9 to 11 also use src/rework.tests, a second version of `redo`'s rules. No
+test plays the picture in a real browser.

@@ -1,5 +1,5 @@
 #!/bin/sh
-# Runs the built program, $PROGRAM, to redo part of a loop of a whole minute, with tails of 24 joints.
+# Runs the built program, $PROGRAM, to redo part of a loop of a minute, with tails of 24 joints.
 set -eu
 
 bends="180$(printf ', 2%.0s' $(seq 23))"
