@@ -85,6 +85,8 @@ fn add_needed(edit sparse: Track, full: Track, chain: Chain, tolerance: Amount) 
     worst = sparse.span_around(frame).max_by(other => drift_at(other, sparse, full, chain))
       else panic("a span isn't empty")
     spec fewer = sparse
+
+    // allow(slow-guard): finding that the frame has no key is a binary search.
     at = sparse.insert(full.key_at(worst) else panic("every frame has a key"))
     spec waiting = unchecked
     unchecked.append(sparse.frames_shaped_by(at))
