@@ -90,6 +90,11 @@ claim never uses files except [
   Snapshot.replace_if_unchanged,
 ]
 
+// The picture and the table are made from the same keys.
+claim before key_table.write(listed, _) {
+  picture.svg called and every picture.svg(drawn) returned _ { identical(drawn, listed) }
+}
+
 fn run_follow(scene_file: cli.File, options: Follow) {
   claim before follow.add_motion(_, settings) {
     if options.tolerance is some(chosen) { settings.tolerance == chosen }
@@ -148,11 +153,6 @@ fn require_free_outputs(options: Follow, scene_file: cli.File) {
 
 fn save_outputs(rig: Rig, options: Follow, kept: [Label] = []) {
   proved require rig.fits_scene()
-
-  // The picture and the table are made from the same keys.
-  claim before key_table.write(listed, _) {
-    picture.svg called and every picture.svg(drawn) returned _ { identical(drawn, listed) }
-  }
 
   drawing = picture.svg(rig)
 
