@@ -1,11 +1,7 @@
 # Notes
 
 ## Open questions about the spec
-- **Should a kept chain get the other row of its opening key?** If `redo` reads a row on frame 0 but
-  none on the closing frame, or the reverse, it writes both, as every table has them. That's one row
-  more than "exactly its rows", and it plays the same.
-- **Should `redo` refuse an `artist` row with a bend beyond 360 degrees?** A scene couldn't hold
-  that pose, but `play` accepts it. Here it's kept, and eased into like any other.
+None.
 
 ## Rules that must always hold
 1. My own keyframes are never changed, moved or dropped, and each plays exactly as I posed it.
@@ -20,6 +16,9 @@
 9. A chain's row that I didn't ask to have redone comes out with the same frame, source and numbers.
 10. `redo` never changes or drops a chain's pose of mine, whether from the scene or the table.
 11. Whatever is redone, the loop closes exactly, and every frame is within my tolerance.
+12. The step changes where keys go, and never the motion. A key that's made on a given frame has the
+    same numbers with any step.
+13. Without `--step`, every picture, table and report is as it was before there was one.
 
 ## Other rules
 - A scene whose last pose differs from its first is refused, even if that's by a whole turn.
@@ -46,6 +45,9 @@
 - The tolerance holds on whole frames. Between them, the SVG moves each point in a straight line.
 - A chain that's followed or redone always has a key on frame 0. A part that has none there gets no
   closing row.
+- If `redo` keeps a row on frame 0 but there's none on the closing frame, or the reverse, it writes
+  both.
+- `redo` keeps an `artist` row with a bend beyond 360 degrees, though a scene couldn't hold it.
 - `play` takes every key from the table, hers included, and a part with no rows stays at rest.
 - Within a layer, bones are drawn before chains, each in the order listed.
 - Names are unique among all parts, and can't begin with =, +, - or @, which a spreadsheet would
@@ -60,7 +62,12 @@
 - In a warning or a disagreement about a key, the closing frame is frame 0.
 - A table from a longer loop is refused, with the line of its first row that's outside this one.
 - A mistake in the scene or the table is reported before a `--svg` name that ends in `.csv`. After
-  that come `--only`, the range of `--frames`, and then a disagreement.
+  that come a `--step` that's out of range, `--only`, the range of `--frames`, and then a
+  disagreement.
+- The tolerance outranks the step, and so does keeping new keys inside `--frames`. A key goes off
+  the step sooner than break either.
+- The count of keys on the step includes her poses and the rows that are kept. Two rows that give
+  one key count once.
 - The first and last frames of a range are on the table's curve, unless she has posed them, so a
   range of one or two frames takes none of the new motion. Half the range is half the way from the
   first to the last.
