@@ -3,8 +3,9 @@ import ./cycles { Cycles, Motion }
 import ./rig { Rig, same_parts }
 import ./rope
 import ./scene { Amount, Chain }
+import ./stepping { Placing }
 import ./thinning
-import ./track { Key, Track, ease }
+import ./track { Key, Length, Track, ease }
 
 // How long a chain takes to ease into a pose of the artist's, and out of it.
 pub const easing_seconds = 0.4
@@ -12,7 +13,7 @@ pub const easing_seconds = 0.4
 // How far a generated key may bend a joint from its rest, in degrees.
 const bend_limit = rope.joint_limit.to_degrees()
 
-pub data Settings { max_cycles: Cycles, tolerance: Amount }
+pub data Settings { max_cycles: Cycles, tolerance: Amount, step: Length = 1 }
 
 pub spec fn keeps_artists_keys(after: Track, before: Track) -> Bool {
   after.length == before.length and every key in before.keys {
@@ -99,6 +100,7 @@ pub fn add_motion(edit rig: Rig, settings: Settings) -> List<Motion> {
       reach,
       rig.scene.chains[at],
       settings.tolerance,
+      settings.step,
     )
   }
 
@@ -112,6 +114,7 @@ pub fn key_sparsely(
   reach: F64,
   chain: Chain,
   tolerance: Amount,
+  step: Length,
 ) -> Track {
   proved require simulated.size == artist.length
   claim result.is_like(artist) and is_keyed_on(result, 0)
@@ -119,7 +122,9 @@ pub fn key_sparsely(
   claim bends_within_limit(result, artist, reach)
   claim thinning.stays_close(result, key_every_frame(artist, simulated, reach), chain, tolerance)
 
-  thinning.thin(key_every_frame(artist, simulated, reach), chain, tolerance)
+  full = key_every_frame(artist, simulated, reach)
+  unstepped = thinning.thin(full, chain, tolerance)
+  stepping.onto_step(unstepped, full, Placing.whole_loop(step, full.length), chain, tolerance)
 }
 
 // Generates a key for each frame that the artist hasn't keyed.

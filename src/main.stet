@@ -13,6 +13,8 @@ import ./picture
 import ./redo
 import ./rig { Part, Rig }
 import ./scene { Amount, Scene }
+import ./stepping
+import ./track { Length }
 import ./warnings { Warning }
 
 // Adds trailing motion to the tails, ears and scarves of an animated body.
@@ -32,6 +34,7 @@ data Follow {
   force: Bool,          // replace the table if it already exists
   tolerance: Amount?,   // pixels a chain may drift as keys go (default: 1% of the canvas)
   cycles: Cycles = 40,  // the most cycles to simulate while the motion settles
+  step: Int?,           // put keys on every Nth frame, wherever the tolerance lets them
 }
 
 data Redo {
@@ -106,7 +109,7 @@ fn run_follow(scene_file: cli.File, options: Follow) {
   settings = options.settings(rig.scene)
   motions = follow.add_motion(edit rig, settings)
   save_outputs(rig, options)
-  report(rig, motions.map(motion => some(motion)), settings.tolerance)
+  report(rig, motions.map(motion => some(motion)), options, settings)
 }
 
 fn run_redo(scene_file: cli.File, table_file: cli.File, options: Follow, asked: Redo) {
@@ -130,13 +133,18 @@ fn run_redo(scene_file: cli.File, table_file: cli.File, options: Follow, asked: 
   }
 
   save_outputs(rig, options, kept: rows.filter(row => request.keeps(played.chains, row)))
-  report(rig, motions, settings.tolerance)
+  report(rig, motions, options, settings)
   warn(warnings.about_bones(rig, played) + warnings.about_ending(rig, rows))
 }
 
 fn Follow.settings(self, scene: Scene) -> follow.Settings {
   tolerance: Amount = @tolerance else max(scene.width, scene.height) / 100.0
-  follow.Settings { max_cycles: @cycles, tolerance }
+  step = @step else 1
+  if not (1 <= step <= scene.frames) {
+    fail Failure { exit_code: bad_usage, message: "--step must be from 1 to {scene.frames}" }
+  }
+
+  follow.Settings { max_cycles: @cycles, tolerance, step }
 }
 
 // Returns where the table is saved, if that mustn't replace a file.
@@ -170,11 +178,12 @@ fn save_outputs(rig: Rig, options: Follow, kept: [Label] = []) {
   }
 }
 
-fn report(rig: Rig, motions: [Motion?], tolerance: Amount) {
+fn report(rig: Rig, motions: [Motion?], options: Follow, settings: follow.Settings) {
   proved require rig.fits_scene()
 
   for at, motion in motions { io.print_error(summary(rig.chains[at], motion)) }
-  io.print_error("every frame is within {tolerance} px of the full motion")
+  if options.step is not none { io.print_error(step_summary(rig.chains, settings.step)) }
+  io.print_error("every frame is within {settings.tolerance} px of the full motion")
   warn(warnings.about_bends(rig) + warnings.about_motions(rig, motions))
 }
 
@@ -212,6 +221,12 @@ fn summary(chain: Part, simulated: Motion?) -> Text {
   }
 
   "{chain.name}: {chain.track.keys.size.with_noun("key", "keys")}, {settling}"
+}
+
+fn step_summary(chains: [Part], step: Length) -> Text {
+  frames = chains.flat_map(chain => chain.track.keys.map(key => key.frame))
+  on_step = frames.count(frame => stepping.is_on_step(frame, step))
+  "on the step: {on_step} of {frames.size} chain keys"
 }
 
 fn read_rig(file: cli.File) -> Rig {

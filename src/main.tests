@@ -931,3 +931,113 @@ test "whatever is redone stays close to the full motion, with no needless key ou
     }
   })
 }
+
+// Returns the tail's rows, which are generated unless they're on one of `hers`.
+fn tail_table(keys: [(Int, F64)], hers: [Int] = []) -> Text {
+  table_of(keys.map(((frame, bend)) => {
+    "tail,{frame},{if hers.has(frame) { "artist" } else { "generated" }},,,,{bend}"
+  }))
+}
+
+// Checks that the count is the line just before the one about the tolerance.
+fn expect_on_step(run: CommandResult, on_step: Int, total: Int) {
+  expect run.exit_code == 0
+  expect run.stderr.contains(
+    "\non the step: {on_step} of {total} chain keys\nevery frame is within"
+  )
+}
+
+test "--step puts follow's keys on its frames, and still thins them" with scenarios {
+  with_tool(() => {
+    write_file("in.json", one_tail(posing("tail", 12, 220.0)))
+    follow = "follow in.json --svg out.svg --step"
+    fours = run_command("{follow} 4")
+    expect fours.stdout
+      == tail_table([(0, 180.0), (4, 182.96), (12, 220.0), (20, 182.96), (24, 180.0)], hers: [12])
+    expect_on_step(fours, 4, 4)
+
+    closer = run_command("{follow} 4 --tolerance 2")
+    expect closer.stdout
+      == tail_table(
+        [
+          (0, 180.0),
+          (4, 182.96),
+          (8, 204.95),
+          (12, 220.0),
+          (16, 204.95),
+          (20, 182.96),
+          (24, 180.0),
+        ],
+        hers: [12],
+      )
+    expect_on_step(closer, 6, 6)
+
+    ones = run_command("{follow} 1")
+    expect ones.stdout
+      == tail_table([(0, 180.0), (3, 180.45), (12, 220.0), (21, 180.45), (24, 180.0)], hers: [12])
+    expect_on_step(ones, 4, 4)
+    expect run_command("follow in.json --svg out.svg") == CommandResult {
+      stdout: ones.stdout,
+      stderr: "tail: 4 keys, settled in 2 cycles\nevery frame is within 4 px of the full motion\n",
+    }
+  })
+}
+
+test "--step puts redo's keys on its frames" with scenarios {
+  with_tool(() => {
+    table = tail_table(
+      [(0, 170.0), (5, 200.0), (8, 215.0), (17, 190.0), (20, 160.0), (24, 170.0)],
+      hers: [8, 20],
+    )
+    run = redone(one_tail(), table, "--step 4")
+    expect run.stdout
+      == tail_table(
+        [
+          (0, 170.12),
+          (4, 200.35),
+          (8, 215.0),
+          (12, 200.35),
+          (16, 170.12),
+          (20, 160.0),
+          (24, 170.12),
+        ],
+        hers: [8, 20],
+      )
+    expect_on_step(run, 6, 6)
+
+    level = tail_table([0, 4, 7, 13, 18, 24].map(frame => (frame, 180.0)))
+    ranged = redone(one_tail(), level, "--frames 5-15 --step 2")
+    expect ranged.stdout == tail_table([0, 4, 18, 24].map(frame => (frame, 180.0)))
+    expect_on_step(ranged, 3, 3)
+  })
+}
+
+test "the count has every chain's keys once, and no bone's" with scenarios {
+  with_tool(() => {
+    bone = `{"frame": 5, "bones": {"body": {}}}`
+    table = table_of(swaying + ear_rows + ["ear,15,generated,,,,270", "ear,24,artist,,,,270"])
+    run = redone(tail_and_ear(bone), table, "--only tail --step 5")
+    expect run.stdout.contains("ear,3,generated,,,,260\near,7,generated,,,,281.125\n")
+    expect_on_step(run, 3, 5)
+  })
+}
+
+test "--step is from 1 to the loop's length, and isn't for play" with scenarios {
+  with_tool(() => {
+    write_file("in.json", one_tail())
+    write_file("keys.csv", table_of(at_rest))
+    command = "{each("follow in.json", "redo in.json keys.csv")} --svg out.svg --table new.csv"
+    for step in ["0", "25", "-1", "4000000000"] {
+      expect run_command("{command} --step {step}") == failed(2, "--step must be from 1 to 24")
+    }
+
+    malformed = ["", "2.5", "two", "1e1", "9".repeat(30)].map(step => "{command} --step {step}")
+    for line in malformed + ["play in.json keys.csv --svg out.svg --step 2"] {
+      run = run_command(line)
+      expect run.exit_code == 2 and run.stdout == "" and run.stderr.contains("--step")
+    }
+
+    expect read_file("out.svg") is none and read_file("new.csv") is none
+    expect_on_step(run_command("{command} --step {each(7, 24)}"), 1, 1)
+  })
+}

@@ -175,10 +175,11 @@ fn redo_chain(
   artist = all_poses(rig.chains[at].track, played)
   reach = easing_seconds * rig.scene.fps
   chain = rig.scene.chains[at]
+  Settings { tolerance, step, .. } = settings
   track = if scope is :within(range) {
-    splice.key_sparsely(artist, played, range, motion.poses, reach, chain, settings.tolerance)
+    splice.key_sparsely(artist, played, range, motion.poses, reach, chain, tolerance, step)
   } else {
-    follow.key_sparsely(artist, motion.poses, reach, chain, settings.tolerance)
+    follow.key_sparsely(artist, motion.poses, reach, chain, tolerance, step)
   }
 
   (track, motion)

@@ -5,7 +5,8 @@
 import ./follow { is_keyed_on, is_within_limit, keeps_artists_keys }
 import ./frame_range { FrameRange }
 import ./scene { Amount, Chain }
-import ./thinning
+import ./stepping { Placing }
+import ./thinning { frames_of }
 import ./track { Key, Length, Track, ease }
 
 // Whether her poses include each artist row of the table, and any others are inside the range.
@@ -43,6 +44,7 @@ pub fn key_sparsely(
   reach: F64,
   chain: Chain,
   tolerance: Amount,
+  step: Length,
 ) -> Track {
   proved require agrees(artist, played, range)
   claim result.is_like(artist) and is_keyed_on(result, 0)
@@ -57,24 +59,30 @@ pub fn key_sparsely(
 
   full = key_every_frame(artist, played, range, simulated, reach)
   kept = frames_of(played.filter(row => not range.has(row.frame)))
-  inside = frames_of(full.filter(key => range.has(key.frame)))
-  first_try = thinning.thin_from(full, kept, inside, chain, tolerance)
-  if not adds_outside(first_try, kept, range) { return first_try }
+  placing = Placing { step, range, kept }
+  unstepped = thin_around_kept(full, played, placing, chain, tolerance)
+  stepping.onto_step(unstepped, full, placing, chain, tolerance)
+}
+
+fn thin_around_kept(
+  full: Track,
+  played: Track,
+  placing: Placing,
+  chain: Chain,
+  tolerance: Amount,
+) -> Track {
+  inside = frames_of(full.filter(key => placing.range.has(key.frame)))
+  first_try = thinning.thin_from(full, placing.kept, inside, chain, tolerance)
+  if not placing.adds_outside(first_try) { return first_try }
 
   // Each key that was added outside the range is needed, but maybe only because of the others, or
   // because the keys inside have moved. So see if it can do without them all.
   for preferred in [frames_of(first_try).intersection(inside), frames_of(played)] {
-    other = thinning.thin_from(full, kept, preferred, chain, tolerance)
-    if not adds_outside(other, kept, range) { return other }
+    other = thinning.thin_from(full, placing.kept, preferred, chain, tolerance)
+    if not placing.adds_outside(other) { return other }
   }
 
   first_try
-}
-
-fn frames_of(track: Track) -> Set<Int> { Set.of(track.keys.map(key => key.frame)) }
-
-fn adds_outside(thinned: Track, kept: Set<Int>, range: FrameRange) -> Bool {
-  thinned.keys.any(key => key.frame != 0 and not kept.has(key.frame) and not range.has(key.frame))
 }
 
 // Returns the full motion, which has a key on every frame.

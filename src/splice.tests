@@ -65,11 +65,11 @@ test "past the fades, the motion is just what follow would make, wherever her po
 }
 
 // Returns the frames that have keys once a range has been brought to rest, to within 2 pixels.
-fn keyed_frames(played: Track, range: FrameRange) -> List<Int> {
+fn keyed_frames(played: Track, range: FrameRange, step: Length = 1) -> List<Int> {
   still = List.filled(played.length, copy played.rest)
   tail = chain_with(`"length": 100, "bends": [0]`)
   artist = track_of(played.length, :artist, [])
-  key_sparsely(artist, played, range, still, 4.0, tail, 2.0).keys.map(key => key.frame)
+  key_sparsely(artist, played, range, still, 4.0, tail, 2.0, step).keys.map(key => key.frame)
 }
 
 test "keys aren't left outside the range if they're only needed for one another" {

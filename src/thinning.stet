@@ -62,6 +62,8 @@ pub fn thin_from(
   remove_spare(sparse, pinned, full, chain, tolerance)
 }
 
+pub fn frames_of(track: Track) -> Set<Int> { Set.of(track.keys.map(key => key.frame)) }
+
 // Wherever the curve strays between two keys, this keys the frame where it strays furthest. The
 // full track has to have a key on every frame.
 fn add_needed(edit sparse: Track, full: Track, chain: Chain, tolerance: Amount) {
