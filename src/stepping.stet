@@ -4,8 +4,8 @@
 // the keys from the full motion and adds any that the tolerance needs.
 import ./frame_range { FrameRange }
 import ./scene { Amount, Chain }
-import ./thinning { frames_of }
-import ./track { Length, Track }
+import ./thinning { drift_at, frames_of }
+import ./track { Key, Length, Track }
 
 pub fn is_on_step(frame: Int, step: Length) -> Bool { frame % step == 0 }
 
@@ -22,6 +22,23 @@ pub fn Placing.adds_outside(self, thinned: Track) -> Bool {
 
 fn Placing.is_added_outside(self, frame: Int) -> Bool {
   frame != 0 and not @kept.has(frame) and not @range.has(frame)
+}
+
+fn Placing.is_movable(self, key: Key) -> Bool {
+  key.frame != 0 and key.source is :generated and not @kept.has(key.frame)
+}
+
+// Returns the keys that might stand in for one that's off the step: those on the two frames of the
+// step on each side. One in the range is never traded for one outside it.
+fn Placing.alternatives(self, frame: Int, full: Track) -> List<Key> {
+  var keys = List<Key>()
+  for offset in -1..=2 {
+    near = (frame / @step + offset).floor_mod(full.length.ceil_div(@step)) * @step
+    key = full.key_at(near) else panic("every frame has a key")
+    if @is_movable(key) and (@range.has(near) or not @range.has(frame)) { keys.push_unique(key) }
+  }
+
+  keys
 }
 
 // Staying inside the range matters more than staying on the step.
@@ -45,8 +62,68 @@ pub fn onto_step(
   }))
 
   filled = thinning.thin_from(full, placing.kept.union(on_step), Set(), chain, tolerance)
-  stepped = thinning.thin_from(full, placing.kept, frames_of(filled), chain, tolerance)
+  stepped = refined(filled, full, placing, chain, tolerance)
 
-  // That can do worse than no step, if the step is long or the range's ends are off it.
-  if placing.misfit(unstepped) < placing.misfit(stepped) { unstepped } else { stepped }
+  // That start can end up worse than the other, if the step is long or the range's ends are off it.
+  moved = refined(unstepped, full, placing, chain, tolerance)
+  if placing.misfit(moved) < placing.misfit(stepped) { moved } else { stepped }
+}
+
+// Trades and thins in turn, since either can make room for the other.
+fn refined(start: Track, full: Track, placing: Placing, chain: Chain, tolerance: Amount) -> Track {
+  var frames = traded(start, full, placing, chain, tolerance)
+  loop {
+    thinned = thinning.thin_from(full, placing.kept, frames, chain, tolerance)
+    frames = traded(thinned, full, placing, chain, tolerance)
+    if frames == frames_of(thinned) { return thinned }
+  }
+}
+
+// Returns the frames to key, once each key off the step has been traded for some on it, if it can
+// be. The keys outside the range go first, if they're only needed for one another.
+fn traded(start: Track, full: Track, placing: Placing, chain: Chain, tolerance: F64) -> Set<Int> {
+  var draft = start.filter(key => not placing.is_added_outside(key.frame))
+  if not full.keys.all(key => drift_at(key.frame, draft, full, chain) <= tolerance) {
+    draft = start
+  }
+
+  for key in start.keys {
+    if is_on_step(key.frame, placing.step) or not placing.is_movable(key) { continue }
+    if draft.key_at(key.frame) is none { continue }
+    trade(edit draft, key, placing.alternatives(key.frame, full), full, chain, tolerance)
+  }
+
+  frames_of(draft)
+}
+
+// Looks for a choice among the `others` that keeps the tolerance without a key. Having them all
+// isn't always best, since each sets the slopes beside it. If none will do, nothing changes.
+fn trade(edit draft: Track, key: Key, others: [Key], full: Track, chain: Chain, tolerance: F64) {
+  had = others.filter(other => draft.key_at(other.frame) is not none)
+  choose(edit draft, others, others)
+  affected = ([key] + others).flat_map(near => draft.frames_shaped_by(draft.position(near.frame)))
+  _ = draft.remove(draft.position(key.frame))
+  for chosen in subsets(others) {
+    choose(edit draft, others, chosen)
+    if affected.all(frame => drift_at(frame, draft, full, chain) <= tolerance) { return }
+  }
+
+  choose(edit draft, others, had)
+  _ = draft.insert(key)
+}
+
+// Of the `candidates`, this leaves the track with just those that are chosen.
+fn choose(edit draft: Track, candidates: [Key], chosen: [Key]) {
+  for key in candidates {
+    is_keyed = draft.key_at(key.frame) is not none
+    if chosen.has(key) and not is_keyed { _ = draft.insert(key) }
+    if is_keyed and not chosen.has(key) { _ = draft.remove(draft.position(key.frame)) }
+  }
+}
+
+// The smallest come first.
+fn subsets(keys: [Key]) -> List<List<Key>> {
+  var found: List<List<Key>> = [[]]
+  for key in keys { found.append(found.map(subset => subset + [key])) }
+  found.sorted_by(subset => subset.size)
 }

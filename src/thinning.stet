@@ -203,7 +203,7 @@ fn removal_cost(
   Cost { drift, frames: frames.size }
 }
 
-fn drift_at(frame: Int, thinned: Track, full: Track, chain: Chain) -> F64 {
+pub fn drift_at(frame: Int, thinned: Track, full: Track, chain: Chain) -> F64 {
   outline.drift(chain, full.pose_at(frame), thinned.pose_at(frame))
 }
 

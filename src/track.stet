@@ -209,6 +209,12 @@ pub fn Track.key_at(self, frame: Int) -> Key? {
   if key.frame == frame { key } else { none }
 }
 
+pub fn Track.position(self, frame: Int) -> Int {
+  require @key_at(frame) is not none
+
+  @count_before(frame)
+}
+
 // Returns the nearest keys before and after a frame that has none, around the loop.
 pub fn Track.keys_around(self, frame: Int) -> (Key, Key)? {
   if @keys.is_empty() { return none }
