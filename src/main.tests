@@ -866,7 +866,7 @@ test "whatever is redone, her poses and the other rows are kept, or else it's re
 ) with scenarios {
   with_tool(() => {
     work = Rework(sketch, seed)
-    run = reworked(sketch, work, work.options())
+    run = reworked(sketch, work, work.options() + each("", " --step {work.step}"))
     if work.disagreement() is some((name, frame)) {
       expect run == disagree(name.replace("\n", `\x0a`), frame)
       return
@@ -905,7 +905,8 @@ test "whatever is redone stays close to the full motion, with no needless key ou
     tolerance = F64(quarter_pixels) / 4.0
     fresh = plain.rows(reworked(sketch, work, "--tolerance 0").stdout)
     full = plain.rows(reworked(sketch, work, "--tolerance 0 {work.options()}").stdout)
-    rows = plain.rows(reworked(sketch, work, "--tolerance {tolerance} {work.options()}").stdout)
+    options = "--tolerance {tolerance} {work.options()}" + each("", " --step {work.step}")
+    rows = plain.rows(reworked(sketch, work, options).stdout)
     for chain in work.scene.chains.filter(chain => work.is_named(chain)) {
       for frame in 0..sketch.frames {
         wanted = work.full_motion(chain, frame, fresh) else continue
@@ -1039,5 +1040,40 @@ test "--step is from 1 to the loop's length, and isn't for play" with scenarios 
 
     expect read_file("out.svg") is none and read_file("new.csv") is none
     expect_on_step(run_command("{command} --step {each(7, 24)}"), 1, 1)
+  })
+}
+
+test "for any scene, the step moves keys but not the motion, and a step of 1 moves none" (
+  sketch: Sketch,
+  seed: u64,
+  quarter_pixels: u8,
+) with scenarios {
+  with_tool(() => {
+    work = Rework(sketch, seed)
+    if work.disagreement() is not none { return }
+    write_file("in.json", sketch.json_with(work.posed))
+    write_file("keys.csv", sketch.table(work.table))
+    tolerance = F64(quarter_pixels) / 4.0
+    command = each("follow in.json", "redo in.json keys.csv {work.options()}")
+    line = "{command} --svg out.svg --cycles 2 --tolerance"
+    full = plain.rows(run_command("{line} 0").stdout)
+    unstepped = run_command("{line} {tolerance}")
+    drawing = saved_picture()
+    expect not unstepped.stderr.contains("on the step")
+    expect run_command("{line} {tolerance} --step 1").stdout == unstepped.stdout
+    expect saved_picture() == drawing
+
+    run = run_command("{line} {tolerance} --step {work.step}")
+    rows = plain.rows(run.stdout)
+    viewer.expect_plays(work.scene, rows, saved_picture())
+    others = full + plain.rows(unstepped.stdout)
+    for row in rows {
+      expect others.all(other => other.part != row.part or other.frame != row.frame or other == row)
+    }
+
+    for chain in work.scene.chains { expect work.drift(chain, rows, full) <= tolerance + 1e-9 }
+    keys = rows.filter(row => sketches.is_chain(row.part) and row.frame < sketch.frames)
+    count = "{keys.count(row => row.frame % work.step == 0)} of {keys.size}"
+    expect run.stderr.contains("on the step: {count} chain keys\nevery frame is within")
   })
 }

@@ -12,6 +12,7 @@ pub data Rework {
   table: List<Row>,
   only: List<Text>,
   range: List<Int>,
+  step: Int,  // For the tests that try one.
 }
 
 pub fn Rework.new(sketch: Sketch, seed: u64) -> Rework {
@@ -36,7 +37,8 @@ pub fn Rework.new(sketch: Sketch, seed: u64) -> Rework {
   }
 
   rng.shuffle(edit table)
-  Rework { scene: drawn, posed: hers.filter(_ => rng.below(3) > 0), table, only, range }
+  posed = hers.filter(_ => rng.below(3) > 0)
+  Rework { scene: drawn, posed, table, only, range, step: 1 + rng.below(drawn.frames) }
 }
 
 pub fn row_on(rows: [Row], chain: Chain, frame: Int) -> Row? {

@@ -1,4 +1,5 @@
 import random
+import ./plain
 import ./samples { chain_with }
 
 // A track of one joint that rests at 0 degrees.
@@ -87,4 +88,46 @@ test "keys are added outside the range on frame 0, and where the curve passes th
   expect keyed_frames(track_of(8, :generated, [(3, 20.0)]), range) == [0, 3]
   far = keyed_frames(track_of(8, :generated, [(3, 200.0)]), range)
   expect far.has(2) and far.has(3) and far.has(4)
+}
+
+test "the step counts from frame 0, and a key goes off it sooner than outside the range" (
+  seed: u64,
+) {
+  var rng = random.new(seed)
+  (first, step) = (rng.below(24), 2 + rng.below(4))
+  range = FrameRange { first, last: (first + rng.below(20)) % 24 }
+  every_frame = List.filled_by(24, frame => frame)
+  rows = every_frame.filter(frame => frame == 0 or rng.below(4) == 0)
+  played = track_of(24, :generated, rows.map(frame => (frame, rng.float() * 20.0)))
+  fixed = rows.filter(frame => frame == 0 or not range.has(frame))
+  made = keyed_frames(played, range, step).filter(frame => not fixed.has(frame))
+  if keyed_frames(played, range).all(frame => fixed.has(frame) or range.has(frame)) {
+    expect made.all(frame => range.has(frame))
+  }
+
+  still = List.filled(24, copy played.rest)
+  full = key_every_frame(track_of(24, :artist, []), played, range, still, 4.0)
+  on_step = every_frame.filter(frame => frame % step == 0 and range.has(frame))
+  if is_enough(full, fixed + on_step) { expect made.all(frame => on_step.has(frame)) }
+
+  // Nor could one be moved to the step's frame on either side, unless that would leave the range.
+  for key in made.filter(frame => frame % step != 0) {
+    for near in [key - key % step, min(key.round_up(step), 24) % 24] {
+      if range.has(key) and not range.has(near) { continue }
+      expect not is_enough(full, fixed + made.filter(frame => frame != key) + [near])
+    }
+  }
+}
+
+fn is_enough(full: Track, frames: [Int]) -> Bool {
+  tail = chain_with(`"length": 100, "bends": [0]`)
+  thinned = full.filter(key => frames.has(key.frame))
+  full.keys.all(key => plain.drift(tail, key.pose, thinned.pose_at(key.frame)) < 2.0 - 1e-9)
+}
+
+test "keys that are needed outside the range go on the step too" {
+  played = track_of(16, :generated, [(0, 0.0), (8, 20.0)])
+  range = FrameRange { first: 7, last: 12 }
+  expect keyed_frames(played, range) == [0, 5, 7, 8, 9, 10, 11, 13]
+  expect keyed_frames(played, range, step: 2) == [0, 6, 7, 8, 9, 10, 11, 14]
 }
