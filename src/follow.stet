@@ -26,6 +26,11 @@ pub spec fn only_adds_generated(after: Track, before: Track) -> Bool {
   every key in after.keys { key.source is :generated or before.holds(key) }
 }
 
+// Whether each key is the full motion's for its frame, number for number.
+pub spec fn takes_keys_from(thinned: Track, full: Track) -> Bool {
+  every key in thinned.keys { full.holds(key) }
+}
+
 pub spec fn is_keyed_on(track: Track, frame: Int) -> Bool {
   any key in track.keys { key.frame == frame }
 }
@@ -91,6 +96,12 @@ pub fn add_motion(edit rig: Rig, settings: Settings) -> List<Motion> {
     thinning.stays_close(rig.chains[at].track, full, rig.scene.chains[at], settings.tolerance)
   }
 
+  // The step has no part in making that motion, so it only chooses among the same keys.
+  claim every at, motion in result {
+    full = key_every_frame((old rig.chains)[at].track, motion.poses, easing_seconds * rig.scene.fps)
+    takes_keys_from(rig.chains[at].track, full)
+  }
+
   motions = List.filled_by(rig.chains.size, at => cycles.settle(rig, at, settings.max_cycles))
   reach = easing_seconds * rig.scene.fps
   for at, motion in motions {
@@ -121,6 +132,7 @@ pub fn key_sparsely(
   claim keeps_artists_keys(result, artist) and only_adds_generated(result, artist)
   claim bends_within_limit(result, artist, reach)
   claim thinning.stays_close(result, key_every_frame(artist, simulated, reach), chain, tolerance)
+  claim takes_keys_from(result, key_every_frame(artist, simulated, reach))
 
   full = key_every_frame(artist, simulated, reach)
   unstepped = thinning.thin(full, chain, tolerance)

@@ -98,10 +98,14 @@ claim before key_table.write(listed, _) {
   picture.svg called and every picture.svg(drawn) returned _ { identical(drawn, listed) }
 }
 
+spec fn Follow.are_obeyed_by(self, settings: follow.Settings) -> Bool {
+  settings.max_cycles == @cycles
+    and settings.step == (@step else 1)
+    and if @tolerance is some(chosen) { settings.tolerance == chosen }
+}
+
 fn run_follow(scene_file: cli.File, options: Follow) {
-  claim before follow.add_motion(_, settings) {
-    if options.tolerance is some(chosen) { settings.tolerance == chosen }
-  }
+  claim before follow.add_motion(_, settings) { options.are_obeyed_by(settings) }
 
   require_free_outputs(options, scene_file)
   var rig = read_rig(scene_file)
@@ -116,7 +120,7 @@ fn run_redo(scene_file: cli.File, table_file: cli.File, options: Follow, asked: 
   claim before redo.redo_chains(_, _, request, settings) {
     request.only == asked.only
       and request.frames == asked.frames
-      and if options.tolerance is some(chosen) { settings.tolerance == chosen }
+      and options.are_obeyed_by(settings)
   }
 
   require_apart(options.svg, table_file)

@@ -167,6 +167,7 @@ fn redo_chain(
 
     identical(motion, cycles.settle(rig, at, settings.max_cycles))
       and thinning.stays_close(result.0, full, rig.scene.chains[at], settings.tolerance)
+      and follow.takes_keys_from(result.0, full)
       and only_adds_limited(result.0, artist, played, scope, reach)
   }
 

@@ -57,6 +57,8 @@ pub fn key_sparsely(
     tolerance,
   )
 
+  claim follow.takes_keys_from(result, key_every_frame(artist, played, range, simulated, reach))
+
   full = key_every_frame(artist, played, range, simulated, reach)
   kept = frames_of(played.filter(row => not range.has(row.frame)))
   placing = Placing { step, range, kept }
@@ -71,6 +73,8 @@ fn thin_around_kept(
   chain: Chain,
   tolerance: Amount,
 ) -> Track {
+  claim stepping.is_thinned(result, full, placing, chain, tolerance)
+
   inside = frames_of(full.filter(key => placing.range.has(key.frame)))
   first_try = thinning.thin_from(full, placing.kept, inside, chain, tolerance)
   if not placing.adds_outside(first_try) { return first_try }

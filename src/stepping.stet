@@ -46,14 +46,31 @@ fn Placing.misfit(self, thinned: Track) -> (Bool, Int) {
   (@adds_outside(thinned), thinned.keys.count(key => not is_on_step(key.frame, @step)))
 }
 
+// Whether a track is within the tolerance of the full one, and has only lost keys that it may.
+pub spec fn is_thinned(
+  thinned: Track,
+  full: Track,
+  placing: Placing,
+  chain: Chain,
+  tolerance: F64,
+) -> Bool {
+  thinning.stays_close(thinned, full, chain, tolerance)
+    and thinning.only_drops_generated(thinned, full)
+    and thinning.keeps_pinned(thinned, full, placing.kept)
+}
+
 // `unstepped` is the full motion, as it's thinned with no step.
 pub fn onto_step(
-  take unstepped: Track,
+  unstepped: Track,
   full: Track,
   placing: Placing,
   chain: Chain,
   tolerance: Amount,
 ) -> Track {
+  proved require is_thinned(unstepped, full, placing, chain, tolerance)
+  claim is_thinned(result, full, placing, chain, tolerance)
+  claim if placing.step == 1 { identical(result, unstepped) }
+
   if placing.step == 1 { return unstepped }
 
   // Every frame on the step stays keyed until it's known which other keys are needed.
@@ -71,6 +88,8 @@ pub fn onto_step(
 
 // Trades and thins in turn, since either can make room for the other.
 fn refined(start: Track, full: Track, placing: Placing, chain: Chain, tolerance: Amount) -> Track {
+  claim is_thinned(result, full, placing, chain, tolerance)
+
   var frames = traded(start, full, placing, chain, tolerance)
   loop {
     thinned = thinning.thin_from(full, placing.kept, frames, chain, tolerance)
@@ -109,6 +128,8 @@ fn trade(edit draft: Track, key: Key, others: [Key], full: Track, chain: Chain, 
   }
 
   choose(edit draft, others, had)
+
+  // allow(slow-guard): finding that the frame has no key is a binary search.
   _ = draft.insert(key)
 }
 
