@@ -1059,9 +1059,10 @@ test "for any scene, the step moves keys but not the motion, and a step of 1 mov
     full = plain.rows(run_command("{line} 0").stdout)
     unstepped = run_command("{line} {tolerance}")
     drawing = saved_picture()
-    expect not unstepped.stderr.contains("on the step")
-    expect run_command("{line} {tolerance} --step 1").stdout == unstepped.stdout
-    expect saved_picture() == drawing
+    ones = run_command("{line} {tolerance} --step 1")
+    expect ones.stdout == unstepped.stdout and saved_picture() == drawing
+    expect ones.stderr.lines().filter(said => not said.starts_with("on the step: "))
+      == unstepped.stderr.lines()
 
     run = run_command("{line} {tolerance} --step {work.step}")
     rows = plain.rows(run.stdout)

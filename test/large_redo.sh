@@ -26,9 +26,9 @@ awk -F, '$1 == "right" || $1 == "left" && 200 < $2 && $2 < 1200' keys.csv > kept
 
 # With no tolerance, nearly every frame outside the range needs a key.
 write_scene 150
-for tolerance in 8 0; do
+for options in '--tolerance 8' '--tolerance 0' '--tolerance 2 --step 4'; do
   "$PROGRAM" redo scene.json keys.csv --svg redone.svg --table redone.csv --force --cycles 2 \
-    --only left --frames 1200-200 --tolerance "$tolerance"
+    --only left --frames 1200-200 $options
   [ "$(grep -cxFf kept.csv redone.csv)" = "$(grep -c . kept.csv)" ]
   [ "$(grep -c '^right,' redone.csv)" = "$(grep -c '^right,' keys.csv)" ]
   "$PROGRAM" play scene.json redone.csv --svg again.svg

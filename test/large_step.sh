@@ -1,0 +1,21 @@
+#!/bin/sh
+# Runs the built program, $PROGRAM, to put a loop of a minute on fours, with a tail of 24 joints.
+set -eu
+
+bends="180$(printf ', 2%.0s' $(seq 23))"
+keys=$(for beat in $(seq 0 119); do
+  printf ',{"frame": %s, "bones": {"body": {"y": %s}}}' $((beat * 12)) $((beat * 37 % 90))
+done)
+cat > scene.json <<END
+{"width": 800, "height": 600, "frames": 1440, "keys": [${keys#,}], "bones": [{"name": "body"}],
+ "chains": [{"name": "tail", "parent": "body", "length": 200, "bends": [$bends], "fill": "orange"}]}
+END
+
+"$PROGRAM" follow scene.json --svg first.svg --table fours.csv --cycles 2 --step 4
+"$PROGRAM" play scene.json fours.csv --svg again.svg
+cmp first.svg again.svg
+awk -F, '$1 == "tail" && $2 % 4 > 0 { exit 1 }' fours.csv
+
+# With no tolerance, every key off the step is tried and put back. They all have the same numbers.
+"$PROGRAM" follow scene.json --svg full.svg --table full.csv --cycles 2 --step 4 --tolerance 0
+[ "$(grep -cxFf fours.csv full.csv)" = "$(grep -c . fours.csv)" ]
