@@ -1,7 +1,8 @@
 # Notes
 
 ## Open questions about the spec
-None.
+- **With `--frames`, should a key leave the range to get on the step?** Here it stays in the range
+  and off the step, since a key is still only added outside where the tolerance needs it.
 
 ## Rules that must always hold
 1. My own keyframes are never changed, moved or dropped, and each plays exactly as I posed it.
@@ -64,8 +65,6 @@ None.
 - A mistake in the scene or the table is reported before a `--svg` name that ends in `.csv`. After
   that come a `--step` that's out of range, `--only`, the range of `--frames`, and then a
   disagreement.
-- The tolerance outranks the step, and so does keeping new keys inside `--frames`. A key goes off
-  the step sooner than break either.
 - The count of keys on the step includes her poses and the rows that are kept. Two rows that give
   one key count once.
 - The first and last frames of a range are on the table's curve, unless she has posed them, so a

@@ -23,6 +23,7 @@ If you then change the scene, add the motion again without losing your edits:
 | `--force` | Replace that file, along with any edits in it. It still can't be the scene, the picture or the table that `redo` reads. |
 | `--tolerance N` | How many pixels a chain's outline may drift as keys are removed. The default is 1% of the canvas's longer side. |
 | `--cycles N` | The most cycles to simulate, 40 by default. If a chain hasn't settled by then, its last two cycles are blended, and you're told. |
+| `--step N` | Put the keys that are made on every Nth frame, wherever they can go. See "Keys on twos or fours". |
 
 The exit code is 1 for a mistake in a scene or a table, 2 for a bad option, an unreadable file or a
 table that already exists, and 3 if an output couldn't be saved.
@@ -72,6 +73,25 @@ key on frame 0 is repeated on the last frame, so edit both rows. Between keys, e
 cubic whose slope at a key is that of the parabola through the key and its two neighbors. A bone's
 slopes are also limited, so that it never overshoots your poses.
 
+## Keys on twos or fours
+With `--step N`, `follow` and `redo` put the keys that they make on frames that are multiples of N.
+Those count from frame 0, even with `--frames`. N is a whole number from 1 to the loop's length, and
+needn't divide it. `--step 1` makes the same picture and table as no step.
+
+    tmp/main follow examples/fox.json --svg tmp/fox.svg --table tmp/twos.csv --step 2
+
+- The motion is the same, and still plays smoothly on every frame. A key on a given frame has the
+  same numbers with any step.
+- The keys are still thinned, so a frame on the step needn't have one.
+- Every frame still stays within the tolerance, so a quick whip may need a key off the step. One is
+  only left there if no choice of keys on the step's two frames on each side would do instead. A
+  larger `--tolerance` usually leaves fewer.
+- Your poses, and the rows that `redo` keeps, stay where they are. With `--frames`, a key in the
+  range stays off the step sooner than move out of the range.
+
+The report gains a line, `on the step: K of M chain keys`, which counts all the chains' keys in the
+new table, but no closing row. The fox has 117 of 117 on twos, and 100 of 123 on fours.
+
 ## Redoing
 `redo` reads a table as `play` does. A chain's `artist` rows count as poses in the scene, so it
 makes just what `follow` would if you'd copied them there. Bones always come from the scene.
@@ -111,6 +131,9 @@ body. `follow` reports that it hasn't settled, and more `--cycles` may not help.
 If you redo a range with a far tighter tolerance than the table was made with, the keys that are
 added outside it can spread a long way, since each one changes the slopes beside it. They're all on
 the table's curve, and none could be removed by itself.
+
+`--step` tries the keys that are off the step one at a time, so moving several together could
+sometimes leave fewer.
 
 ## What's proved, and what's tested
 The proofs cover every input, in runs that finish. The numbers are those of the rules in NOTES.md.
@@ -190,6 +213,17 @@ The proofs cover every input, in runs that finish. The numbers are those of the 
   frame its outline is within `--tolerance` of its full motion, measured as in rule 3.
 - Only tested: that with `--frames` the full motion is the table's curve outside the range, fades to
   the new motion inside, and eases into your poses.
+
+**12. The step never changes the motion.**
+- Proved: with any step, each key of a chain that's followed or redone is exactly the key that its
+  full motion has on that frame, and the step has no part in making that motion. The proofs of the
+  other rules cover every step too.
+- Only tested: that keys go on the step wherever they can, refusing a bad step, and the count.
+
+**13. Without `--step`, nothing changes.**
+- Proved: the step is then 1, and moving keys onto a step of 1 changes none.
+- Only tested: that the picture, the table and the report are the same as with `--step 1`, but for
+  the line that counts the keys.
 
 For all of these, it's only tested that the command saves just what the proved steps made. So are
 the physics, the sliding, the settling and the warnings of `follow` and `redo`. The range of each
