@@ -1,0 +1,76 @@
+# Reviews
+
+## 2027-01-07, of commit 640abfc
+I found two bugs, both small and both in where `redo --frames` puts its keys. In neither is a row
+lost or the tolerance broken.
+
+### What I tried
+- 24,000 random scenes through `follow` and `redo --frames`, with and without `--step`, judged by a
+  separate version of the curves and outlines. The tolerance, the kept rows, each key's numbers, the
+  count and `play`'s picture were right in all. So was the rule for leaving a key off the step.
+- 6,000 short ranges, against every choice of keys inside the range, and 200 ranges on the fox.
+- 3,000 chains against a solid. None that settled had a joint a pixel inside it, unless it was
+  called stuck, and none with a stiffness of 0.2 or more kept moving on a still body.
+- Odd names, titles, colors, numbers and options. Tables that were empty, cut short, doubled or
+  piped in from `follow`, or had a BOM or CR LF. Outputs through links and on standard output.
+- Loops of 1,440 and 7,200 frames, with extreme steps and tolerances. The slowest took 5 seconds.
+- Not tried: playing the picture in a browser.
+
+### Bugs
+Both use this s.json, and a t.csv with the header `part,frame,source,x,y,angle,bend1` and rows such
+as `tail,8,generated,,,,170`. The tolerance is the default, 4 pixels.
+
+```json
+{"width": 400, "height": 300, "frames": 24, "bones": [{"name": "body"}],
+ "chains": [{"name": "tail", "parent": "body", "length": 100, "bends": [180], "fill": "red"}],
+ "keys": [{"frame": 0, "bones": {"body": {"y": 0}}}, {"frame": 8, "bones": {"body": {"y": -60}}}]}
+```
+
+**1. `--step` moves a key out of the range of `--frames`.**
+- Input: generated rows of 180, 170, 180 and 180 on frames 0, 8, 12 and 24. Run
+  `redo s.json t.csv --svg a.svg --frames 5-12 --step 2`.
+- Right: the key on frame 5 stays there. README.md says "a key in the range stays off the step
+  sooner than move out of the range", and NOTES.md says so too. Keys on 0, 5, 6, 8, 12 and 16 are
+  within 3.96 pixels.
+- Got: keys on 0, **4**, 6, 8, 12 and 16. Without `--step` they're on 0, 5, 6, 9, 11 and 15, with
+  none added before the range.
+- On the fox: make fox.csv with `follow`, change the scene's `"y": -112` to `-160`, and redo with
+  `--only scarf --frames 38-4`. One key is added outside, on 6. With `--step 2` there's another on
+  37, which is both outside the range and off the step.
+- The step added to the number of keys outside in 422 of the 6,000 short ranges.
+
+**2. A key is added outside the range where the tolerance doesn't need it,** even with no step.
+- Input: the scene with `-120` for `-60`, and generated rows of 180, 150, 180 and 180 on frames 0,
+  4, 8 and 24. Run `redo s.json t.csv --svg a.svg --frames 6-9`.
+- Right: no new key outside frames 6 to 9. README.md says one is only added there "on frame 0, or
+  where the tolerance needs it". The kept rows, with 162, 173.18 and 185.63 on frames 6, 7 and 9,
+  play within 2.71 pixels of what `--tolerance 0` draws.
+- Got: keys on 0, 4, 8 and **14**.
+- Keys inside the range would have been enough in 378 of the 6,000 short ranges that I tried, and
+  yet one was added outside. Their tables were sparse, and far from the new motion.
+
+### For the owner to decide
+These follow the rules as they're written, but could cost you work or surprise you.
+
+1. **Should `redo` warn when it drops an edit?** README.md opens by saying that you can change rows,
+   and that `redo` won't lose your edits. But a row that you changed and left as `generated` is
+   replaced without a word. The table that was read still has it.
+2. **Should the 150-degree limit apply outside the range?** It can put a jerk into frames that you
+   didn't ask to have redone. Take a rest of 0, a loop of 48, and `artist` rows of 175 on frames 16
+   and 40. `--frames 2-4` adds a dozen keys outside the range, and the held pose now snaps to 150 on
+   frame 26 and back on 31. A kept `generated` row of 200 becomes a spike of one frame, from 150 and
+   back. There's no warning, and the report says that every frame is within 4 pixels.
+3. **Should `redo` read a table with too few bend columns?** Add a chain with more joints than any
+   other, and the table is refused with `expected the columns …`, even with `--only` that chain. You
+   have to add an empty cell to every row first.
+4. **Should a table that's cut short get a warning?** Without the last 14 lines of the fox's table,
+   `play` silently draws the ear from its first few keys and the scarf at rest. The warning about
+   where a table ends isn't given while any part has a closing row.
+5. **Should a bone's `generated` row get a warning?** Copy a row and forget its source, as in
+   `body,12,generated,0,-200,0,`, and `play` moves the body by it, while `redo` drops it. Neither
+   says anything.
+6. **Should `--svg` refuse a link to a `.csv` file?** You settled that a table under another name
+   isn't protected, and `--svg keys.txt` does replace one. So does `--svg link.svg`, where that leads
+   to t.csv, with exit 0 and no `--force`.
+7. **Is it enough to limit the keys?** Between two, a limp chain's joint reached 165 degrees from its
+   rest, at the default tolerance and with no pose of yours.
