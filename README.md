@@ -137,6 +137,10 @@ sometimes leave fewer.
 
 ## What's proved, and what's tested
 The proofs cover every input, in runs that finish. The numbers are those of the rules in NOTES.md.
+Most proofs are about one stage of the work, such as reading a table or thinning. That the command
+hands your files' contents to those stages, and saves just what they made, is only tested.
+
+A chain's *full motion* is its motion with a key on every frame, before any are removed.
 
 **1. Your keys are kept, and play as you posed them.**
 - Proved: once a scene has been parsed and accepted, each pose that you keyed is among its part's
@@ -155,8 +159,8 @@ The proofs cover every input, in runs that finish. The numbers are those of the 
 
 **3. Thinning stays within the tolerance.**
 - Proved: thinning only removes generated keys, changes none, and leaves one on frame 0. On every
-  frame, each corner of a chain's outline ends up within `--tolerance` of where it is with a key on
-  every frame. Those keys are its own simulated motion, eased into your poses and rounded.
+  frame, each corner of a chain's outline ends up within `--tolerance` of its full motion. That's
+  made from the chain's own simulation, eased into your poses, rounded, and limited as in rule 7.
 - Only tested: working out the corners and the distance between two of them, that the drawing
   between the corners drifts no further, the easing and the rounding, the default tolerance, and
   that no further key could be removed.
@@ -175,18 +179,20 @@ The proofs cover every input, in runs that finish. The numbers are those of the 
 - Not checked: where your shell sends a table that's printed, as with `>> scene.json`.
 
 **6. Your table is only replaced if you say `--force`.**
-- Proved: without it, every file but the picture is saved by a call that fails if a file is there,
-  or else the system has just said that it's no ordinary file, but a pipe, say.
+- Proved: without it, the table is only saved in a way that fails if a file is already there, or to
+  something that the system has just said is no ordinary file, such as a pipe.
 - Only tested: the message, that no picture is saved, links, that `--force` does replace it, and
   that a `--svg` name that ends in `.csv` is refused.
-- Not checked: whether `--svg` names a table by another name, which the command doesn't read.
+- Not checked: `--svg` can replace a table that the command isn't reading, if it's given a name for
+  it that doesn't end in `.csv`, such as a link's.
 
 **7. A joint isn't overbent.**
 - Proved: no key that `follow` or `redo` makes, as rounded, bends a joint more than 150 degrees from
   its rest, unless your pose just before it or just after it is under 0.4 seconds away, and bends
-  that joint at least as far on that side. The rows that `redo` keeps aren't limited.
+  that joint at least as far on that side.
 - Only tested: counting the frames between two keys, that the simulation's bends are numbers at all,
   and that a chain does follow you past the limit.
+- Not limited: the rows that `redo` keeps, and the curve between two keys, which can swing further.
 
 **8. `play` tells you when your keys differ from the scene's.**
 - Proved: if a part's `artist` keys, as read from the table, aren't exactly the scene's, a warning
@@ -194,40 +200,45 @@ The proofs cover every input, in runs that finish. The numbers are those of the 
   warning before anything is drawn.
 - Only tested: reading which rows say `artist`, the words that are printed, that a matching table
   gets no warning, and the warning about where the table ends.
+- Not checked: rows that say `generated`, even a bone's.
 
-**9. `redo` keeps what you didn't ask it to redo.**
+**9. `redo` keeps the chains' rows that you didn't ask it to redo.**
 - Proved: a chain that `--only` leaves out has exactly the keys that were read from the table. Any
   other keeps each key that's outside `--frames`, with its frame, source and numbers.
 - Only tested: parsing the options, reading and writing each row's source, the text of the numbers,
-  that the rows inside the range are replaced, and that a key is only added outside it if it's
-  needed.
+  that the rows inside the range are replaced, and that no key that's added outside it could be
+  removed by itself. Other keys inside the range could sometimes do instead: see REVIEWS.md.
 
 **10. `redo` keeps your poses.**
 - Proved: unless it refuses, each chain has every `artist` key that was read from the table and
-  every pose from the scene, on its frame, with its numbers and marked as yours. No bone is changed.
+  every pose from the scene, on its frame, with its numbers and marked as yours. The bones' keys are
+  exactly the scene's.
 - Only tested: that it refuses no more than it should, which disagreement it names, and that with no
   options it makes what `follow` would.
+- Not kept: your edits to a bone's rows, or to a redone row that still says `generated`. To keep an
+  edit to a chain's row, change its source to `artist`.
 
 **11. What's redone closes, and stays within the tolerance.**
 - Proved: the loop closes as in rule 2. Each chain that's redone has a key on frame 0, and on every
   frame its outline is within `--tolerance` of its full motion, measured as in rule 3.
 - Only tested: that with `--frames` the full motion is the table's curve outside the range, fades to
   the new motion inside, and eases into your poses.
+- Rule 7's limit applies to the full motion outside the range too. Where the table's curve passes
+  it, those frames can change by more than the tolerance, with no warning.
 
 **12. The step never changes the motion.**
-- Proved: with any step, each key of a chain that's followed or redone is exactly the key that its
-  full motion has on that frame, and the step has no part in making that motion. The proofs of the
-  other rules cover every step too.
+- Proved: the full motion is the same with any step, and each key of a chain that's followed or
+  redone is exactly the full motion's key for that frame. The other rules' proofs cover every step.
 - Only tested: that keys go on the step wherever they can, refusing a bad step, and the count.
 
-**13. Without `--step`, nothing changes.**
-- Proved: the step is then 1, and moving keys onto a step of 1 changes none.
-- Only tested: that the picture, the table and the report are the same as with `--step 1`, but for
-  the line that counts the keys.
+**13. Without `--step`, you get what you did before that option was added.**
+- Proved: the command then asks for a step of 1, and the stage that moves keys moves none if it's
+  given 1.
+- Only tested: that the step reaches that stage unchanged, and that the picture, the table and the
+  report are the same as with `--step 1`, but for the line that counts the keys.
 
-For all of these, it's only tested that the command saves just what the proved steps made. So are
-the physics, the sliding, the settling and the warnings of `follow` and `redo`. The range of each
-number in a scene or a table is checked as it's read.
+The physics, the sliding, the settling and the warnings of `follow` and `redo` are only tested. The
+range of each number in a scene or a table is checked as it's read.
 
 The tests of rules 1 to 4 run the command on generated scenes, and read its SVG back. They judge it
 by src/plain.tests, a second version of the curves, bones and outlines that shares no code with the
