@@ -1,5 +1,76 @@
 # Reviews
 
+## 2027-01-07, of commit 6172d42
+This one looked where the last didn't, mostly at sliding and drawing. I found three bugs. In two, a
+chain is left inside the body with no warning. None loses a row or breaks the tolerance.
+
+### What I tried
+- Over 10,000 scenes with solids, at `--tolerance 0`, with each joint's place worked out separately
+  from the table. They had floors, overlapping solids, chains drawn clear of a solid, into it or
+  across it, and loops started on different frames. I also tried the fox's scarf at many angles.
+  No chain that was drawn clear of the solids settled inside one.
+- 292 scenes against their mirror images, which all matched, and a string's angle in a known wind.
+- Widths against the number of joints, CSS's ways to write a color, names with commas, quotes or
+  line breaks through `play` and `--only`, a pose given twice, and paths such as `t.csv/`.
+- 200 joints, 500 chains, 20,000 frames, and 212 bones keyed on each of 1,200 frames. The slowest
+  took 23 seconds, and `play` drew the same picture for each.
+- Not tried: playing the picture in a browser, which this machine refused last time.
+
+### Bugs
+Run `follow s.json --svg a.svg` on this scene, with each bug's SOLIDS and CHAIN. The body is still.
+
+```
+{"width": 400, "height": 300, "frames": 24,
+ "bones": [{"name": "body", "at": [240, 150], "solids": [SOLIDS]}],
+ "chains": [{"name": "tail", "parent": "body", "fill": "red", CHAIN}]}
+```
+
+**1. A chain that's drawn across a capsule can fold back and stay inside it, with no warning.**
+- SOLIDS: `{"at": [-50, 0], "to": [50, 0], "radius": 30}`
+- CHAIN: `"at": [40, -35], "length": 100, "bends": [135, 0, 0, 0]`
+- Right: it lies along the body, as it does with 134 or 136 for 135, or else it's called stuck.
+  NOTES.md only lets a chain stay in a solid if it's rooted there and heading out, or if thinning,
+  a pose or blending moved it. None of those applies.
+- Got: bends of 5.57, **150**, -2.84 and 4.03, and `settled in 3 cycles`. It's bent double.
+  Its last two links are inside the body, and its tip is 29 pixels deep, in a radius of 30.
+- On a moving body, 35 of 573 chains that were drawn across a capsule ended up folded, or over 2
+  pixels inside it, and were called settled and not stuck.
+- The fox's scarf folds too. Change its first bend from 195 to 125, and its second is -150 on every
+  key. With 95, two joints are locked at the limit. Without the head's solid, neither happens.
+
+**2. A chain that's drawn where two solids overlap stays inside both, with no warning.**
+- SOLIDS: `{"at": [-80, -25], "radius": 40}, {"at": [-80, 25], "radius": 40}`
+- CHAIN: `"length": 160, "bends": [180, 0, 0, 0, 0, 0, 0, 0]`
+- Right: it goes around them, for the same reason as in bug 1. It does with 160 for 180, or if one
+  capsule joins the two centers. At the least, you should be told.
+- Got: it runs through the middle of the body, with a kink of -65.77 at its fifth joint, which is 22
+  pixels deep. It's `settled in 3 cycles`. With 170 for 180, it's the same.
+- In 61 of 2,000 still scenes with two to four solids, a chain settled over 3 pixels inside one and
+  wasn't called stuck. Each had been drawn touching a solid or inside one.
+
+**3. Widths are dropped if a chain has few joints, so it can be invisible.**
+- SOLIDS: none. CHAIN: `"length": 100, "bends": [180], "widths": [0, 30, 0]`
+- Right: a leaf-shaped ear that's thickest halfway along. README.md says that the widths are "its
+  thickness, spread evenly from root to tip", and doesn't tie them to the joints.
+- Got: exit 0, and the path `M0 0L-50 0L-100 0L-100 0L-50 0L0 0Z`, which has no area. With
+  README.md's own `[8, 26, 0]`, it's 4 pixels thick where it should be about 26. With three joints
+  and `[4, 4, 4, 4, 4, 40, 0]`, the tuft is missing, and it's never over 4 thick.
+
+### For the owner to decide
+1. **May a fix for bugs 1 and 2 change the motion?** An earlier ticket said to leave the physics as
+   it is, and rule 13 says that pictures stay as they were. The same goes for bug 3's drawing.
+2. **Should `redo` tell you of a pose that's only in the table?** Move a chain's pose from frame 10
+   to 14 in the scene, and `redo` gives you both, as `artist` rows, without a word. You asked for no
+   warning about chains that differ, but it means that a pose can't be moved in the scene alone.
+3. **Should a second `--frames` be refused?** `--only` may be repeated, but with
+   `--frames 2-10 --frames 14-22` the first range is silently ignored, and its rows stay stale.
+4. **Should you be told when blending puts a chain through a solid?** On a body that hops over a
+   floor, 141 of 185 chains with a stiffness of 0.2 or less never settled. One of 0.2 was blended 57
+   pixels into the floor. The report says how much was blended, but not that it's in a solid.
+5. **May a joint come apart between frames?** Put a bone at the end of a wing of 150 pixels that
+   turns 60 degrees a frame. By the SVG's numbers, the two are 20 pixels apart halfway between
+   frames, since the wing swings in an arc and the other bone's pivot moves in a straight line.
+
 ## 2027-01-07, of commit 640abfc
 I found two bugs, both small and both in where `redo --frames` puts its keys. In neither is a row
 lost or the tolerance broken.
