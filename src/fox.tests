@@ -1,4 +1,5 @@
 // Tries the whole job on the example that README.md uses.
+import ./cycles
 import ./follow
 import ./key_table
 import ./outline
@@ -53,4 +54,13 @@ test "the fox's keys go on twos, and mostly on fours, with the numbers of its fu
       }
     }
   }
+}
+
+test "a scarf that's folded double is warned of" {
+  var drawn = scene.parse(fox)
+  drawn.chains.retain(chain => chain.name == "scarf")
+  drawn.chains[0].bends[0] = 125.0
+  rig = Rig(drawn)
+  expect warnings.about_motions(rig, [cycles.settle(rig, 0, 40)]).map(found => found.message())
+    == ["scarf: bend 2 is stuck at its limit"]
 }

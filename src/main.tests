@@ -395,6 +395,44 @@ test "follow warns of a chain that's pinned across a capsule" with scenarios {
   })
 }
 
+// A still body with these solids, and a tail with these fields.
+fn standing(solids: Str, tail: Str) -> Text {
+  body = "\"bones\": [\{\"name\": \"body\", \"at\": [240, 150], \"solids\": [{solids}]}]"
+  scene_with(with_tail(body, tail))
+}
+
+test "follow and redo warn of a chain that's folded double inside a capsule" with scenarios {
+  with_tool(() => {
+    folded = standing(
+      `{"at": [-50, 0], "to": [50, 0], "radius": 30}`,
+      `"at": [40, -35], "length": 100, "bends": [135, 0, 0, 0]`,
+    )
+    write_file("in.json", folded)
+    run = run_command("follow in.json --svg out.svg")
+    expect run.stdout == """
+      part,frame,source,x,y,angle,bend1,bend2,bend3,bend4
+      tail,0,generated,,,,5.57,150,-2.84,4.03
+      tail,24,generated,,,,5.57,150,-2.84,4.03
+
+      """
+    expect warnings_in(run)
+      == ["tail: stuck inside a solid of body", "tail: bend 2 is stuck at its limit"]
+    expect redone(folded, run.stdout) == run
+  })
+}
+
+test "follow warns of a chain that runs through two overlapping circles" with scenarios {
+  with_tool(() => {
+    circles = `{"at": [-80, -25], "radius": 40}, {"at": [-80, 25], "radius": 40}`
+    write_file("in.json", standing(circles, `"length": 160, "bends": [180, 0, 0, 0, 0, 0, 0, 0]`))
+    run = run_command("follow in.json --svg out.svg")
+    pose = [182.61, -0.06, -0.64, 10.47, -65.77, 10.47, -4.72, 0.0]
+    expect plain.rows(run.stdout)
+      == [0, 24].map(frame => Row { part: "tail", frame, source: "generated", pose })
+    expect warnings_in(run) == ["tail: stuck inside a solid of body"]
+  })
+}
+
 test "for any scene, the table has her keys and closes, and the picture plays it" (sketch: Sketch)
     with scenarios {
   with_tool(() => {
