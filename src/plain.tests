@@ -22,6 +22,23 @@ pub fn Spot.moved(self, distance: F64, angle: F64) -> Spot {
   }
 }
 
+// Returns the middle of the chain at each joint and at the tip.
+pub fn joints(chain: Chain, bends: [F64]) -> List<Spot> {
+  var spots: List<Spot> = [Spot { x: chain.at[0], y: chain.at[1] }]
+  for link in 0..bends.size {
+    spots.push(spots[link].moved(chain.length / F64(bends.size), bends[..link + 1].sum()))
+  }
+
+  spots
+}
+
+// Returns how far a spot is from the nearest point of the line between two others.
+pub fn from_line(spot: Spot, from: Spot, to: Spot) -> F64 {
+  (near, far, length) = (apart(spot, from), apart(spot, to), apart(from, to))
+  if (near * near - far * far).abs() >= length * length { return min(near, far) }
+  ((to.x - from.x) * (spot.y - from.y) - (to.y - from.y) * (spot.x - from.x)).abs() / length
+}
+
 // Returns the left corner and then the right one, at each joint and at the tip.
 pub fn corners(chain: Chain, bends: [F64]) -> List<Spot> {
   links = bends.size

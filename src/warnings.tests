@@ -1,4 +1,7 @@
+import random
+import ./plain { Spot }
 import ./samples { rig_with, with_tail }
+import ./scene
 
 // A still body, whose tail rests with these bends and has these keys.
 fn keyed(rest: [F64], keys: [(Int, List<F64>)]) -> Rig {
@@ -83,4 +86,94 @@ test "a chain isn't stuck if the capsule's bone moves clear of it" {
   keys = "[\{\"frame\": 0, \"bones\": \{\"leg\": \{}}}, \{\"frame\": 12, \"bones\": \{\"leg\": \{\"y\": {lift}}}}]"
   found = stuck_with("\"bones\": [{bones.join(", ")}], \"keys\": {keys}", level)
   expect found.size == if lift < 9 { 1 } else { 0 }
+}
+
+// Two bones that move a little, each with up to three solids, and a tail that's drawn among them.
+fn crowded(edit rng: random.Rng) -> Rig {
+  var bones = List<Text>(), moves = List<Text>()
+  for name in ["leg", "body"] {
+    solids = List.filled_by(rng.below(4), _ => {
+      ends = List.filled_by(2, _ => [rng.below(121) - 60, rng.below(121) - 60])
+      "\{\"at\": {ends[0]}, \"to\": {ends[rng.below(2)]}, \"radius\": {5 + rng.below(40)}}"
+    })
+
+    bones.push(bone(name, solids))
+    moves.push("\"{name}\": \{\"y\": {rng.below(12)}, \"angle\": {rng.below(12)}}")
+  }
+
+  keys = `{"frame": 0, "bones": {"leg": {}, "body": {}}}, {"frame": 12, "bones": {`
+    + moves.join(", ")
+    + "}}"
+  bends = List.filled_by(1 + rng.below(5), joint => if joint == 0 { rng.below(360) } else { 0 })
+  tail = """
+    "at": [{rng.below(41) - 20}, 0], "length": {40 + rng.below(100)}, "bends": {bends},
+    "widths": {List.filled_by(1 + rng.below(9), _ => rng.below(30))}, "slides": {rng.below(8) > 0}
+    """
+  rig_with(with_tail("\"bones\": [{bones.join(", ")}], \"keys\": [{keys}]", tail))
+}
+
+// Returns a motion in which each bend wavers about one angle, which is often near its limit.
+fn wavering(rest: [F64], edit rng: random.Rng) -> Motion {
+  strains = rest.map(_ => [-149.6, 149.6, rng.float() * 90.0, 0.0][rng.below(4)])
+  waver = rng.float() * 0.4
+  poses = List.filled_by(24, _ => {
+    List.filled_by(rest.size, joint => rest[joint] + strains[joint] + (rng.float() - 0.5) * waver)
+  })
+
+  Motion { poses, cycles: 2, unsettled: 0.0, has_settled: true }
+}
+
+// Returns how deep the tail gets in a bone's solids on each frame, beyond what its root excuses.
+fn plain_depths(rig: Rig, owner: scene.Bone, motion: Motion) -> List<F64> {
+  (tail, rows) = (rig.scene.chains[0], plain.rows(key_table.write(rig)))
+  List.filled_by(24, frame => {
+    bends = motion.poses[frame]
+    joints = plain.on_canvas(rig.scene, rows, "body", frame, plain.joints(tail, bends))
+    var deepest = 0.0
+    for solid in owner.solids {
+      drawn = [solid.at, solid.to else solid.at].map(end => Spot { x: end[0], y: end[1] })
+      ends = plain.on_canvas(rig.scene, rows, owner.name, frame, drawn)
+      depths = joints.map(spot => solid.radius - plain.from_line(spot, ends[0], ends[1]))
+      for joint, depth in depths {
+        excused = max(depths[0] - tail.length * F64(joint) / F64(bends.size) / 2.0, 0.0)
+        deepest = max(deepest, depth - excused)
+      }
+    }
+
+    deepest
+  })
+}
+
+test "wherever a sliding chain stays inside a bone's solids or folded, she's told just that" (
+  seed: u64,
+) {
+  set_time_limit(120s)
+  var rng = random.new(seed)
+  rig = crowded(edit rng)
+  tail = rig.scene.chains[0]
+  motion = if each(true, false) {
+    cycles.settle(rig, 0, 2)
+  } else {
+    wavering(tail.rest_pose(), edit rng)
+  }
+
+  said = about_motions(rig, [motion]).map(found => found.message())
+  var wanted = List<Text>()
+  for owner in rig.scene.bones {
+    across = "tail: stuck across a solid of {owner.name}"
+    if said.has(across) {
+      wanted.push(across)
+    } else if plain_depths(rig, owner, motion).all(depth => depth > 2.0) {
+      wanted.push("tail: stuck inside a solid of {owner.name}")
+    }
+  }
+
+  for joint, rest in tail.bends {
+    if motion.poses.all(pose => 149.5 <= (pose[joint] - rest).abs() <= 150.5) {
+      wanted.push("tail: bend {joint + 1} is stuck at its limit")
+    }
+  }
+
+  if not tail.slides { wanted.clear() }
+  expect said == wanted
 }
