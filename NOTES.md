@@ -1,6 +1,8 @@
 # Notes
 
 ## Open questions about the spec
+- **Should a chain with `slides` off be told that a bend is stuck at its limit?** Here it isn't, since
+  you asked for that on the frames of a sliding chain. But wind alone can fold a limp one.
 - **With `--frames`, should a key leave the range to get on the step?** Here it stays in the range
   and off the step, since a key is still only added outside where the tolerance needs it.
 
@@ -38,6 +40,7 @@
 - A chain that's rooted inside a solid may stay inside it near the root, as long as it's heading
   out: each joint that's inside is further from the axis than the root, by half its way along the
   chain.
+- A chain that's drawn through a solid may stay there, or fold. It's warned of, and not moved.
 - Sliding happens in the simulation. Thinning, her own poses and the blending of unsettled cycles
   may each move a chain into a solid afterward.
 - Generated bends are rounded to 0.01 degrees before thinning, and never past their limit. Her
@@ -74,5 +77,7 @@
   away. So the nearer it is to the end, the more sudden that is.
 - On a kept row's frame, the full motion is that row, neither rounded nor limited.
 - A kept chain's poses are warned of if they go the long way round, but it's never called stuck.
-- A chain is only called stuck if it's across the same capsule on every frame. Coming within a
+- A chain is only called stuck across a capsule if it's the same one on every frame. Coming within a
   millionth of a pixel of its axis is touching it, which isn't crossing it. A circle has no axis.
+- To be stuck inside a bone, a chain may be in any of its solids on each frame. Depth is measured to
+  the chain's middle line, and only at its joints and tip.

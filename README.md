@@ -115,7 +115,7 @@ It never guesses which of your poses is newer. It saves nothing, and exits with 
 
 ## Warnings
 Each is a line on standard error, and changes no file, printed table or exit code. `play` gives the
-first two, and `follow` the last two. `redo` gives them all, but the first only for a bone.
+first two, and `follow` the others. `redo` gives them all, but the first only for a bone.
 
 | Warning | Meaning |
 |-|-|
@@ -123,6 +123,14 @@ first two, and `follow` the last two. `redo` gives them all, but the first only 
 | `the table ends on frame L, but the loop ends on frame N` | The table has a row on frame 0 but none on the closing frame, so it may be from a shorter loop. |
 | `NAME, frame F: bend J is more than half a turn from its rest` | `follow` takes your angles as written, so the joint swings the long way round. With a rest of 180, you may mean 190 and not -170. J counts from 1. |
 | `NAME: stuck across a solid of BONE` | On every frame that `follow` simulated, the chain's middle line crosses the axis of one of that bone's capsules. Move the chain's root or its rest pose, or turn off `slides`. |
+| `NAME: stuck inside a solid of BONE` | On every frame that was simulated, a joint or the tip is over 2 pixels inside one of that bone's solids. A chain that's rooted in a solid is allowed some depth as it heads out, which isn't counted. You aren't told this if it's stuck across that bone too. |
+| `NAME: bend J is stuck at its limit` | On every frame that was simulated, that joint is within half a degree of the limit, 150 degrees from its rest, so the chain is folded double. |
+
+Only a chain that slides is called stuck. It usually means that the chain was drawn through a solid,
+and the tool doesn't guess which way round it should go. To cure it, change `bends` or `at` so that
+the rest pose is clear of the solids, on the side that you want. If it's caught where two circles
+overlap, join them into one capsule. If wind or gravity is what folds a joint, weaken that, raise
+`stiffness`, or turn the rest pose the way that it's pushed.
 
 ## Limits
 Very rarely, a chain that leans on a solid keeps trembling by up to half a pixel, even on a still

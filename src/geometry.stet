@@ -34,6 +34,10 @@ pub fn Capsule.nearest_on_axis(self, target: Point) -> Point {
   @from.mix(@to, nearest_share(@from, @to, target))
 }
 
+pub fn Capsule.distance_from_axis(self, target: Point) -> F64 {
+  (target - @nearest_on_axis(target)).length()
+}
+
 // Whether the line between two points passes through its axis.
 pub fn Capsule.is_crossed_by(self, from: Point, to: Point) -> Bool {
   divides(@from, @to, from, to) and divides(from, to, @from, @to)

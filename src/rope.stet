@@ -236,7 +236,7 @@ fn Rope.rein_in(edit self) {
 // of its own ends or where it's deepest in one of the capsule's, so those are the places to try.
 // Any others would let an overlap grow unseen, and then fling the chain as they came upon it.
 fn Rope.slide_around(edit self, solid: Capsule) {
-  root_distance = (@beads[1].at - solid.nearest_on_axis(@beads[1].at)).length()
+  root_distance = solid.distance_from_axis(@beads[1].at)
   for at in 0..@joints.size {
     link = Taper {
       from: @beads[at + 1].at,
@@ -260,12 +260,15 @@ fn Rope.slide_around(edit self, solid: Capsule) {
   }
 }
 
-// How far a joint, or the tip, has to be from a solid's axis. A tail is usually rooted inside the
-// body, so near the root it only has to be heading out, by half its distance along the chain.
+// How far a joint, or the tip, has to be from a solid's axis.
 fn Rope.clearance(self, at: Int, solid: Capsule, root_distance: F64) -> F64 {
-  heading_out = root_distance + F64(at) * @link / 2.0
-  min(solid.radius + @half_widths[at], heading_out) * min(@age / swelling_seconds, 1.0)
+  enough = heading_out(root_distance, F64(at) * @link)
+  min(solid.radius + @half_widths[at], enough) * min(@age / swelling_seconds, 1.0)
 }
+
+// A tail is usually rooted inside the body, so near the root it only has to be heading out. This is
+// the distance from a solid's axis that's enough for a point that's `along` pixels from the root.
+pub fn heading_out(root_distance: F64, along: F64) -> F64 { root_distance + along / 2.0 }
 
 // Moves the point that's `share` of the way along a link to at least `clearance` from a solid's
 // axis.

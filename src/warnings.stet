@@ -1,18 +1,29 @@
 // What the artist is told about when something looks wrong. None of it changes what's made.
 import ./cycles { Motion }
+import ./geometry { Capsule, Point }
 import ./key_table { Label }
 import ./outline
 import ./rig { Part, Rig, same_parts }
+import ./rope
+import ./scene { Chain }
 import ./track { Key, Track }
 
 // The trifle is there because 256.1 - 76.1, say, comes out a shade over 180.
 const half_turn = 180.0 + 1e-12
 
+// A chain may be this many pixels inside a solid without being called stuck there.
+const harmless_depth = 2.0
+
+// A bend is at its limit if it's within this many degrees of it.
+const limit_margin = 0.5
+
 pub type Warning =
   | differs(part: Text, frame: Int)
   | ends_early(last_frame: Int, closing_frame: Int)
   | long_way_round(chain: Text, frame: Int, joint: Int)
-  | stuck(chain: Text, bone: Text)
+  | stuck_across(chain: Text, bone: Text)
+  | stuck_inside(chain: Text, bone: Text)
+  | stuck_at_limit(chain: Text, joint: Int)
 
 pub fn Warning.message(self) -> Text {
   match self {
@@ -21,7 +32,9 @@ pub fn Warning.message(self) -> Text {
       "the table ends on frame {last}, but the loop ends on frame {closing}"
     :long_way_round(chain, frame, joint) =>
       "{chain}, frame {frame}: bend {joint + 1} is more than half a turn from its rest"
-    :stuck(chain, bone) => "{chain}: stuck across a solid of {bone}"
+    :stuck_across(chain, bone) => "{chain}: stuck across a solid of {bone}"
+    :stuck_inside(chain, bone) => "{chain}: stuck inside a solid of {bone}"
+    :stuck_at_limit(chain, joint) => "{chain}: bend {joint + 1} is stuck at its limit"
   }
 }
 
@@ -136,8 +149,8 @@ pub fn about_bends(rig: Rig) -> List<Warning> {
   found
 }
 
-// Finds each bone with a capsule that a sliding chain lies across on every frame of its motion.
-// A chain that wasn't simulated has none.
+// Finds where each sliding chain is stuck on every frame of its motion: across a bone's capsule,
+// inside its solids, or at a joint's limit. A chain that wasn't simulated has no motion.
 pub fn about_motions(rig: Rig, motions: [Motion?]) -> List<Warning> {
   proved require rig.fits_scene()
 
@@ -152,15 +165,42 @@ pub fn about_motions(rig: Rig, motions: [Motion?]) -> List<Warning> {
     })
 
     for owner, bone in rig.scene.bones {
-      is_stuck = bone.solids.any(solid => {
+      is_across = bone.solids.any(solid => {
         every frame in 0..placements.size {
           solid.placed(placements[frame][owner]).is_crossed_by_path(middle_lines[frame])
         }
       })
 
-      if is_stuck { found.push(:stuck(chain.name, bone.name)) }
+      is_inside = every frame in 0..placements.size {
+        bone.solids.any(solid => {
+          is_sunk_in(solid.placed(placements[frame][owner]), chain, middle_lines[frame])
+        })
+      }
+
+      if is_across {
+        found.push(:stuck_across(chain.name, bone.name))
+      } else if is_inside {
+        found.push(:stuck_inside(chain.name, bone.name))
+      }
+    }
+
+    for joint, rest in chain.bends {
+      if motion.poses.all(pose => is_at_limit(pose[joint] - rest)) {
+        found.push(:stuck_at_limit(chain.name, joint))
+      }
     }
   }
 
   found
 }
+
+// Whether a joint or the tip is well inside a solid, beyond what being rooted there allows.
+fn is_sunk_in(solid: Capsule, chain: Chain, middle_line: [Point]) -> Bool {
+  root_distance = solid.distance_from_axis(middle_line[0])
+  any joint in 0..middle_line.size {
+    enough = rope.heading_out(root_distance, F64(joint) * outline.link_length(chain))
+    min(solid.radius, enough) - solid.distance_from_axis(middle_line[joint]) > harmless_depth
+  }
+}
+
+fn is_at_limit(strain: F64) -> Bool { strain.abs() >= rope.joint_limit.to_degrees() - limit_margin }

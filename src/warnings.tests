@@ -49,27 +49,30 @@ const level = [0.0; 24]
 test "a crossing counts even at a joint, and a touch doesn't, however the body is turned" (
   angle: i16,
 ) {
-  (from, to, is_crossed) = each(
-    ([20, -9], [20, 9], true),
-    ([40, -9], [40, 9], true),     // It crosses at a joint.
-    ([0, -9], [0, 9], false),      // The root is on the axis.
-    ([120, -9], [120, 9], false),  // The tip is.
-    ([20, 0], [20, 9], false),     // The axis ends on a link.
-    ([40, -9], [40, 0], false),    // It ends on a joint.
-    ([10, 0], [90, 0], false),     // The chain lies along it.
-    ([20, 1], [20, 9], false),
-    ([20, 0], [20, 0], false),  // It's a circle.
+  across: List<Warning> = [:stuck_across("tail", "body")]
+  inside: List<Warning> = [:stuck_inside("tail", "body")]
+  clear = List<Warning>()
+  (from, to, wanted) = each(
+    ([20, -9], [20, 9], across),
+    ([40, -9], [40, 9], across),    // It crosses at a joint.
+    ([0, -9], [0, 9], clear),       // The root is on the axis.
+    ([120, -9], [120, 9], inside),  // The tip is.
+    ([20, 0], [20, 9], clear),      // The axis ends on a link.
+    ([40, -9], [40, 0], inside),    // It ends on a joint.
+    ([10, 0], [90, 0], inside),     // The chain lies along it.
+    ([20, 1], [20, 9], clear),
+    ([20, 0], [20, 0], clear),  // It's a circle.
   )
   keys = "[\{\"frame\": 0, \"bones\": \{\"body\": \{\"angle\": {F64(angle) / 100.0}}}}]"
   body = "\"bones\": [{bone("body", [capsule(from, to)])}], \"keys\": {keys}"
-  expect stuck_with(body, level).size == if is_crossed { 1 } else { 0 }
+  expect stuck_with(body, level) == wanted
 }
 
 test "each bone that a sliding chain is stuck across is named once" {
   across = [capsule([20, -9], [20, 9]), capsule([60, -9], [60, 9])]
   bones = [bone("leg", across), bone("head", [capsule([20, 5], [20, 9])]), bone("body", across)]
   body = "\"bones\": [{bones.join(", ")}]"
-  expect stuck_with(body, level) == [:stuck("tail", "leg"), :stuck("tail", "body")]
+  expect stuck_with(body, level) == [:stuck_across("tail", "leg"), :stuck_across("tail", "body")]
   expect stuck_with(body, level, slides: false) == []
 }
 
@@ -86,6 +89,38 @@ test "a chain isn't stuck if the capsule's bone moves clear of it" {
   keys = "[\{\"frame\": 0, \"bones\": \{\"leg\": \{}}}, \{\"frame\": 12, \"bones\": \{\"leg\": \{\"y\": {lift}}}}]"
   found = stuck_with("\"bones\": [{bones.join(", ")}], \"keys\": {keys}", level)
   expect found.size == if lift < 9 { 1 } else { 0 }
+}
+
+test "a chain is stuck inside if it's over 2 pixels deeper than its root excuses" {
+  (center, radius, is_stuck) = each(
+    ([120, 7], 9.0, false),  // The tip is just 2 pixels deep.
+    ([120, 7], 9.01, true),
+    ([0, 0], 500.0, false),  // It's all inside, and heading out.
+    ([79, 0], 500.0, true),  // It's heading for the center.
+  )
+  solid = "\{\"at\": {center}, \"radius\": {radius}}"
+  body = "\"bones\": [\{\"name\": \"body\", \"solids\": [{solid}]}]"
+  expect stuck_with(body, level).size == if is_stuck { 1 } else { 0 }
+}
+
+test "a chain is stuck inside a bone even if it goes from one of its solids to another" {
+  solids = [capsule([120, 0], [120, 0]), capsule([0, 120], [0, 120])]
+  body = "\"bones\": [{bone("body", solids)}]"
+  var bends = level
+  bends[11] = 90.0
+  expect stuck_with(body, bends) == [:stuck_inside("tail", "body")]
+  bends[each(0, 23)] = 45.0
+  expect stuck_with(body, bends) == []
+}
+
+test "a bend is stuck if it's within half a degree of its limit on every frame" {
+  body = "\"bones\": [{bone("body", [])}]"
+  sign = each(-1.0, 1.0)
+  var bends = [sign * 149.5; 24]
+  expect stuck_with(body, bends) == [:stuck_at_limit("tail", 0)]
+  expect stuck_with(body, bends, slides: false) == []
+  bends[each(0, 23)] = sign * 149.49
+  expect stuck_with(body, bends) == []
 }
 
 // Two bones that move a little, each with up to three solids, and a tail that's drawn among them.
