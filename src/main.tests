@@ -806,6 +806,26 @@ test "--frames plays the old table outside the range, and the new motion inside"
   })
 }
 
+// A still body in a loop of 48 frames, whose tail has one joint and rests at 0 degrees.
+fn long_and_still() -> Text {
+  one_tail().replace(`"frames": 24`, `"frames": 48`).replace("[180]", "[0]")
+}
+
+test "--frames leaves a pose that she holds beyond the limit alone" with scenarios {
+  with_tool(() => {
+    held = tail_table([(16, 175.0), (40, 175.0)], hers: [16, 40])
+    expect redone(long_and_still(), held, "--frames 2-3").stdout
+      == tail_table([0, 16, 40, 48].map(frame => (frame, 175.0)), hers: [16, 40])
+  })
+}
+
+test "--frames doesn't turn a kept row that's beyond the limit into a spike" with scenarios {
+  with_tool(() => {
+    table = tail_table([0, 30, 48].map(frame => (frame, 200.0)))
+    expect redone(long_and_still(), table, "--frames 10-11").stdout == table
+  })
+}
+
 test "a range of every frame, or a chain with no rows, is redone over the whole loop"
     with scenarios {
   with_tool(() => {
