@@ -944,7 +944,13 @@ test "whatever is redone, her poses and the other rows are kept, or else it's re
         } else if not work.is_named(chain) or before is not none and not work.redoes(chain, frame) {
           expect after == before
         } else if after is some(made) {
-          expect made.source == "generated" and made.pose == work.limited(chain, frame, made.pose)
+          expect made.source == "generated"
+
+          // The two versions of the table's curve can differ in their last digits.
+          for joint, bend in work.limited(chain, frame, made.pose) {
+            expect made.pose[joint].is_near(bend, 1e-9)
+          }
+
           expect made.pose.all(bend => bend.to_fixed(2).to_float() == bend)
         }
       }
@@ -986,6 +992,30 @@ test "whatever is redone stays close to the full motion, with no needless key ou
         for gone in [[copy key], added] {
           expect work.drift(chain, rows.filter(row => not gone.has(row)), full) > tolerance - 1e-9
         }
+      }
+    }
+  })
+}
+
+test "outside the range, every frame stays within the tolerance of the table's curve" (
+  sketch: Sketch,
+  seed: u64,
+  quarter_pixels: u8,
+) with scenarios {
+  with_tool(() => {
+    work = Rework(sketch, seed)
+    if work.disagreement() is not none { return }
+    tolerance = F64(quarter_pixels) / 4.0
+    options = "--tolerance {tolerance} {work.options()}" + each("", " --step {work.step}")
+    rows = plain.rows(reworked(sketch, work, options).stdout)
+    for chain in work.scene.chains {
+      // Rounding turns each joint by up to 0.01 degrees.
+      reach = chain.length + (chain.widths.max() else 0.0)
+      rounding = (0.01 * F64(chain.bends.size)).to_radians() * reach
+      for frame in 0..sketch.frames {
+        if work.redoes(chain, frame) { continue }
+        poses = [work.table, rows].map(table => plain.bends(work.scene, table, chain, frame))
+        expect plain.drift(chain, poses[0], poses[1]) <= tolerance + rounding
       }
     }
   })

@@ -85,17 +85,10 @@ pub fn Rework.full_motion(self, chain: Chain, frame: Int, fresh: [Row]) -> List<
   if @is_whole(chain) { return after }
 
   before = plain.bends(@scene, @table, chain, frame)
-  position = @range.find(frame) else {
-    return if row_on(@table, chain, frame) is none {
-      @limited(chain, frame, before)
-    } else {
-      before
-    }
-  }
-
+  position = @range.find(frame) else return before
   seconds_in = F64(min(position, @range.size - 1 - position)) / @scene.fps
   fade = min(0.4, F64(@range.size - 1) / 2.0 / @scene.fps)
-  if seconds_in == 0.0 { return @limited(chain, frame, before) }
+  if seconds_in == 0.0 { return before }
   if seconds_in >= fade { return after }
   if @posed.any(row => row.part == chain.name and not @table.has(row)) { return none }
   share = 3.0 * (seconds_in / fade).powi(2) - 2.0 * (seconds_in / fade).powi(3)
@@ -103,9 +96,10 @@ pub fn Rework.full_motion(self, chain: Chain, frame: Int, fresh: [Row]) -> List<
   @limited(chain, frame, mixed)
 }
 
-// Brings each bend within 150 degrees of its rest, or as far as a pose that's being eased into.
+// Brings each bend within 150 degrees of its rest, or as far as a pose that's being eased into, or
+// with a range, as far as the table's curve.
 pub fn Rework.limited(self, chain: Chain, frame: Int, pose: [F64]) -> List<F64> {
-  near = [-1, 1].filter_map(way => {
+  var near = [-1, 1].filter_map(way => {
     var steps = 1
     while F64(steps) < 0.4 * @scene.fps {
       hers = @pose_on(chain, (frame + way * steps).floor_mod(@scene.frames))
@@ -116,6 +110,7 @@ pub fn Rework.limited(self, chain: Chain, frame: Int, pose: [F64]) -> List<F64> 
     none
   })
 
+  if not @is_whole(chain) { near.push(plain.bends(@scene, @table, chain, frame)) }
   List.filled_by(pose.size, joint => {
     var least = chain.bends[joint] - 150.0, most = chain.bends[joint] + 150.0
     for hers in near {

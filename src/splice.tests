@@ -65,6 +65,25 @@ test "past the fades, the motion is just what follow would make, wherever her po
   }
 }
 
+test "the full motion follows any table's curve up to the range, and passes the limit no further" (
+  seed: u64,
+) {
+  var rng = random.new(seed)
+  first = rng.below(24)
+  range = FrameRange { first, last: (first + rng.below(23)) % 24 }
+  widest = each(300.0, 1e6)
+  rows = List.filled_by(24, frame => frame).filter(frame => frame == 5 or rng.below(5) == 0)
+  played = track_of(24, :generated, rows.map(frame => (frame, (rng.float() * 2.0 - 1.0) * widest)))
+  swing: List<List<F64>> = List.filled_by(24, _ => [rng.float() * 300.0 - 150.0])
+  for key in key_every_frame(track_of(24, :artist, []), played, range, swing, 4.0).keys {
+    (bend, curve) = (key.pose[0], played.pose_at(key.frame)[0])
+    expect min(curve, -150.0) <= bend <= max(curve, 150.0)
+    if not range.has(key.frame) or key.frame == range.first or key.frame == range.last {
+      expect bend.is_near(curve, 0.01001)
+    }
+  }
+}
+
 // Returns the frames that have keys once a range has been brought to rest, to within 2 pixels.
 fn keyed_frames(played: Track, range: FrameRange, step: Length = 1) -> List<Int> {
   still = List.filled(played.length, copy played.rest)
