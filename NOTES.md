@@ -14,7 +14,9 @@
 5. My files are never overwritten by what's made from them.
 6. An existing table is never replaced unless I say `--force`.
 7. No key that `follow` or `redo` makes bends a joint more than 150 degrees from its rest, except
-   while easing into or out of a pose of mine that does. A row that `redo` keeps may.
+   while easing into or out of a pose of mine that does. A row that `redo` keeps may. With a range,
+   so may a key that's made, where the table's curve does on its frame, at that joint and on that
+   side, and no further.
 8. `play` never plays keys of mine that differ from the scene's without telling me.
 9. A chain's row that I didn't ask to have redone comes out with the same frame, source and numbers.
 10. `redo` never changes or drops a chain's pose of mine, whether from the scene or the table.
@@ -22,6 +24,8 @@
 12. The step changes where keys go, and never the motion. A key that's made on a given frame has the
     same numbers with any step.
 13. Without `--step`, every picture, table and report is as it was before there was one.
+14. Outside the range that I redo, every frame stays within my tolerance of the table's curve, but
+    for rounding.
 
 ## Other rules
 - A scene whose last pose differs from its first is refused, even if that's by a whole turn.
@@ -76,6 +80,9 @@
 - A pose that's new in the scene is eased into from the range's end, if that's under 0.4 seconds
   away. So the nearer it is to the end, the more sudden that is.
 - On a kept row's frame, the full motion is that row, neither rounded nor limited.
+- Where the table's curve is past the limit, it's rounded toward the rest, so as to go no further.
+- If a table's curve swings past a million degrees between its rows, a key that's made there does
+  too, and the new table is refused when it's next read.
 - A kept chain's poses are warned of if they go the long way round, but it's never called stuck.
 - A chain is only called stuck across a capsule if it's the same one on every frame. Coming within a
   millionth of a pixel of its axis is touching it, which isn't crossing it. A circle has no axis.

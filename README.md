@@ -101,11 +101,13 @@ isn't simulated, and is reported as `NAME: kept`.
 
 **`--frames A-B`** redoes just frames A to B, both included, which run over the loop's seam if A is
 greater. Each is from 0 to one less than the loop's length. For each chain that's redone:
-- Outside the range, every row is kept, and the full motion is the table's own curve.
+- Outside the range, every row is kept, and the full motion is the table's own curve, even where
+  that passes the 150-degree limit. A key that's made, inside the range or out, may go as far as
+  that curve does on its frame.
 - Inside, the `generated` rows are replaced. The motion fades from the table's curve at each end to
   the new one, over 0.4 seconds or half the range if that's less, and still eases into your poses.
 - A key is only added outside the range on frame 0, or where the tolerance needs it. That can happen
-  because a new key changes its neighbors' slopes, or the table's curve passes the 150-degree limit.
+  because a new key changes its neighbors' slopes.
 - If it has no rows, or the range is every frame, it's redone over the whole loop.
 
 It never guesses which of your poses is newer. It saves nothing, and exits with 1 and
@@ -197,7 +199,8 @@ A chain's *full motion* is its motion with a key on every frame, before any are 
 **7. A joint isn't overbent.**
 - Proved: no key that `follow` or `redo` makes, as rounded, bends a joint more than 150 degrees from
   its rest, unless your pose just before it or just after it is under 0.4 seconds away, and bends
-  that joint at least as far on that side.
+  that joint at least as far on that side. With `--frames`, it's also allowed if the table's curve
+  does so on that frame.
 - Only tested: counting the frames between two keys, that the simulation's bends are numbers at all,
   and that a chain does follow you past the limit.
 - Not limited: the rows that `redo` keeps, and the curve between two keys, which can swing further.
@@ -231,8 +234,6 @@ A chain's *full motion* is its motion with a key on every frame, before any are 
   frame its outline is within `--tolerance` of its full motion, measured as in rule 3.
 - Only tested: that with `--frames` the full motion is the table's curve outside the range, fades to
   the new motion inside, and eases into your poses.
-- Rule 7's limit applies to the full motion outside the range too. Where the table's curve passes
-  it, those frames can change by more than the tolerance, with no warning.
 
 **12. The step never changes the motion.**
 - Proved: the full motion is the same with any step, and each key of a chain that's followed or

@@ -39,19 +39,26 @@ pub spec fn is_keyed_on(track: Track, frame: Int) -> Bool {
 // that side than a pose of the artist's that the chain is easing into or out of.
 spec fn bends_within_limit(after: Track, artist: Track, reach: F64) -> Bool {
   every key in after.keys {
-    artist.holds(key) or is_within_limit(key.pose, key.frame, artist, reach)
+    artist.holds(key) or is_within_limit(key.pose, key.frame, artist, reach, artist.rest)
   }
 }
 
-pub spec fn is_within_limit(pose: [F64], frame: Int, artist: Track, reach: F64) -> Bool {
-  pose.size == artist.rest.size and every joint in 0..pose.size {
+// Likewise for one pose, which may also go as far as the `allowed` one.
+pub spec fn is_within_limit(
+  pose: [F64],
+  frame: Int,
+  artist: Track,
+  reach: F64,
+  allowed: [F64],
+) -> Bool {
+  pose.size == artist.rest.size and allowed.size >= pose.size and every joint in 0..pose.size {
     (if pose[joint] > artist.rest[joint] + 150.0 {
-      any hers in artist.keys {
+      pose[joint] <= allowed[joint] or any hers in artist.keys {
         is_easing(artist, hers, frame, reach) and pose[joint] <= hers.pose[joint]
       }
     })
       and if pose[joint] < artist.rest[joint] - 150.0 {
-        any hers in artist.keys {
+        pose[joint] >= allowed[joint] or any hers in artist.keys {
           is_easing(artist, hers, frame, reach) and pose[joint] >= hers.pose[joint]
         }
       }
@@ -192,10 +199,12 @@ fn pulls_on(artist: Track, frame: Int, reach: F64) -> List<Pull> {
 // Returns the pose for a frame that the artist hasn't keyed: the motion, bent toward her poses.
 pub fn steered(artist: Track, simulated: [List<F64>], frame: Int, reach: F64) -> List<F64> {
   require 0 <= frame < artist.length
-  claim if not is_keyed_on(artist, frame) { is_within_limit(result, frame, artist, reach) }
+  claim if not is_keyed_on(artist, frame) {
+    is_within_limit(result, frame, artist, reach, artist.rest)
+  }
 
   // A pull adds to the swing that's already there, so together they could overbend a joint.
-  limited(artist, pulled(artist, simulated, frame, reach), frame, reach)
+  limited(artist, pulled(artist, simulated, frame, reach), frame, reach, artist.rest)
 }
 
 // Bends a motion toward the keys around a frame that has none.
@@ -211,25 +220,27 @@ pub fn pulled(toward: Track, motion: [List<F64>], frame: Int, reach: F64) -> Lis
   })
 }
 
-// Rounds and limits a pose for a generated key on this frame.
-pub fn limited(artist: Track, pose: [F64], frame: Int, reach: F64) -> List<F64> {
-  require 0 <= frame < artist.length
-  claim if not is_keyed_on(artist, frame) { is_within_limit(result, frame, artist, reach) }
+// Rounds and limits a pose for a generated key on this frame. It may always go as far as the
+// `allowed` pose, so pass the rest pose to allow nothing more.
+pub fn limited(artist: Track, pose: [F64], frame: Int, reach: F64, allowed: [F64]) -> List<F64> {
+  require 0 <= frame < artist.length, allowed.size == artist.rest.size
+  claim if not is_keyed_on(artist, frame) { is_within_limit(result, frame, artist, reach, allowed) }
 
   pulls = pulls_on(artist, frame, reach)
   List.filled_by(artist.rest.size, joint => {
-    (least, most) = bend_range(artist.rest[joint], pulls.map(pull => pull.key.pose[joint]))
+    hers = pulls.map(pull => pull.key.pose[joint])
+    (least, most) = bend_range(artist.rest[joint], hers + [allowed[joint]])
     rounded_within(pose[joint], least, most)
   })
 }
 
-// A joint may bend as far as the simulation lets it, or as a pose of hers that's pulling on it.
-fn bend_range(rest: F64, hers: [F64]) -> (F64, F64) {
-  claim identical(result.0, rest - 150.0) or any bend in hers { identical(result.0, bend) }
-  claim identical(result.1, rest + 150.0) or any bend in hers { identical(result.1, bend) }
+// A joint may bend as far as the simulation lets it, or as any of the `allowed` bends.
+fn bend_range(rest: F64, allowed: [F64]) -> (F64, F64) {
+  claim identical(result.0, rest - 150.0) or any bend in allowed { identical(result.0, bend) }
+  claim identical(result.1, rest + 150.0) or any bend in allowed { identical(result.1, bend) }
 
   var least = rest - bend_limit, most = rest + bend_limit
-  for bend in hers {
+  for bend in allowed {
     if bend < least { least = bend }
     if bend > most { most = bend }
   }
@@ -240,7 +251,8 @@ fn bend_range(rest: F64, hers: [F64]) -> (F64, F64) {
 // Generated bends are whole hundredths of a degree, so that they're easy to read and to retype.
 // This returns the nearest that's in the range. Adding zero turns -0 into 0.
 fn rounded_within(bend: F64, least: F64, most: F64) -> F64 {
-  require -1e6 <= least, least + 1.0 <= most, most <= 1e6
+  // A table's rows are within a million, but its curve can swing much further between them.
+  require -1e13 <= least, least + 1.0 <= most, most <= 1e13
   claim not (result < least or result > most)
 
   var hundredths = (bend.clamp(least, most) * 100.0).round()

@@ -75,7 +75,8 @@ spec fn has_poses(after: Track, drawn: Track) -> Bool {
   }
 }
 
-// Whether each key is her pose, a row that's kept, or else is generated and within the limit.
+// Whether each key is her pose, a row that's kept, or else is generated and within the limit. With
+// a range, it may pass that as far as the table's curve does on its frame.
 spec fn only_adds_limited(
   after: Track,
   artist: Track,
@@ -84,9 +85,10 @@ spec fn only_adds_limited(
   reach: F64,
 ) -> Bool {
   every key in after.keys {
+    allowed = if scope is :within(_) { played.pose_at(key.frame) } else { artist.rest }
     artist.holds(key)
       or not scope.covers(key.frame) and played.holds(key)
-      or key.source is :generated and is_within_limit(key.pose, key.frame, artist, reach)
+      or key.source is :generated and is_within_limit(key.pose, key.frame, artist, reach, allowed)
   }
 }
 

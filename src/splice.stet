@@ -20,7 +20,8 @@ pub spec fn keeps_outside(after: Track, played: Track, range: FrameRange) -> Boo
   every row in played.keys { range.has(row.frame) or after.holds(row) }
 }
 
-// Whether each key is her pose, a row that's kept, or else is generated and within the limit.
+// Whether each key is her pose, a row that's kept, or else is generated and within the limit. It
+// may pass that as far as the table's curve does on its frame.
 pub spec fn only_adds_limited(
   after: Track,
   artist: Track,
@@ -31,7 +32,8 @@ pub spec fn only_adds_limited(
   every key in after.keys {
     artist.holds(key)
       or not range.has(key.frame) and played.holds(key)
-      or key.source is :generated and is_within_limit(key.pose, key.frame, artist, reach)
+      or key.source is :generated
+        and is_within_limit(key.pose, key.frame, artist, reach, played.pose_at(key.frame))
   }
 }
 
@@ -130,11 +132,11 @@ pub fn key_every_frame(
 
       after = follow.steered(artist, simulated, frame, reach)
       share = new_share(range, frame, artist.length, reach)
-      follow.limited(artist, mix(before, after, share), frame, reach)
+      follow.limited(artist, mix(before, after, share), frame, reach, curve[frame])
     } else if played.key_at(frame) is some(row) {
       copy row.pose
     } else {
-      follow.limited(artist, curve[frame], frame, reach)
+      follow.limited(artist, curve[frame], frame, reach, curve[frame])  // This only rounds it.
     }
 
     generate(edit keyed, frame, pose)

@@ -37,14 +37,23 @@ test "a new pose near the range's end is eased into, with no jump at the end" {
   expect found[..9] == [0.0, 0.0, 17.72, 32.0, 27.0, 16.0, 5.0, 0.0, 0.0]
 }
 
-test "outside the range, the table's curve is rounded and limited, but its rows aren't" {
+test "outside the range, the table's curve is rounded but not limited, and its rows are neither" {
   range = FrameRange { first: 2, last: 2 }
-  expect bends(track_of(4, :generated, [(1, 200.125)]), [], range) == [150.0, 200.125, 150.0, 150.0]
   expect bends(track_of(4, :generated, [(1, 20.126)]), [], range) == [20.13, 20.126, 20.13, 20.13]
 
-  // Near a pose of hers that's beyond the limit, a key may go as far as that.
+  // Past the limit, rounding doesn't take a key further than the curve.
+  expect bends(track_of(4, :generated, [(1, 200.126)]), [], range)
+    == [200.12, 200.126, 200.12, 200.12]
   expect bends(track_of(10, :artist, [(0, 170.0)]), [(0, 170.0)], FrameRange { first: 5, last: 5 })
-    == [170.0, 170.0, 170.0, 170.0, 150.0, 150.0, 150.0, 170.0, 170.0, 170.0]
+    == List.filled(10, 170.0)
+}
+
+test "the motion fades from a curve that's beyond the limit, with no jump at the range's ends" {
+  sign = each(-1.0, 1.0)
+  expect bends(track_of(12, :generated, [(0, sign * 320.0)]), [], FrameRange { first: 1, last: 9 })
+    == [320.0, 320.0, 270.0, 160.0, 50.0, 0.0, 50.0, 160.0, 270.0, 320.0, 320.0, 320.0].map(
+      bend => sign * bend
+    )
 }
 
 test "past the fades, the motion is just what follow would make, wherever her poses are" (
@@ -102,11 +111,9 @@ test "no key is added outside the range if the table's own frames would do" {
   expect keyed_frames(played, FrameRange { first: 10, last: 10 }) == [0, 3, 11]
 }
 
-test "keys are added outside the range on frame 0, and where the curve passes the limit" {
+test "keys are added outside the range on frame 0, but not because the curve passes the limit" {
   range = FrameRange { first: 5, last: 5 }
-  expect keyed_frames(track_of(8, :generated, [(3, 20.0)]), range) == [0, 3]
-  far = keyed_frames(track_of(8, :generated, [(3, 200.0)]), range)
-  expect far.has(2) and far.has(3) and far.has(4)
+  expect keyed_frames(track_of(8, :generated, [(3, each(20.0, 200.0))]), range) == [0, 3]
 }
 
 test "the step counts from frame 0, and a key goes off it sooner than outside the range" (
