@@ -433,6 +433,25 @@ test "follow warns of a chain that runs through two overlapping circles" with sc
   })
 }
 
+test "a chain with few joints has the shape that it would with more" with scenarios {
+  with_tool(() => {
+    (widths, few, more) = each(
+      ("[0, 30, 0]", "[180]", "[180, 0]"),
+      ("[4, 4, 4, 4, 4, 40, 0]", "[180, 0, 0]", "[180, 0, 0, 0, 0, 0]"),
+      ("[4, 4, 4, 4, 4, 40, 0]", "[180, 20, -35]", "[180, 0, 20, 0, -35, 0]"),
+    )
+    pictures = [few, more].map(bends => {
+      tail = "\"length\": 100, \"bends\": {bends}, \"widths\": {widths}, \"tip_fill\": \"white\""
+      write_file("in.json", standing("", tail))
+      (table, svg) = followed("")
+      expect table.contains("tail,0,generated,,,,{bends[1..bends.size - 1].replace(" ", "")}\n")
+      svg
+    })
+
+    expect pictures[0] == pictures[1]
+  })
+}
+
 test "for any scene, the table has her keys and closes, and the picture plays it" (sketch: Sketch)
     with scenarios {
   with_tool(() => {
