@@ -42,6 +42,14 @@ test "a chain follows its own bone, whatever other bones and chains there are" {
   expect settle(crowded, 1, 5) == settle(alone, 0, 5)
 }
 
+test "a width that's between the joints doesn't change the motion, or when it settles" {
+  motions = ["[8]", "[8, 8, 8, 8, 8, 8, 8, 9000, 8]"].map(widths => {
+    settle(rig_with(with_tail(hop, "\"widths\": {widths}, {straight}")), 0, 50)
+  })
+
+  expect motions[0] == motions[1]
+}
+
 test "turning the whole scene doesn't change how a chain bends" {
   turned = hop.replace("\{}", `{"angle": 90}`).replace(`"y": -60`, `"x": 60, "angle": 90`)
   upright = rig_with(with_tail(hop, straight))

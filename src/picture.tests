@@ -1,6 +1,6 @@
 import ./key_table
 import ./plain
-import ./samples { hop, rig_with, with_tail }
+import ./samples { Build, hop, rig_with, with_tail }
 import ./viewer
 
 test "a bone is animated through every frame, and back to the first" {
@@ -67,4 +67,23 @@ test "a bone turns about its own place, and carries its children and their chain
   tip = viewer.figures(rig.scene, picture)[1].spots(12)[2]
   expect plain.apart(tip, plain.Spot { x: 78.0, y: 60.0 }) < 1e-9
   viewer.expect_plays(rig.scene, plain.rows(key_table.write(rig)), picture)
+}
+
+type Joints = Int where 1 <= it <= 8
+
+test "every width shows in the picture, however many joints there are" (
+  build: Build,
+  joints: Joints,
+) {
+  pictures = List.filled_by(build.widths.size + 1, thickened => {
+    var rig = rig_with(with_tail(hop, build.fields(joints)))
+    if thickened < build.widths.size { rig.scene.chains[0].widths[thickened] += 40.0 }
+    viewer.figures(rig.scene, svg(rig))[1].spots(0)
+  })
+
+  // Each side moves out by 20 pixels. If the widths are only shown at the joints, it's at least 10.
+  least = if build.widths.size > joints + 1 { 20.0 } else { 10.0 }
+  for thicker in pictures[..build.widths.size] {
+    expect plain.furthest_apart(thicker, pictures[build.widths.size]) > least - viewer.rounding
+  }
 }

@@ -39,16 +39,27 @@ pub fn from_line(spot: Spot, from: Spot, to: Spot) -> F64 {
   ((to.x - from.x) * (spot.y - from.y) - (to.y - from.y) * (spot.x - from.x)).abs() / length
 }
 
-// Returns the left corner and then the right one, at each joint and at the tip.
+// Returns the left corner and then the right one, at each joint and at the tip. If the chain has
+// more widths than those, it also has corners at each width's place.
 pub fn corners(chain: Chain, bends: [F64]) -> List<Spot> {
   links = bends.size
   headings = List.filled_by(links, link => bends[..link + 1].sum())
+  middle = joints(chain, bends)
+
+  // With this many ticks to a link, each width that's drawn is on one.
+  ticks = if chain.widths.size > links + 1 { chain.widths.size - 1 } else { 1 }
   var spots = List<Spot>()
-  for joint in 0..=links {
-    var center = Spot { x: chain.at[0], y: chain.at[1] }
-    for heading in headings[..joint] { center = center.moved(chain.length / F64(links), heading) }
-    facing = (headings[max(joint - 1, 0)] + headings[min(joint, links - 1)]) / 2.0
-    width = width_along(chain, F64(joint) / F64(links))
+  for tick in 0..=links * ticks {
+    (joint, past) = (tick / ticks, tick % ticks)
+    if past > 0 and tick % links > 0 { continue }
+    facing = if past > 0 {
+      headings[joint]
+    } else {
+      (headings[max(joint - 1, 0)] + headings[min(joint, links - 1)]) / 2.0
+    }
+
+    center = middle[joint].moved(chain.length * F64(past) / F64(links * ticks), facing)
+    width = width_along(chain, F64(tick) / F64(links * ticks))
     for side in [-90.0, 90.0] { spots.push(center.moved(width / 2.0, facing + side)) }
   }
 

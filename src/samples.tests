@@ -33,7 +33,7 @@ pub const straight = `"length": 120, "bends": [180, 0, 0, 0]`
 
 // The proportions of a chain, for a test to generate.
 pub data Build { at: (i8, i8), length: u8, widths: Widths }
-type Widths = List<u8> where 1 <= it.size <= 4
+type Widths = List<u8> where 1 <= it.size <= 9
 
 // Returns the fields of such a chain, which is straight at rest.
 pub fn Build.fields(self, joints: Int) -> Text {
