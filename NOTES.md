@@ -26,6 +26,7 @@
 13. Without `--step`, every picture, table and report is as it was before there was one.
 14. Outside the range that I redo, every frame stays within my tolerance of the table's curve, but
     for rounding.
+15. Every width that I give a chain shows in the picture.
 
 ## Other rules
 - A scene whose last pose differs from its first is refused, even if that's by a whole turn.
@@ -40,6 +41,8 @@
   least half a second. So a loop of a few frames may need more `--cycles`.
 - A chain whose links are only a pixel or so long may crumple if the body leaps further than its
   length in two or three frames. Fewer joints cure that.
+- The simulation only knows a chain's width at its joints and tip. So a tuft that's between them may
+  overlap a solid, and doesn't count toward settling.
 - Chains don't collide with one another, and don't pull on the body.
 - A chain that's rooted inside a solid may stay inside it near the root, as long as it's heading
   out: each joint that's inside is further from the axis than the root, by half its way along the

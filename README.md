@@ -64,7 +64,7 @@ are drawn in order of their `layer` (0).
 | `drag` (4) | How quickly the air slows it, per second. |
 | `gravity` (0), `wind` ([0, 0]) | In pixels per second squared, and pixels per second. |
 | `slides` (true) | If false, it ignores the solids. |
-| `widths` ([8]) | Its thickness, spread evenly from root to tip. |
+| `widths` ([8]) | Its thickness, spread evenly from root to tip. If there are more widths than joints and tip together, each is drawn at its own place. If not, they're blended to give a width at each joint. |
 | `fill`, `tip_fill`, `stroke`, `stroke_width` | Its colors. Only `fill` is required. |
 
 ## The table

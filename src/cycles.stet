@@ -90,7 +90,7 @@ fn hold_at(rig: Rig, at: Int, time: F64) -> Hold {
 fn largest_drift(chain: Chain, earlier: [List<F64>], latest: [List<F64>]) -> F64 {
   var largest = 0.0
   for frame, pose in latest {
-    largest = max(largest, outline.drift(chain, earlier[frame], pose))
+    largest = max(largest, outline.joint_drift(chain, earlier[frame], pose))
   }
 
   largest

@@ -4,7 +4,7 @@ import ./samples { hop, rig_with, straight, with_tail }
 
 // The height of the tip above the root, on each frame.
 fn tip_heights(rig: Rig, motion: Motion) -> List<F64> {
-  motion.poses.map(pose => -outline.ribs(rig.scene.chains[0], pose)[4].center().y)
+  motion.poses.map(pose => -outline.joint_ribs(rig.scene.chains[0], pose)[4].center().y)
 }
 
 test "a tail settles into a loop that peaks after the body does" {
@@ -120,7 +120,7 @@ fn least_clearance(rig: Rig, from_joint: Int = 0) -> F64 {
   solid: Capsule = rig.solids([geometry.Placement {}])[0]
   var least = F64.infinity()
   for pose in settle(rig, 0, 40).poses {
-    ribs = outline.ribs(rig.scene.chains[0], pose)
+    ribs = outline.joint_ribs(rig.scene.chains[0], pose)
     for joint in from_joint..pose.size {
       for tenth in 0..=10 {
         on_spine = ribs[joint].center().mix(ribs[joint + 1].center(), F64(tenth) / 10.0)
@@ -228,7 +228,7 @@ test "on a body that's standing still, a chain comes to rest wherever a solid is
 
   // Each joint is outside the solid, or else on its way out.
   solid = rig.solids(rig.placements(0))[0]
-  distances = outline.ribs(chain, motion.poses[0])
+  distances = outline.joint_ribs(chain, motion.poses[0])
     .map(rib => (rib.center() - solid.nearest_on_axis(rib.center())).length())
   for joint, distance in distances {
     heading_out = distances[0] + chain.length * F64(joint) / F64(leaning.joints) / 2.0

@@ -2,8 +2,8 @@
 import ./geometry { Point, direction }
 import ./scene { Chain, to_point }
 
-// A line across the chain, at a joint or at the tip. Every point that's drawn is a weighted average
-// of the ribs' ends, so no part of the drawing moves further than they do.
+// A line across the chain. Every point that's drawn is a weighted average of the ribs' ends, so no
+// part of the drawing moves further than they do.
 pub data Rib { left: Point, right: Point }
 
 pub fn Rib.center(self) -> Point { @left.mix(@right, 0.5) }
@@ -19,8 +19,30 @@ pub fn width_at(chain: Chain, joint: Int) -> F64 {
   below + (above - below) * F64(scaled % links) / F64(links)
 }
 
-// Returns one rib for each joint, and one for the tip.
+// Returns the outline that's drawn, from the root to the tip. If the chain has more widths than its
+// joints and tip can show, each one that's between them has a rib too.
 pub fn ribs(chain: Chain, bends: [F64]) -> List<Rib> {
+  at_joints = joint_ribs(chain, bends)
+  if chain.widths.size <= at_joints.size { return at_joints }
+
+  (links, gaps) = (bends.size, chain.widths.size - 1)
+  var all = List<Rib>(), heading = 0.0
+  for joint, bend in bends {
+    (inner, outer) = (at_joints[joint], at_joints[joint + 1])
+    all.push(inner)
+    heading += bend
+    for at in joint * gaps / links + 1..((joint + 1) * gaps).ceil_div(links) {
+      share = F64(at * links - joint * gaps) / F64(gaps)
+      all.push(rib_at(inner.center().mix(outer.center(), share), heading, chain.widths[at]))
+    }
+  }
+
+  all.push(at_joints[links])
+  all
+}
+
+// Returns one rib for each joint, and one for the tip. The simulation only knows of these.
+pub fn joint_ribs(chain: Chain, bends: [F64]) -> List<Rib> {
   claim result.size == bends.size + 1
 
   var ribs = List<Rib>(), at = to_point(chain.at), heading = 0.0
@@ -49,8 +71,19 @@ pub fn drift(chain: Chain, first: [F64], second: [F64]) -> F64 {
       == (0.0 <= limit and are_within(ribs(chain, first), ribs(chain, second), limit))
   }
 
-  others = ribs(chain, second)
-  own = ribs(chain, first)
+  furthest_apart(ribs(chain, first), ribs(chain, second))
+}
+
+// Likewise, but only at the joints and the tip.
+pub fn joint_drift(chain: Chain, first: [F64], second: [F64]) -> F64 {
+  furthest_apart(joint_ribs(chain, first), joint_ribs(chain, second))
+}
+
+fn furthest_apart(own: [Rib], others: [Rib]) -> F64 {
+  claim every limit: F64 {
+    (result <= limit) == (0.0 <= limit and are_within(own, others, limit))
+  }
+
   var furthest = 0.0
   for at, rib in own {
     invariant every limit: F64 {

@@ -72,7 +72,9 @@ pub type Rope {
 pub fn Rope.new(chain: Chain, carrier: Placement) -> Rope {
   hold = Hold(chain, carrier)
   var places: List<Point> = [hold.behind]
-  for rib in outline.ribs(chain, chain.rest_pose()) { places.push(carrier.apply(rib.center())) }
+  for rib in outline.joint_ribs(chain, chain.rest_pose()) {
+    places.push(carrier.apply(rib.center()))
+  }
 
   // This is the spring of a uniform beam that sways at that rate. It makes a stiffness mean about
   // the same at any length, and with any number of joints.

@@ -161,7 +161,7 @@ pub fn about_motions(rig: Rig, motions: [Motion?]) -> List<Warning> {
     if not chain.slides { continue }
     middle_lines = List.filled_by(placements.size, frame => {
       carrier = placements[frame][rig.chains[at].carrier()]
-      outline.ribs(chain, motion.poses[frame]).map(rib => carrier.apply(rib.center()))
+      outline.joint_ribs(chain, motion.poses[frame]).map(rib => carrier.apply(rib.center()))
     })
 
     for owner, bone in rig.scene.bones {
