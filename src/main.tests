@@ -1120,6 +1120,18 @@ test "--step puts redo's keys on its frames" with scenarios {
   })
 }
 
+test "--step leaves a key off the step sooner than add another outside the range" with scenarios {
+  with_tool(() => {
+    leap =
+      one_tail(`{"frame": 0, "bones": {"body": {}}}, {"frame": 8, "bones": {"body": {"y": -60}}}`)
+    table = tail_table([(0, 180.0), (8, 170.0), (12, 180.0), (24, 180.0)])
+    (step, wanted) =
+      each(("", [0, 5, 6, 9, 11, 15, 24][..]), ("--step 2", [0, 5, 6, 8, 12, 16, 24][..]))
+    rows = plain.rows(redone(leap, table, "--frames 5-12 {step}").stdout)
+    expect rows.filter(row => row.part == "tail").map(row => row.frame) == wanted
+  })
+}
+
 test "the count has every chain's keys once, and no bone's" with scenarios {
   with_tool(() => {
     bone = `{"frame": 5, "bones": {"body": {}}}`
