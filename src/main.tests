@@ -1191,7 +1191,18 @@ test "for any scene, the step moves keys but not the motion, and a step of 1 mov
       expect others.all(other => other.part != row.part or other.frame != row.frame or other == row)
     }
 
-    for chain in work.scene.chains { expect work.drift(chain, rows, full) <= tolerance + 1e-9 }
+    for chain in work.scene.chains {
+      expect work.drift(chain, rows, full) <= tolerance + 1e-9
+      if command.starts_with("follow") { continue }
+      outside = [rows, plain.rows(unstepped.stdout)].map(table => {
+        table.count(
+          row => row.part == chain.name and not work.redoes(chain, row.frame % sketch.frames)
+        )
+      })
+
+      expect outside[0] <= outside[1]
+    }
+
     keys = rows.filter(row => sketches.is_chain(row.part) and row.frame < sketch.frames)
     count = "{keys.count(row => row.frame % work.step == 0)} of {keys.size}"
     expect run.stderr.contains("on the step: {count} chain keys\nevery frame is within")

@@ -145,6 +145,19 @@ test "the step counts from frame 0, and a key goes off it sooner than outside th
   }
 }
 
+test "the step never adds more keys outside the range than no step does" (seed: u64) {
+  var rng = random.new(seed)
+  first = rng.below(24)
+  range = FrameRange { first, last: (first + rng.below(12)) % 24 }
+  rows = List.filled_by(24, frame => frame).filter(frame => frame == 9 or rng.below(6) == 0)
+  played = track_of(24, :generated, rows.map(frame => (frame, rng.float() * 60.0)))
+  counts = [1, each(2, 3, 4)].map(step => {
+    keyed_frames(played, range, step).count(frame => not range.has(frame) and not rows.has(frame))
+  })
+
+  expect counts[1] <= counts[0]
+}
+
 fn is_enough(full: Track, frames: [Int]) -> Bool {
   tail = chain_with(`"length": 100, "bends": [0]`)
   thinned = full.filter(key => frames.has(key.frame))

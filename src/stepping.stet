@@ -9,6 +9,10 @@ import ./track { Key, Length, Track }
 
 pub fn is_on_step(frame: Int, step: Length) -> Bool { frame % step == 0 }
 
+pub fn count_outside(thinned: Track, range: FrameRange) -> Int {
+  thinned.keys.count(key => not range.has(key.frame))
+}
+
 // Where new keys belong: on the step, and in the range. The rows on the `kept` frames stay.
 pub data Placing { step: Length, range: FrameRange, kept: Set<Int> }
 
@@ -70,6 +74,7 @@ pub fn onto_step(
   proved require is_thinned(unstepped, full, placing, chain, tolerance)
   claim is_thinned(result, full, placing, chain, tolerance)
   claim if placing.step == 1 { identical(result, unstepped) }
+  claim count_outside(result, placing.range) <= count_outside(unstepped, placing.range)
 
   if placing.step == 1 { return unstepped }
 
