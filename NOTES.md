@@ -3,8 +3,6 @@
 ## Open questions about the spec
 - **Should a chain with `slides` off be told that a bend is stuck at its limit?** Here it isn't, since
   you asked for that on the frames of a sliding chain. But wind alone can fold a limp one.
-- **With `--frames`, should a key leave the range to get on the step?** Here it stays in the range
-  and off the step, since a key is still only added outside where the tolerance needs it.
 
 ## Rules that must always hold
 1. My own keyframes are never changed, moved or dropped, and each plays exactly as I posed it.
@@ -23,10 +21,12 @@
 11. Whatever is redone, the loop closes exactly, and every frame is within my tolerance.
 12. The step changes where keys go, and never the motion. A key that's made on a given frame has the
     same numbers with any step.
-13. Without `--step`, every picture, table and report is as it was before there was one.
+13. No step and `--step 1` agree.
 14. Outside the range that I redo, every frame stays within my tolerance of the table's curve, but
     for rounding.
 15. Every width that I give a chain shows in the picture.
+16. For each chain, `--step` never adds more keys outside the range than the same command does
+    without it.
 
 ## Other rules
 - A scene whose last pose differs from its first is refused, even if that's by a whole turn.

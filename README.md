@@ -86,8 +86,9 @@ needn't divide it. `--step 1` makes the same picture and table as no step.
 - Every frame still stays within the tolerance, so a quick whip may need a key off the step. One is
   only left there if no choice of keys on the step's two frames on each side would do instead. A
   larger `--tolerance` usually leaves fewer.
-- Your poses, and the rows that `redo` keeps, stay where they are. With `--frames`, a key in the
-  range stays off the step sooner than move out of the range.
+- Your poses, and the rows that `redo` keeps, stay where they are. With `--frames`, a key stays off
+  the step sooner than leave the range: no chain gets more keys outside it than it would with no
+  step.
 
 The report gains a line, `on the step: K of M chain keys`, which counts all the chains' keys in the
 new table, but no closing row. The fox has 117 of 117 on twos, and 100 of 123 on fours.
@@ -141,6 +142,9 @@ body. `follow` reports that it hasn't settled, and more `--cycles` may not help.
 If you redo a range with a far tighter tolerance than the table was made with, the keys that are
 added outside it can spread a long way, since each one changes the slopes beside it. They're all on
 the table's curve, and none could be removed by itself.
+
+With a step or without, a different choice of keys inside a range could sometimes spare one that's
+added outside it.
 
 `--step` tries the keys that are off the step one at a time, so moving several together could
 sometimes leave fewer.
@@ -218,7 +222,7 @@ A chain's *full motion* is its motion with a key on every frame, before any are 
   other keeps each key that's outside `--frames`, with its frame, source and numbers.
 - Only tested: parsing the options, reading and writing each row's source, the text of the numbers,
   that the rows inside the range are replaced, and that no key that's added outside it could be
-  removed by itself. Other keys inside the range could sometimes do instead: see REVIEWS.md.
+  removed by itself.
 
 **10. `redo` keeps your poses.**
 - Proved: unless it refuses, each chain has every `artist` key that was read from the table and
@@ -240,9 +244,9 @@ A chain's *full motion* is its motion with a key on every frame, before any are 
   redone is exactly the full motion's key for that frame. The other rules' proofs cover every step.
 - Only tested: that keys go on the step wherever they can, refusing a bad step, and the count.
 
-**13. Without `--step`, you get what you did before that option was added.**
-- Proved: the command then asks for a step of 1, and the stage that moves keys moves none if it's
-  given 1.
+**13. No step and `--step 1` agree.**
+- Proved: with no step, the command asks for a step of 1, and the stage that moves keys moves none
+  if it's given 1.
 - Only tested: that the step reaches that stage unchanged, and that the picture, the table and the
   report are the same as with `--step 1`, but for the line that counts the keys.
 

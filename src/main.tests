@@ -1125,10 +1125,15 @@ test "--step leaves a key off the step sooner than add another outside the range
     leap =
       one_tail(`{"frame": 0, "bones": {"body": {}}}, {"frame": 8, "bones": {"body": {"y": -60}}}`)
     table = tail_table([(0, 180.0), (8, 170.0), (12, 180.0), (24, 180.0)])
-    (step, wanted) =
-      each(("", [0, 5, 6, 9, 11, 15, 24][..]), ("--step 2", [0, 5, 6, 8, 12, 16, 24][..]))
-    rows = plain.rows(redone(leap, table, "--frames 5-12 {step}").stdout)
-    expect rows.filter(row => row.part == "tail").map(row => row.frame) == wanted
+    keyed = ["", "--step 2"].map(step => {
+      rows = plain.rows(redone(leap, table, "--frames 5-12 {step}").stdout)
+      rows.filter(row => row.part == "tail").map(row => row.frame)
+    })
+
+    (unstepped, twos) = (keyed[0], keyed[1])
+    expect unstepped == [0, 5, 6, 9, 11, 15, 24]
+    expect twos.count(frame => 0 < frame < 5 or 12 < frame < 24) == 1
+    expect twos.filter(frame => frame % 2 == 1) == [5]
   })
 }
 

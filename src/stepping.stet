@@ -14,7 +14,12 @@ pub fn count_outside(thinned: Track, range: FrameRange) -> Int {
 }
 
 // Where new keys belong: on the step, and in the range. The rows on the `kept` frames stay.
-pub data Placing { step: Length, range: FrameRange, kept: Set<Int> }
+pub data Placing {
+  step: Length,
+  range: FrameRange,
+  kept: Set<Int>,
+  most_outside: Int? = none,  // No trade may leave more keys than this outside the range.
+}
 
 pub fn Placing.whole_loop(step: Length, length: Length) -> Placing {
   Placing { step, range: FrameRange { first: 0, last: length - 1 }, kept: Set() }
@@ -26,6 +31,11 @@ pub fn Placing.adds_outside(self, thinned: Track) -> Bool {
 
 fn Placing.is_added_outside(self, frame: Int) -> Bool {
   frame != 0 and not @kept.has(frame) and not @range.has(frame)
+}
+
+fn Placing.allows(self, thinned: Track) -> Bool {
+  most = @most_outside else return true
+  count_outside(thinned, @range) <= most
 }
 
 fn Placing.is_movable(self, key: Key) -> Bool {
@@ -88,7 +98,16 @@ pub fn onto_step(
 
   // That start can end up worse than the other, if the step is long or the range's ends are off it.
   moved = refined(unstepped, full, placing, chain, tolerance)
-  if placing.misfit(moved) < placing.misfit(stepped) { moved } else { stepped }
+  best = if placing.misfit(moved) < placing.misfit(stepped) { moved } else { stepped }
+  strict = Placing { ..placing, most_outside: count_outside(unstepped, placing.range) }
+  if strict.allows(best) { return best }
+
+  // That needs too many keys outside the range, so some may have to stay off the step.
+  confined = refined(unstepped, full, strict, chain, tolerance)
+  [stepped, moved, confined, unstepped]
+      .filter(thinned => strict.allows(thinned))
+      .min_by(thinned => placing.misfit(thinned))
+    else panic("the unstepped keys are allowed")
 }
 
 // Trades and thins in turn, since either can make room for the other.
@@ -114,22 +133,24 @@ fn traded(start: Track, full: Track, placing: Placing, chain: Chain, tolerance: 
   for key in start.keys {
     if is_on_step(key.frame, placing.step) or not placing.is_movable(key) { continue }
     if draft.key_at(key.frame) is none { continue }
-    trade(edit draft, key, placing.alternatives(key.frame, full), full, chain, tolerance)
+    trade(edit draft, key, full, placing, chain, tolerance)
   }
 
   frames_of(draft)
 }
 
-// Looks for a choice among the `others` that keeps the tolerance without a key. Having them all
-// isn't always best, since each sets the slopes beside it. If none will do, nothing changes.
-fn trade(edit draft: Track, key: Key, others: [Key], full: Track, chain: Chain, tolerance: F64) {
+// Looks for a choice among a key's alternatives that keeps the tolerance without it. Having them
+// all isn't always best, since each sets the slopes beside it. If none will do, nothing changes.
+fn trade(edit draft: Track, key: Key, full: Track, placing: Placing, chain: Chain, tolerance: F64) {
+  others = placing.alternatives(key.frame, full)
   had = others.filter(other => draft.key_at(other.frame) is not none)
   choose(edit draft, others, others)
   affected = ([key] + others).flat_map(near => draft.frames_shaped_by(draft.position(near.frame)))
   _ = draft.remove(draft.position(key.frame))
   for chosen in subsets(others) {
     choose(edit draft, others, chosen)
-    if affected.all(frame => drift_at(frame, draft, full, chain) <= tolerance) { return }
+    is_close = affected.all(frame => drift_at(frame, draft, full, chain) <= tolerance)
+    if is_close and placing.allows(draft) { return }
   }
 
   choose(edit draft, others, had)
