@@ -878,6 +878,14 @@ test "--frames has to be two frames of the loop" with scenarios {
   })
 }
 
+test "a second --frames is refused" with scenarios {
+  with_tool(() => {
+    table = tail_table([(0, 180.0), (6, 160.0), (12, 180.0), (18, 160.0), (24, 180.0)])
+    expect redone(one_tail(), table, "--frames 2-10 --frames 14-22")
+      == failed(2, "--frames is given twice")
+  })
+}
+
 test "a pose in the scene has to be in the range, or an artist row already" with scenarios {
   with_tool(() => {
     posed = one_tail(posing("tail", 9, 210.0))
