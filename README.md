@@ -28,6 +28,9 @@ If you then change the scene, add the motion again without losing your edits:
 The exit code is 1 for a mistake in a scene or a table, 2 for a bad option, an unreadable file or a
 table that already exists, and 3 if an output couldn't be saved.
 
+Every command refuses a repeat of an option that takes a value, except `--only`, with exit 2 and
+`OPTION is given twice`.
+
 Every command refuses a `--svg` name that ends in `.csv`, in capitals or not, with exit 2, even with
 `--force`. A table under another name isn't protected from `--svg`, unless the command reads it.
 

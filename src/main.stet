@@ -336,7 +336,14 @@ fn run(command: Command) {
 }
 
 fn main() -> u8 {
-  command = cli.read<Command>("tails") catch e { return cli.report(e) }
+  command = cli.read<Command>("tails", reject_repeats: true) catch e {
+    if e.reason is :repeated {
+      return io.report(bad_usage, "tails: {e.name} is given twice")
+    }
+
+    return cli.report(e)
+  }
+
   run(command) catch failure {
     return io.report(failure.exit_code, "tails: {system.unquoted_line(failure.message)}")
   }

@@ -886,6 +886,31 @@ test "a second --frames is refused" with scenarios {
   })
 }
 
+test "every command refuses a repeat of any option that takes a value, but --only" with scenarios {
+  with_tool(() => {
+    write_file("in.json", one_tail())
+    write_file("keys.csv", table_of(at_rest))
+    shared = "--table new.csv --tolerance 2 --cycles 3 --step 2 --force"
+    line = each(
+      "play in.json keys.csv --svg out.svg",
+      "follow in.json --svg out.svg {shared}",
+      "redo in.json keys.csv --svg out.svg --frames 2-10 --only tail {shared}",
+    )
+    words = line.words().list()
+    for at, option in words {
+      if not option.starts_with("--") or option is "--only" | "--force" { continue }
+      for joiner in [" ", "="] {
+        expect run_command("{line} {option}{joiner}{words[at + 1]}")
+          == failed(2, "{option} is given twice")
+      }
+    }
+
+    expect read_file("out.svg") is none and read_file("new.csv") is none
+    repeated = line.replace("--force", "--force --force").replace("--only", "--only tail --only")
+    expect run_command(repeated).exit_code == 0
+  })
+}
+
 test "a pose in the scene has to be in the range, or an artist row already" with scenarios {
   with_tool(() => {
     posed = one_tail(posing("tail", 9, 210.0))
