@@ -239,8 +239,8 @@ A chain's *full motion* is its motion with a key on every frame, before any are 
 **11. What's redone closes, and stays within the tolerance.**
 - Proved: the loop closes as in rule 2. Each chain that's redone has a key on frame 0, and on every
   frame its outline is within `--tolerance` of its full motion, measured as in rule 3.
-- Only tested: that with `--frames` the full motion is the table's curve outside the range, fades to
-  the new motion inside, and eases into your poses.
+- Only tested: that with `--frames` the full motion fades to the new motion inside the range, and
+  eases into your poses.
 
 **12. The step never changes the motion.**
 - Proved: the full motion is the same with any step, and each key of a chain that's followed or
@@ -253,10 +253,20 @@ A chain's *full motion* is its motion with a key on every frame, before any are 
 - Only tested: that the step reaches that stage unchanged, and that the picture, the table and the
   report are the same as with `--step 1`, but for the line that counts the keys.
 
+**14. Outside the range, every frame stays within the tolerance of the table's curve.**
+- Proved: there, each bend of the full motion is the curve's to about 0.01 degrees, wherever that's
+  within a million degrees. By rule 11, each frame is within the tolerance of the full motion.
+- Only tested: the curve between keys, and how many pixels the rounding comes to.
+- Not covered: a chain with no rows, which is redone over the whole loop.
+
+**15. Every width shows in the picture.**
+- Only tested: that, and that a width between the joints doesn't change the simulation. The outline
+  that rule 3 measures is the whole one that's drawn.
+
 The physics, the sliding, the settling and the warnings of `follow` and `redo` are only tested. The
 range of each number in a scene or a table is checked as it's read.
 
 The tests of rules 1 to 4 run the command on generated scenes, and read its SVG back. They judge it
 by src/plain.tests, a second version of the curves, bones and outlines that shares no code with the
-tool's. Those of rules 9 to 11 also use src/rework.tests, a second version of `redo`'s rules. No
-test plays the picture in a real browser.
+tool's. Those of rules 9 to 11 and 14 also use src/rework.tests, a second version of `redo`'s rules.
+No test plays the picture in a real browser.

@@ -226,6 +226,10 @@ pub fn limited(artist: Track, pose: [F64], frame: Int, reach: F64, allowed: [F64
   require 0 <= frame < artist.length, allowed.size == artist.rest.size
   claim if not is_keyed_on(artist, frame) { is_within_limit(result, frame, artist, reach, allowed) }
 
+  claim every joint in 0..result.size {
+    if pose[joint] == allowed[joint] { is_rounded(result[joint], pose[joint]) }
+  }
+
   pulls = pulls_on(artist, frame, reach)
   List.filled_by(artist.rest.size, joint => {
     hers = pulls.map(pull => pull.key.pose[joint])
@@ -234,10 +238,17 @@ pub fn limited(artist: Track, pose: [F64], frame: Int, reach: F64, allowed: [F64
   })
 }
 
+// Whether a bend has only been moved to a hundredth beside it. Far beyond a million, a float can't
+// hold those so exactly.
+pub spec fn is_rounded(bend: F64, exact: F64) -> Bool {
+  if -1e6 <= exact <= 1e6 { -0.0101 <= bend - exact <= 0.0101 }
+}
+
 // A joint may bend as far as the simulation lets it, or as any of the `allowed` bends.
 fn bend_range(rest: F64, allowed: [F64]) -> (F64, F64) {
   claim identical(result.0, rest - 150.0) or any bend in allowed { identical(result.0, bend) }
   claim identical(result.1, rest + 150.0) or any bend in allowed { identical(result.1, bend) }
+  claim every bend in allowed { not (bend < result.0 or bend > result.1) }
 
   var least = rest - bend_limit, most = rest + bend_limit
   for bend in allowed {
@@ -254,6 +265,7 @@ fn rounded_within(bend: F64, least: F64, most: F64) -> F64 {
   // A table's rows are within a million, but its curve can swing much further between them.
   require -1e13 <= least, least + 1.0 <= most, most <= 1e13
   claim not (result < least or result > most)
+  claim if least <= bend <= most { is_rounded(result, bend) }
 
   var hundredths = (bend.clamp(least, most) * 100.0).round()
   if hundredths / 100.0 < least {

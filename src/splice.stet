@@ -37,6 +37,18 @@ pub spec fn only_adds_limited(
   }
 }
 
+// Whether each key outside the range is on the table's curve, but for rounding.
+spec fn follows_curve_outside(after: Track, played: Track, range: FrameRange) -> Bool {
+  every key in after.keys {
+    range.has(key.frame) or is_rounded_pose(key.pose, played.pose_at(key.frame))
+  }
+}
+
+spec fn is_rounded_pose(pose: [F64], exact: [F64]) -> Bool {
+  pose.size == exact.size
+    and every joint in 0..pose.size { follow.is_rounded(pose[joint], exact[joint]) }
+}
+
 // Thins the full motion around the rows that are kept.
 pub fn key_sparsely(
   artist: Track,
@@ -101,7 +113,7 @@ pub fn key_every_frame(
 ) -> Track {
   proved require agrees(artist, played, range)
   claim result.is_like(artist) and artist.keys.all(key => result.holds(key))
-  claim keeps_outside(result, played, range)
+  claim keeps_outside(result, played, range) and follows_curve_outside(result, played, range)
   claim only_adds_limited(result, artist, played, range, reach)
   claim every frame in 0..artist.length { is_keyed_on(result, frame) }
 
