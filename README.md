@@ -263,6 +263,11 @@ A chain's *full motion* is its motion with a key on every frame, before any are 
 - Only tested: that, and that a width between the joints doesn't change the simulation. The outline
   that rule 3 measures is the whole one that's drawn.
 
+**16. `--step` adds no more keys outside the range.**
+- Proved: from the same simulation, table and poses, a chain has no more keys outside the range with
+  any step than with a step of 1. Its kept rows are there in both, by rule 9.
+- Only tested: that the keys still go on the step wherever they then can.
+
 The physics, the sliding, the settling and the warnings of `follow` and `redo` are only tested. The
 range of each number in a scene or a table is checked as it's read.
 

@@ -73,11 +73,19 @@ pub fn key_sparsely(
 
   claim follow.takes_keys_from(result, key_every_frame(artist, played, range, simulated, reach))
 
+  // No step leaves more keys outside the range than a step of 1 does.
+  spec motion = key_every_frame(artist, played, range, simulated, reach)
+  spec on_ones = thin_around_kept(motion, played, placing_for(1, played, range), chain, tolerance)
+  claim if step == 1 { identical(result, on_ones) }
+  claim stepping.count_outside(result, range) <= stepping.count_outside(on_ones, range)
+
   full = key_every_frame(artist, played, range, simulated, reach)
-  kept = frames_of(played.filter(row => not range.has(row.frame)))
-  placing = Placing { step, range, kept }
-  unstepped = thin_around_kept(full, played, placing, chain, tolerance)
-  stepping.onto_step(unstepped, full, placing, chain, tolerance)
+  unstepped = thin_around_kept(full, played, placing_for(1, played, range), chain, tolerance)
+  stepping.onto_step(unstepped, full, placing_for(step, played, range), chain, tolerance)
+}
+
+fn placing_for(step: Length, played: Track, range: FrameRange) -> Placing {
+  Placing { step, range, kept: frames_of(played.filter(row => not range.has(row.frame))) }
 }
 
 fn thin_around_kept(
