@@ -225,7 +225,6 @@ pub fn pulled(toward: Track, motion: [List<F64>], frame: Int, reach: F64) -> Lis
 pub fn limited(artist: Track, pose: [F64], frame: Int, reach: F64, allowed: [F64]) -> List<F64> {
   require 0 <= frame < artist.length, allowed.size == artist.rest.size
   claim if not is_keyed_on(artist, frame) { is_within_limit(result, frame, artist, reach, allowed) }
-
   claim every joint in 0..result.size {
     if pose[joint] == allowed[joint] { is_rounded(result[joint], pose[joint]) }
   }

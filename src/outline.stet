@@ -22,6 +22,9 @@ pub fn width_at(chain: Chain, joint: Int) -> F64 {
 // Returns the outline that's drawn, from the root to the tip. If the chain has more widths than its
 // joints and tip can show, each one that's between them has a rib too.
 pub fn ribs(chain: Chain, bends: [F64]) -> List<Rib> {
+  claim result.size >= bends.size + 1
+  claim if chain.widths.size <= bends.size + 1 { identical(result, joint_ribs(chain, bends)) }
+
   at_joints = joint_ribs(chain, bends)
   if chain.widths.size <= at_joints.size { return at_joints }
 
