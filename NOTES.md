@@ -1,8 +1,10 @@
 # Notes
 
 ## Open questions about the spec
-- **Should a chain with `slides` off be told that a bend is stuck at its limit?** Here it isn't, since
-  you asked for that on the frames of a sliding chain. But wind alone can fold a limp one.
+- **Should you be told of a bend that's stuck at its limit if the chain's `slides` is off?** Here
+  you aren't, since you asked for that on a sliding chain's frames. But wind alone can fold one.
+- **Should `--frames` leave a chain with no rows at rest outside the range?** Here it's still redone
+  over the whole loop, as you asked earlier, so rule 14 doesn't cover it.
 
 ## Rules that must always hold
 1. My own keyframes are never changed, moved or dropped, and each plays exactly as I posed it.
@@ -54,6 +56,8 @@
   numbers are never rounded in the table, though the SVG's are: coordinates to 0.01 pixels, and
   bones' angles to 0.0001 degrees.
 - The tolerance holds on whole frames. Between them, the SVG moves each point in a straight line.
+- A chain's pose that's moved in the scene stays on its old frame too, for as long as the table has
+  it as an `artist` row. `redo` gives no warning.
 - A chain that's followed or redone always has a key on frame 0. A part that has none there gets no
   closing row.
 - If `redo` keeps a row on frame 0 but there's none on the closing frame, or the reverse, it writes

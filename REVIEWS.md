@@ -1,4 +1,6 @@
 # Reviews
+Each describes the program as it was at its commit. The owner has since settled all their questions,
+and README.md and NOTES.md say what holds today.
 
 ## 2027-01-07, of commit 6172d42
 This one looked where the last didn't, mostly at sliding and drawing. I found three bugs. In two, a
