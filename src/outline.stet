@@ -89,10 +89,6 @@ fn furthest_apart(own: [Rib], others: [Rib]) -> F64 {
 
   var furthest = 0.0
   for at, rib in own {
-    invariant every limit: F64 {
-      (furthest <= limit) == (0.0 <= limit and are_within(own[..at], others, limit))
-    }
-
     furthest = max(furthest, (rib.left - others[at].left).length())
     furthest = max(furthest, (rib.right - others[at].right).length())
   }

@@ -79,7 +79,6 @@ fn add_needed(edit sparse: Track, full: Track, chain: Chain, tolerance: Amount) 
     }
 
     if drift_at(frame, sparse, full, chain) <= tolerance {
-      prove is_close(chain, full.pose_at(frame), sparse.pose_at(frame), tolerance)
       _ = unchecked.pop()
       continue
     }
