@@ -1,6 +1,7 @@
+import json
 import ./geometry { Capsule }
 import ./plain
-import ./samples { hop, rig_with, straight, with_tail }
+import ./samples { Sample, hopping, leap, moving, straight }
 
 // The height of the tip above the root, on each frame.
 fn tip_heights(rig: Rig, motion: Motion) -> List<F64> {
@@ -8,7 +9,7 @@ fn tip_heights(rig: Rig, motion: Motion) -> List<F64> {
 }
 
 test "a tail settles into a loop that peaks after the body does" {
-  rig = rig_with(with_tail(hop, straight))
+  rig = hopping.rig()
   motion = settle(rig, 0, 50)
   expect motion.has_settled and 2 < motion.cycles < 10
   heights = tip_heights(rig, motion)
@@ -17,7 +18,7 @@ test "a tail settles into a loop that peaks after the body does" {
 }
 
 test "a chain settles on the first cycle that's within 0.05 pixels of the last, on every frame" {
-  rig = rig_with(with_tail(hop, "\"drag\": {each(1, 2, 4)}, {straight}"))
+  rig = Sample { ..hopping, tail: "\"drag\": {each(1, 2, 4)}, {straight}" }.rig()
   chain = rig.scene.chains[0]
   motion = settle(rig, 0, 50)
   var simulated = Rope(chain, rig.placements(0)[0])
@@ -31,29 +32,30 @@ test "a chain settles on the first cycle that's within 0.05 pixels of the last, 
 }
 
 test "a chain follows its own bone, whatever other bones and chains there are" {
-  alone = rig_with(with_tail(hop, straight))
   scarf =
     `{"name": "scarf", "parent": "post", "at": [9, 9], "length": 50, "bends": [0], "fill": "red"}`
-  crowded = rig_with(
-    with_tail(hop, straight)
-      .replace(`"bones": [`, `"bones": [{"name": "post"}, `)
-      .replace(`"chains": [`, "\"chains\": [{scarf}, ")
-  )
-  expect settle(crowded, 1, 5) == settle(alone, 0, 5)
+  var crowded = hopping.scene()
+  crowded.bones.insert(0, scene.Bone { name: "post", parent: none })
+  crowded.chains.insert(0, json.decode_strict<Chain>(scarf))
+  expect settle(Rig(crowded), 1, 5) == settle(hopping.rig(), 0, 5)
 }
 
 test "a width that's between the joints doesn't change the motion, or when it settles" {
   motions = ["[8]", "[8, 8, 8, 8, 8, 8, 8, 9000, 8]"].map(widths => {
-    settle(rig_with(with_tail(hop, "\"widths\": {widths}, {straight}")), 0, 50)
+    settle(Sample { ..hopping, tail: "\"widths\": {widths}, {straight}" }.rig(), 0, 50)
   })
 
   expect motions[0] == motions[1]
 }
 
 test "turning the whole scene doesn't change how a chain bends" {
-  turned = hop.replace("\{}", `{"angle": 90}`).replace(`"y": -60`, `"x": 60, "angle": 90`)
-  upright = rig_with(with_tail(hop, straight))
-  turned_poses = settle(rig_with(with_tail(turned, straight)), 0, 3).poses
+  turned = Sample {
+    ..hopping,
+    keys: [moving(0, `"angle": 90`), moving(12, `"x": 60, "angle": 90`)],
+  }
+
+  upright = hopping.rig()
+  turned_poses = settle(turned.rig(), 0, 3).poses
   for frame, pose in settle(upright, 0, 3).poses {
     expect plain.drift(upright.scene.chains[0], pose, turned_poses[frame]) < 0.01
   }
@@ -61,12 +63,12 @@ test "turning the whole scene doesn't change how a chain bends" {
 
 test "a limp chain that's blown back on itself stops 150 degrees from its rest" {
   tail = `"length": 100, "bends": [10], "stiffness": 0, "wind": [-300, 100]`
-  still = rig_with(with_tail(hop.replace("-60", "0"), tail))
+  still = Sample { tail }.rig()
   expect settle(still, 0, 40).poses.all(pose => pose[0].is_near(160.0, 0.01))
 }
 
 test "a loop that hasn't settled still has no jump at its seam" {
-  rig = rig_with(with_tail(hop, `"stiffness": 0.3, "drag": 0.2, ` + straight))
+  rig = Sample { ..hopping, tail: `"stiffness": 0.3, "drag": 0.2, ` + straight }.rig()
   motion = settle(rig, 0, 2)
   expect motion.cycles == 2 and motion.unsettled > 10.0
   heights = tip_heights(rig, motion)
@@ -78,10 +80,8 @@ test "a loop that hasn't settled still has no jump at its seam" {
 }
 
 test "the frame rate doesn't change the motion" {
-  fields = with_tail(hop, straight)
-  coarse = rig_with(fields)
-  doubled = samples.scene_with(`"fps": 48, ` + fields.replace("12,", "24,"))
-  fine = Rig(scene.parse(doubled.replace(`"frames": 24`, `"frames": 48`)))
+  coarse = hopping.rig()
+  fine = Sample { ..hopping, frames: 48, fps: 48, keys: leap(24, `"y": -60`) }.rig()
   fine_poses = settle(fine, 0, 50).poses
   for frame, pose in settle(coarse, 0, 50).poses {
     expect outline.drift(coarse.scene.chains[0], pose, fine_poses[frame * 2]) < 0.01
@@ -89,30 +89,27 @@ test "the frame rate doesn't change the motion" {
 }
 
 test "the most violent scenes still give poses within the joints' limits" {
-  body = hop
-    .replace(`"y": -60`, each(`"y": -1e6`, `"angle": 1e6`, `"x": 120`))
-    .replace("12,", "1,")
-    .replace(`"shapes"`, `"solids": [{"at": [60, 0], "radius": 30}], "shapes"`)
+  keys = leap(1, each(`"y": -1e6`, `"angle": 1e6`, `"x": 120`))
+  solids = `{"at": [60, 0], "radius": 30}`
   air = each(`"drag": 0`, `"drag": 1e6, "wind": [1e6, 0], "gravity": -1e6`)
   bends = List.filled(each(3, 12), 0)
   tail =
     "{air}, \"length\": {each(0.01, 120.0, 1e6)}, \"stiffness\": {each(0, 1)}, \"bends\": {bends}"
-  motion = settle(rig_with(with_tail(body, tail)), 0, 2)
+  motion = settle(Sample { ..hopping, solids, tail, keys }.rig(), 0, 2)
   expect motion.poses.all(pose => pose.all(bend => bend.abs() < 150.001))
 }
 
 test "a tiny, bent chain that's hurled across the canvas still has poses" {
-  body = hop.replace(`"y": -60`, `"x": 69000, "y": -220, "angle": 10`)
+  keys = leap(12, `"x": 69000, "y": -220, "angle": 10`)
   tail = `"length": 0.06, "bends": [180, 114], "stiffness": 1`
-  motion = settle(rig_with(with_tail(body, tail)), 0, 3)
+  motion = settle(Sample { ..hopping, tail, keys }.rig(), 0, 3)
   expect motion.poses.all(pose => (pose[0] - 180.0).abs() < 150.001)
 }
 
 // A limp rope that hangs from the hopping body, over a solid.
 fn draped(solid: Str, rope_fields: Str = `"slides": true`) -> Rig {
-  body = hop.replace(`"shapes"`, "\"solids\": [{solid}], \"shapes\"").replace("-60", "-20")
   limp = `"length": 120, "bends": [0, 0, 0, 0, 0, 0], "stiffness": 0.1, "gravity": 900, `
-  rig_with(with_tail(body, limp + rope_fields))
+  Sample { ..hopping, solids: solid, tail: limp + rope_fields, keys: leap(12, `"y": -20`) }.rig()
 }
 
 // Returns the least distance from the chain's spine to the first solid's surface, on any frame.
@@ -155,13 +152,12 @@ fn sway(chain: Chain, motion: Motion) -> F64 {
   motion.poses.map(pose => plain.drift(chain, motion.poses[0], pose)).max() else 0.0
 }
 
-// A body that never moves, with this solid and a tail that has these fields.
-fn standing(solid: Str, tail: Str) -> Text {
-  with_tail("\"bones\": [\{\"name\": \"body\", \"solids\": [{solid}]}]", tail)
-}
-
 test "a tail that leans on the solid that it's rooted in comes to rest" {
-  rig = rig_with(standing(`{"at": [15, 15], "radius": 30}`, `"length": 120, "bends": [0, 0, 0, 0]`))
+  rig = Sample {
+    solids: `{"at": [15, 15], "radius": 30}`,
+    tail: `"length": 120, "bends": [0, 0, 0, 0]`,
+  }.rig()
+
   expect sway(rig.scene.chains[0], settle(rig, 0, 40)) < 0.5
 }
 
@@ -176,12 +172,12 @@ test "a stiff tail that's forced aside by one end of a capsule isn't jogged by t
       `"length": 51, "bends": [0, 0, 0, 0, 0, 0, 0, 0], "stiffness": 0.9, "widths": [24, 26, 4]`,
     ),
   )
-  expect settle(rig_with(standing(solid, tail)), 0, 40).has_settled
+  expect settle(Sample { solids: solid, tail }.rig(), 0, 40).has_settled
 }
 
 test "a tail that's drawn right across a capsule is swept off it" {
   tail = "\"length\": 120, \"bends\": {List.filled(each(3, 5, 8), 0)}"
-  rig = rig_with(standing(`{"at": [55, -20], "to": [70, 45], "radius": 15}`, tail))
+  rig = Sample { solids: `{"at": [55, -20], "to": [70, 45], "radius": 15}`, tail }.rig()
   expect least_clearance(rig).is_near(4.0, 0.3)
 }
 
@@ -206,22 +202,22 @@ data Leaning {
   is_heavy: Bool,
 }
 
-fn Leaning.fields(self) -> Text {
+fn Leaning.sample(self) -> Sample {
   ends = [@at, @to else @at].map(end => "[{end.0}, {if @is_above { -end.1 } else { end.1 }}]")
-  standing(
-    "\{\"at\": {ends[0]}, \"to\": {ends[1]}, \"radius\": {@radius}}",
-    """
+  Sample {
+    solids: "\{\"at\": {ends[0]}, \"to\": {ends[1]}, \"radius\": {@radius}}",
+    tail: """
       "length": {Int(@length) + 40}, "bends": {List.filled(@joints, 0)}, "widths": {@widths[..]},
       "stiffness": {F64(@stiffness) / 10.0}, "gravity": {if @is_heavy { 900 } else { 0 }}
       """,
-  )
+  }
 }
 
 test "on a body that's standing still, a chain comes to rest wherever a solid is" (
   leaning: Leaning,
 ) {
   set_time_limit(120s)
-  rig = rig_with(leaning.fields())
+  rig = leaning.sample().rig()
   chain = rig.scene.chains[0]
   motion = settle(rig, 0, 600)
   expect motion.has_settled and sway(chain, motion) < 0.5
@@ -238,18 +234,14 @@ test "on a body that's standing still, a chain comes to rest wherever a solid is
 
 test "a chain that's balanced almost upright hasn't settled until it has toppled" {
   tail = `"length": 220, "bends": [0, 0, 0], "widths": [0], "stiffness": 0.2, "gravity": 900`
-  rig = rig_with(standing(`{"at": [14, 10], "radius": 38}`, tail))
+  rig = Sample { solids: `{"at": [14, 10], "radius": 38}`, tail }.rig()
   expect not settle(rig, 0, 40).has_settled and settle(rig, 0, 600).has_settled
 }
 
 test "a chain is moved out of a solid even in a loop of two frames" {
-  fields = standing(`{"at": [80, 28], "radius": 35}`, `"length": 120, "bends": [0, 0, 0, 0, 0, 0]`)
-  expect least_clearance(looped(fields, 2, 24)).is_near(4.0, 0.3)
-}
-
-fn looped(fields: Str, frames: Int, fps: Int) -> Rig {
-  timing = "\"frames\": {frames}, \"fps\": {fps}"
-  Rig(scene.parse(samples.scene_with(fields).replace(`"frames": 24`, timing)))
+  tail = `"length": 120, "bends": [0, 0, 0, 0, 0, 0]`
+  rig = Sample { frames: 2, solids: `{"at": [80, 28], "radius": 35}`, tail }.rig()
+  expect least_clearance(rig).is_near(4.0, 0.3)
 }
 
 type Frames = Int where 1 <= it <= 12
@@ -263,19 +255,15 @@ test "a still body's chain settles in the same pose, however short the loop" (
   has_solid: Bool,
 ) {
   set_time_limit(120s)
-  fields = standing(
-    if has_solid { `{"at": [-80, 28], "radius": 35}` } else { "" },
-    "\"stiffness\": {F64(stiffness) / 10.0}, \"gravity\": {gravity}, {straight}",
-  )
-  long = looped(fields, 48, 24)
-  motion = settle(looped(fields, frames, fps), 0, 10_000)
+  still = Sample {
+    solids: if has_solid { `{"at": [-80, 28], "radius": 35}` } else { "" },
+    tail: "\"stiffness\": {F64(stiffness) / 10.0}, \"gravity\": {gravity}, {straight}",
+  }
+
+  long = Sample { ..still, frames: 48 }.rig()
+  motion = settle(Sample { ..still, frames, fps }.rig(), 0, 10_000)
   expect motion.has_settled
   expect plain.drift(long.scene.chains[0], settle(long, 0, 40).poses[0], motion.poses[0]) < 0.5
-}
-
-// A body that leaps to this pose by this frame, and comes back by the end of the loop.
-fn leap(frame: Int, x: Int, y: Int, angle: Int) -> Text {
-  hop.replace(`"y": -60`, "\"x\": {x}, \"y\": {y}, \"angle\": {angle}").replace("12,", "{frame},")
 }
 
 // Returns the most that a joint's bend differs from the next one's, on any frame. The first joint
@@ -293,14 +281,15 @@ fn sharpest_kink(motion: Motion) -> F64 {
 
 test "an ear of many joints doesn't crumple as the body jumps" {
   ear = "\"length\": 68, \"bends\": [-108{", 0".repeat(23)}]"
-  expect sharpest_kink(settle(rig_with(with_tail(leap(5, 0, -60, 0), ear)), 0, 40)) < 15.0
+  rig = Sample { ..hopping, tail: ear, keys: leap(5, `"y": -60`) }.rig()
+  expect sharpest_kink(settle(rig, 0, 40)) < 15.0
 }
 
 test "a scarf of many joints stays out of the solid that it's dragged over" {
   set_time_limit(120s)
-  body = hop.replace(`"shapes"`, `"solids": [{"at": [50, 50], "radius": 35}], "shapes"`)
+  solids = `{"at": [50, 50], "radius": 35}`
   scarf = "\"length\": 200, \"bends\": {List.filled(96, 0)}, \"stiffness\": 0.2, \"gravity\": 900"
-  expect least_clearance(rig_with(with_tail(body, scarf))).is_near(4.0, 0.3)
+  expect least_clearance(Sample { ..hopping, solids, tail: scarf }.rig()).is_near(4.0, 0.3)
 }
 
 type ManyJoints = Int where 16 <= it <= 48
@@ -321,20 +310,21 @@ test "a springy chain bends in a smooth curve, however finely it's jointed" (
   tail = """
     "length": {length}, "bends": {List.filled(joints, 0)}, "stiffness": {F64(stiffness) / 10.0}
     """
-  rig = rig_with(with_tail(leap(frame, to.0, to.1, to.2), tail))
+  keys = leap(frame, "\"x\": {to.0}, \"y\": {to.1}, \"angle\": {to.2}")
+  rig = Sample { ..hopping, tail, keys }.rig()
   expect sharpest_kink(settle(rig, 0, 2)) < 15.0
 }
 
 test "a stiff tail is bent aside by a solid, and isn't dented where it touches" {
   tail = "\"length\": 120, \"bends\": {List.filled(16, 0)}, \"stiffness\": 1"
-  rig = rig_with(standing(`{"at": [80, 28], "radius": 35}`, tail))
+  rig = Sample { solids: `{"at": [80, 28], "radius": 35}`, tail }.rig()
   expect sharpest_kink(settle(rig, 0, 40)) < 2.0
 }
 
 test "a stiff tail rests against a solid in the same pose at 24 and 106 frames a second" {
-  fields = standing(`{"at": [-80, 28], "radius": 35}`, `"stiffness": 1, ` + straight)
-  slow = looped(fields, 48, 24)
-  fast = settle(looped(fields, 1, 106), 0, 10_000)
+  still = Sample { solids: `{"at": [-80, 28], "radius": 35}`, tail: `"stiffness": 1, ` + straight }
+  slow = Sample { ..still, frames: 48 }.rig()
+  fast = settle(Sample { ..still, frames: 1, fps: 106 }.rig(), 0, 10_000)
   expect plain.drift(slow.scene.chains[0], settle(slow, 0, 40).poses[0], fast.poses[0]) < 0.5
 }
 
@@ -353,8 +343,8 @@ test "a weightless chain that's pressed by a solid takes one shape, however stif
   set_time_limit(120s)
   solid = "\{\"at\": [80, {39 - overlap}], \"radius\": 35}"
   tail = "\"length\": 120, \"bends\": {List.filled(joints, 0)}, \"stiffness\": "
-  soft = rig_with(standing(solid, tail + "0.4"))
-  stiff = looped(standing(solid, tail + "{F64(stiffness) / 10.0}"), fps, fps)
+  soft = Sample { solids: solid, tail: tail + "0.4" }.rig()
+  stiff = Sample { frames: fps, fps, solids: solid, tail: tail + "{F64(stiffness) / 10.0}" }.rig()
   shapes = [soft, stiff].map(rig => settle(rig, 0, 40).poses[0])
   expect plain.drift(soft.scene.chains[0], shapes[0], shapes[1]) < 0.5
 }

@@ -1,24 +1,23 @@
 import random
-import ./samples { hop, rig_with, straight, with_tail }
+import ./samples { Sample, hopping, leap, posing, straight }
 
-fn followed(fields: Str, tolerance: Amount = 0.0) -> Rig {
-  var rig = rig_with(fields)
+fn followed(sample: Sample, tolerance: Amount = 0.0) -> Rig {
+  var rig = sample.rig()
   _ = add_motion(edit rig, Settings { max_cycles: 20, tolerance })
   rig
 }
 
 test "the tail moves, and the body is left alone" {
-  fields = with_tail(hop, straight)
-  rig = followed(fields)
-  expect rig.bones == rig_with(fields).bones
+  rig = followed(hopping)
+  expect rig.bones == hopping.rig().bones
   expect rig.chains[0].track.keys.size == 24
   expect rig.chains[0].track.pose_at(4) != rig.chains[0].track.pose_at(14)
 }
 
 test "a pose that the artist gave the tail is kept to the last digit, and eased into" {
-  pose = `"frame": 12, "chains": {"tail": [120.123456, 0, 0, 0]},`
-  free = followed(with_tail(hop, straight)).chains[0].track
-  posed = followed(with_tail(hop.replace(`"frame": 12,`, pose), straight)).chains[0].track
+  pose = posing("tail", 12, [120.123456, 0.0, 0.0, 0.0])
+  free = followed(hopping).chains[0].track
+  posed = followed(Sample { ..hopping, keys: hopping.keys + [pose] }).chains[0].track
   expect posed.key_at(12) == Key { frame: 12, pose: [120.123456, 0.0, 0.0, 0.0], source: :artist }
   expect posed.pose_at(1) == free.pose_at(1)
   for frame in 0..24 {
@@ -27,15 +26,14 @@ test "a pose that the artist gave the tail is kept to the last digit, and eased 
 }
 
 test "a chain eases into her pose over 0.4 seconds, which is 9.6 frames" {
-  pose = `"frame": 12, "chains": {"tail": [120, 0, 0, 0]},`
-  still = hop.replace("-60", "0").replace(`"frame": 12,`, pose)
-  track = followed(with_tail(still, straight)).chains[0].track
+  pose = posing("tail", 12, [120.0, 0.0, 0.0, 0.0])
+  track = followed(Sample { tail: straight, keys: [pose] }).chains[0].track
   frame = each(0..24)
   expect (track.pose_at(frame)[0] < 179.99) == (3 <= frame <= 21)
 }
 
 test "with no tolerance, the keys are the simulation to a hundredth of a degree" {
-  var rig = rig_with(with_tail(hop, straight))
+  var rig = hopping.rig()
   motions = add_motion(edit rig, Settings { max_cycles: 20, tolerance: 0.0 })
   for frame, simulated in motions[0].poses {
     for joint, bend in rig.chains[0].track.pose_at(frame) {
@@ -47,16 +45,15 @@ test "with no tolerance, the keys are the simulation to a hundredth of a degree"
 test "easing into her pose bends a joint no more than 150 degrees, unless she does" {
   sign = each(-1.0, 1.0)
   hers = each(100.0, 160.0)
-  pose = "\"frame\": 2, \"chains\": \{\"tail\": [{sign * hers}, 0]}}, \{\"frame\": 12,"
-  leap = hop.replace("-60", "{sign * 400.0}").replace(`"frame": 12,`, pose)
-  track =
-    followed(with_tail(leap, `"length": 60, "bends": [0, 0], "stiffness": 0.2`)).chains[0].track
+  keys = leap(12, "\"y\": {sign * 400.0}") + [posing("tail", 2, [sign * hers, 0.0])]
+  tail = `"length": 60, "bends": [0, 0], "stiffness": 0.2`
+  track = followed(Sample { ..hopping, tail, keys }).chains[0].track
   expect track.keys.map(key => key.pose[0].abs()).max() == max(hers, 150.0)
 }
 
 test "rounding doesn't carry a bend past the limit" {
   tail = `"length": 100, "bends": [10.006], "stiffness": 0, "wind": [-300, 100]`
-  track = followed(with_tail(hop.replace("-60", "0"), tail)).chains[0].track
+  track = followed(Sample { tail }).chains[0].track
   expect track.keys.all(key => key.pose[0] == 160.0)
 }
 
@@ -119,8 +116,8 @@ test "a pose's pull crosses the seam, and stops at her next pose" {
 }
 
 test "the tail's keys are thinned, but never the artist's" {
-  pose = `"frame": 12, "chains": {"tail": [120, 0, 0, 0]},`
-  expect 3 < followed(with_tail(hop, straight), 2.0).chains[0].track.keys.size < 10
-  posed = followed(with_tail(hop.replace(`"frame": 12,`, pose), straight), 1e6).chains[0].track
+  pose = posing("tail", 12, [120.0, 0.0, 0.0, 0.0])
+  expect 3 < followed(hopping, 2.0).chains[0].track.keys.size < 10
+  posed = followed(Sample { ..hopping, keys: hopping.keys + [pose] }, 1e6).chains[0].track
   expect posed.keys.map(key => (key.frame, key.source.name)) == [(0, "generated"), (12, "artist")]
 }

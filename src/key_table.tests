@@ -1,8 +1,8 @@
-import ./samples { hop, rig_with, with_tail }
+import ./samples { Sample, hopping, posing, rig_with }
 
 fn posed_rig() -> Rig {
-  keyed = hop.replace(`"frame": 12,`, `"frame": 12, "chains": {"tail": [-0.1234567890123, 1e-7]},`)
-  rig_with(with_tail(keyed, `"length": 20, "bends": [0, 0]`))
+  keys = hopping.keys + [posing("tail", 12, [-0.1234567890123, 1e-7])]
+  Sample { ..hopping, tail: `"length": 20, "bends": [0, 0]`, keys }.rig()
 }
 
 const posed_table = """
@@ -15,14 +15,21 @@ const posed_table = """
   """
 
 expect write(posed_rig()) == posed_table
-expect write(rig_with(hop.replace("body", "back, upper"))).contains(`"back, upper",12,`)
+
+test "a name with a comma is quoted" {
+  rig = rig_with(`
+    "bones": [{"name": "back, upper"}], "keys": [{"frame": 12, "bones": {"back, upper": {}}}]
+    `)
+  expect write(rig).contains(`"back, upper",12,`)
+}
 
 expect read(posed_rig(), posed_table) == posed_rig()
 
 test "any number reads back exactly" (value: Number) {
-  var rig = rig_with(hop)
+  drawn = Sample { ..hopping, tail: none }.rig()
+  var rig = copy drawn
   rig.bones[0].track.add(Key { frame: 5, pose: [value, value / 3.0, 0.0], source: :artist })
-  expect read(rig_with(hop), write(rig)) == rig
+  expect read(drawn, write(rig)) == rig
 }
 
 test "a table that's been through a spreadsheet still reads" {

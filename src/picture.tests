@@ -1,10 +1,10 @@
 import ./key_table
 import ./plain
-import ./samples { Build, hop, rig_with, with_tail }
+import ./samples { Build, Sample, hopping, moving, posing, rig_with, with_tail }
 import ./viewer
 
 test "a bone is animated through every frame, and back to the first" {
-  picture = svg(rig_with(hop))
+  picture = svg(Sample { ..hopping, tail: none }.rig())
   expect picture.contains(`dur="1s" repeatCount="indefinite" values="200 200;200 198.82;`)
   expect picture.contains(`;200 198.82;200 200"/>`)
   expect picture.count(";") == 24
@@ -14,7 +14,8 @@ test "a bone is animated through every frame, and back to the first" {
 // Coming down from -60, the curve's arithmetic ends just short of 2.675, which rounds the other
 // way.
 test "a bone closes on exactly the numbers that it opens with" {
-  picture = svg(rig_with(hop.replace("[200, 200]", "[0, 0]").replace("\{}", `{"y": 2.675}`)))
+  keys: List<Text> = [moving(0, `"y": 2.675`), moving(12, `"y": -60`)]
+  picture = svg(Sample { tail: none, keys }.rig())
   expect picture.contains(`values="0 2.68;`) and picture.contains(`;0 2.68"/>`)
 }
 
@@ -34,10 +35,9 @@ test "the scene's text can't become markup" {
 }
 
 test "a chain is drawn around its joints, and bends as it's keyed" {
-  keyed = hop
-    .replace(`"frame": 0,`, `"frame": 0, "chains": {"tail": [0, 0]},`)
-    .replace(`"frame": 12,`, `"frame": 12, "chains": {"tail": [90, 0]},`)
-  picture = svg(rig_with(with_tail(keyed, `"length": 20, "bends": [0, 0], "widths": [4]`)))
+  keys = hopping.keys + [posing("tail", 0, [0.0, 0.0]), posing("tail", 12, [90.0, 0.0])]
+  tail = `"length": 20, "bends": [0, 0], "widths": [4]`
+  picture = svg(Sample { ..hopping, tail, keys }.rig())
   level = "M0 -2L5 -2Q10 -2 15 -2L20 -2L20 2L15 2Q10 2 5 2L0 2Z"
   expect picture.contains("values=\"{level};") and picture.contains(";{level}\"")
   expect picture.contains(";M2 0L2 5Q2 10 2 15L2 20L-2 20L-2 15Q-2 10 -2 5L-2 0Z;")
@@ -46,7 +46,7 @@ test "a chain is drawn around its joints, and bends as it's keyed" {
 test "a chain of any size can have a colored tip" {
   bends = "0" + ", 0".repeat(each(0..5))
   tail = `"length": 20, "tip_fill": "#123456", "bends": ` + "[{bends}]"
-  expect svg(rig_with(with_tail(hop, tail))).contains(`fill="#123456"`)
+  expect svg(Sample { ..hopping, tail }.rig()).contains(`fill="#123456"`)
 }
 
 test "a bone turns about its own place, and carries its children and their chains" {
@@ -76,7 +76,7 @@ test "every width shows in the picture, however many joints there are" (
   joints: Joints,
 ) {
   pictures = List.filled_by(build.widths.size + 1, thickened => {
-    var rig = rig_with(with_tail(hop, build.fields(joints)))
+    var rig = Sample { ..hopping, tail: build.fields(joints) }.rig()
     if thickened < build.widths.size { rig.scene.chains[0].widths[thickened] += 40.0 }
     viewer.figures(rig.scene, svg(rig))[1].spots(0)
   })

@@ -1,9 +1,60 @@
 // Scenes that the tests of several modules use.
 import json
 import ./rig { Rig }
-import ./scene { Chain }
+import ./scene { Chain, Scene }
 
-// Returns a scene of one second, with these other fields.
+// A scene with one bone, named body, which carries a chain named tail. Each Text is JSON.
+pub data Sample {
+  width: Int = 400,
+  height: Int = 300,
+  frames: Int = 24,
+  fps: Int = 24,
+  at: [Int; 2] = [0, 0],    // Where the body is.
+  solids: Text = "",        // The body's, with commas between them.
+  tail: Text? = one_joint,  // Its fields, other than its name, parent and color.
+  has_ear: Bool = false,
+  keys: List<Text> = [],
+}
+
+// These tails point straight to the left.
+const one_joint = `"length": 100, "bends": [180]`
+pub const straight = `"length": 120, "bends": [180, 0, 0, 0]`
+
+const ear = `{"name": "ear", "parent": "body", "length": 40, "bends": [270], "fill": "red"}`
+
+// A body that jumps 60 pixels and lands again.
+pub const hopping = Sample { at: [200, 200], tail: straight, keys: leap(12, `"y": -60`) }
+
+pub fn Sample.json(self) -> Text {
+  var chains = List<Text>()
+  if @tail is some(fields) { chains.push(chain_text(fields)) }
+  if @has_ear { chains.push(ear) }
+  """
+    \{"width": {@width}, "height": {@height}, "frames": {@frames}, "fps": {@fps},
+     "chains": [{chains.join(", ")}],
+     "bones": [\{"name": "body", "at": {@at[..]}, "solids": [{@solids}],
+                "shapes": [\{"path": "M0 0h9v9z", "fill": "red"}]}],
+     "keys": [{@keys.join(", ")}]}
+    """
+}
+
+pub fn Sample.scene(self) -> Scene { scene.parse(@json()) }
+
+pub fn Sample.rig(self) -> Rig { Rig(@scene()) }
+
+// Returns a key that gives the body a pose with these fields.
+pub fn moving(frame: Int, fields: Str) -> Text {
+  "\{\"frame\": {frame}, \"bones\": \{\"body\": \{{fields}}}}"
+}
+
+// Returns keys that take the body to that pose by this frame, and back by the end of the loop.
+pub fn leap(frame: Int, fields: Str) -> List<Text> { [moving(0, ""), moving(frame, fields)] }
+
+pub fn posing(chain: Str, frame: Int, bends: [F64]) -> Text {
+  "\{\"frame\": {frame}, \"chains\": \{\"{chain}\": {bends}}}"
+}
+
+// Returns a scene of one second with these other fields, for a test that needs other bones.
 pub fn scene_with(fields: Str) -> Text {
   `{"width": 400, "height": 300, "frames": 24, ` + fields + "}"
 }
@@ -27,9 +78,6 @@ fn chain_text(fields: Str) -> Text {
 pub fn with_tail(body: Str, fields: Str) -> Text {
   `"chains": [` + chain_text(fields) + "], {body}"
 }
-
-// A tail that points straight to the left.
-pub const straight = `"length": 120, "bends": [180, 0, 0, 0]`
 
 // The proportions of a chain, for a test to generate.
 pub data Build { at: (i8, i8), length: u8, widths: Widths }

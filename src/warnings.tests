@@ -1,13 +1,14 @@
 import random
 import ./plain { Spot }
-import ./samples { rig_with, with_tail }
+import ./samples { Sample, posing, rig_with, with_tail }
 import ./scene
 
 // A still body, whose tail rests with these bends and has these keys.
 fn keyed(rest: [F64], keys: [(Int, List<F64>)]) -> Rig {
-  listed = keys.map(((frame, bends)) => "\{\"frame\": {frame}, \"chains\": \{\"tail\": {bends}}}")
-  body = "\"bones\": [\{\"name\": \"body\"}], \"keys\": [{listed.join(", ")}]"
-  rig_with(with_tail(body, "\"length\": 100, \"bends\": {rest}"))
+  Sample {
+    tail: "\"length\": 100, \"bends\": {rest}",
+    keys: keys.map(((frame, bends)) => posing("tail", frame, bends)),
+  }.rig()
 }
 
 test "each far bend is warned of once, and the closing frame is frame 0" {
