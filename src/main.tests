@@ -5,18 +5,18 @@ import tasks
 import server/scenarios { CommandResult, read_file, run_command, write_file }
 import ./plain { Row }
 import ./rework { Rework, row_on }
-import ./samples { hop, scene_with, straight, with_tail }
+import ./samples { Sample, hopping, leap, moving, one_joint, posing }
 import ./sketches { Sketch }
 import ./viewer
 
-fn sample() -> Text { scene_with(with_tail(hop, straight)) }
-
 fn with_tool(steps: fn()) {
   scenarios.run(main, autostart: false, () => {
-    write_file("in.json", sample())
+    write_scene(hopping)
     steps()
   })
 }
+
+fn write_scene(sample: Sample) { write_file("in.json", sample.json()) }
 
 fn failed(exit_code: u8, message: Str) -> CommandResult {
   CommandResult { exit_code, stderr: "tails: {message}\n" }
@@ -31,7 +31,7 @@ test "follow saves a picture" with scenarios {
 
 test "each kind of failure has its exit code, and saves nothing" with scenarios {
   with_tool(() => {
-    write_file("open.json", sample().replace(`"frame": 12`, `"frame": 24`))
+    write_file("open.json", Sample { ..hopping, keys: leap(24, `"y": -60`) }.json())
     expect run_command("follow open.json --svg out.svg")
       == failed(1, "open.json: body, frame 24: the loop's last pose has to equal its first")
     expect run_command("follow x --svg out.svg") == failed(2, `"x": no such file or folder`)
@@ -48,7 +48,7 @@ test "no output overwrites the scene, or the other output" with scenarios {
     expect run_command("follow in.json --svg out.svg --table in.json").exit_code == 2
     expect run_command("follow in.json --svg out --table ./out")
       == failed(2, "saving ./out would overwrite out")
-    expect read_file("in.json") == sample()
+    expect read_file("in.json") == hopping.json()
   })
 }
 
@@ -60,7 +60,7 @@ test "the picture stays if the table can't be saved" with scenarios {
 }
 
 // A tail of one joint, on a body that leaps.
-fn leaping() -> Text { scene_with(with_tail(hop, `"length": 100, "bends": [180]`)) }
+const leaping = Sample { ..hopping, tail: one_joint }
 
 // A table for that scene, in which she has posed the tail on frame 9.
 const edited = """
@@ -81,7 +81,7 @@ fn table_is_in_the_way() -> CommandResult {
 test "follow keeps a table that exists, and saves nothing" with scenarios {
   with_tool(() => {
     table = each(edited[..], "")
-    write_file("in.json", leaping())
+    write_scene(leaping)
     write_file("keys.csv", table)
     expect run_command("follow in.json --svg out.svg --table keys.csv") == table_is_in_the_way()
     expect read_file("keys.csv") == table
@@ -91,7 +91,7 @@ test "follow keeps a table that exists, and saves nothing" with scenarios {
 
 test "--force replaces the table, but never the scene or the picture" with scenarios {
   with_tool(() => {
-    write_file("in.json", leaping())
+    write_scene(leaping)
     write_file("keys.csv", edited)
     forced = "follow in.json --svg out.svg --force --table"
     expect run_command("{forced} keys.csv").exit_code == 0
@@ -100,13 +100,13 @@ test "--force replaces the table, but never the scene or the picture" with scena
     drawn = saved_picture()
     hers = each("in.json", "out.svg")
     expect run_command("{forced} ./{hers}") == failed(2, "saving ./{hers} would overwrite {hers}")
-    expect read_file("in.json") == leaping() and saved_picture() == drawn
+    expect read_file("in.json") == leaping.json() and saved_picture() == drawn
   })
 }
 
 test "a picture is never given a table's name, even with --force" with scenarios {
   with_tool(() => {
-    write_file("in.json", leaping())
+    write_scene(leaping)
     write_file("keys.csv", edited)
     write_file("t.csv", edited)
     command = each(
@@ -139,7 +139,7 @@ test "the other refusals come before the one for a table's name" with scenarios 
 
 test "of two runs that save the same new table at once, one is refused" with scenarios {
   with_tool(() => {
-    write_file("in.json", leaping())
+    write_scene(leaping)
     follow = "follow in.json --svg out.svg --table keys.csv --cycles 2 --tolerance"
     scenarios.check_concurrent("{follow} 0", "{follow} 999", reads: [
       "play in.json keys.csv --svg /dev/stdout",
@@ -149,7 +149,7 @@ test "of two runs that save the same new table at once, one is refused" with sce
 
 test "a table that she saves while follow is running is kept" with scenarios {
   with_tool(() => {
-    write_file("in.json", leaping())
+    write_scene(leaping)
     operation = each(1..=60)
     (run, saved) = sim.pause_at_file_operation(
       operation,
@@ -170,7 +170,7 @@ test "a table that she saves while follow is running is kept" with scenarios {
 }
 
 test "a damaged scene is drawn or refused" (position: u16, new_byte: u8?) {
-  var input = sample().into_bytes()
+  var input = hopping.json().into_bytes()
   index = Int(position) % input.size
   if new_byte is some(byte) { input[index] = byte } else { input.truncate(index) }
   rig = Rig(scene.parse(input)) catch _ { return }
@@ -200,7 +200,7 @@ test "the tolerance decides how many keys are left" with scenarios {
 
 test "the default tolerance is 1% of the canvas's longer side" with scenarios {
   with_tool(() => {
-    write_file("in.json", sample().replace(each(`400`, `300`), "900"))
+    write_scene(each(Sample { ..hopping, width: 900 }, Sample { ..hopping, height: 900 }))
     by_default = run_command("follow in.json --svg out.svg")
     expect by_default.stderr.contains("within 9 px")
     expect by_default == run_command("follow in.json --svg out.svg --tolerance 9")
@@ -242,12 +242,12 @@ test "play refuses a broken table, and never overwrites its inputs" with scenari
 }
 
 // Plays a table, checks that the picture shows it, and returns the warnings.
-fn warnings_on_playing(scene_text: Str, table: Str) -> List<Text> {
-  write_file("in.json", scene_text)
+fn warnings_on_playing(sample: Sample, table: Str) -> List<Text> {
+  write_scene(sample)
   write_file("keys.csv", table)
   run = run_command("play in.json keys.csv --svg out.svg")
   expect run.exit_code == 0 and run.stdout == "" and read_file("keys.csv") == table
-  viewer.expect_plays(scene.parse(scene_text), plain.rows(table), saved_picture())
+  viewer.expect_plays(sample.scene(), plain.rows(table), saved_picture())
   run.stderr.lines().map(line => copy line)
 }
 
@@ -257,16 +257,16 @@ fn differs(part: Str, frame: Int) -> Text {
 
 test "play says where her keys are extra, changed or missing" with scenarios {
   with_tool(() => {
-    expect warnings_on_playing(leaping(), edited) == [differs("tail", 9)]
-    higher = leaping().replace("-60", "-80")
+    expect warnings_on_playing(leaping, edited) == [differs("tail", 9)]
+    higher = Sample { ..leaping, keys: leap(12, `"y": -80`) }
     expect warnings_on_playing(higher, edited) == [differs("body", 12), differs("tail", 9)]
 
     unedited = edited.replace("tail,9,artist,,,,215\n", "")
-    expect warnings_on_playing(leaping(), unedited) == []
+    expect warnings_on_playing(leaping, unedited) == []
     expect warnings_on_playing(higher, unedited) == [differs("body", 12)]
     missing =
       unedited.replace("body,12,artist,0,-60,0,\n", each("", "body,12,generated,0,-60,0,\n"))
-    expect warnings_on_playing(leaping(), missing) == [differs("body", 12)]
+    expect warnings_on_playing(leaping, missing) == [differs("body", 12)]
   })
 }
 
@@ -276,24 +276,24 @@ test "a key is hers if its opening row or its closing row says so" with scenario
     table = edited
       .replace("body,{frame},artist", "body,{frame},generated")
       .replace("tail,{frame},generated", "tail,{frame},artist")
-    expect warnings_on_playing(leaping(), table) == [differs("tail", 0)]
+    expect warnings_on_playing(leaping, table) == [differs("tail", 0)]
   })
 }
 
 test "play says if the table is from a shorter loop, and refuses one from a longer" with scenarios {
   with_tool(() => {
-    longer = leaping().replace(`"frames": 24`, `"frames": 30`)
+    longer = Sample { ..leaping, frames: 30 }
     ending = "the table ends on frame 24, but the loop ends on frame 30"
     expect warnings_on_playing(longer, edited)
       == [differs("body", 24), differs("tail", 9), copy ending]
 
-    still = longer.replace(hop, `"bones": [{"name": "body"}]`)
+    unkeyed = Sample { frames: 30 }
     opening = "part,frame,source,x,y,angle,bend1\ntail,0,generated,,,,180\n"
-    expect warnings_on_playing(still, opening + "tail,24,generated,,,,180\n") == [ending]
-    expect warnings_on_playing(still, opening + "tail,30,generated,,,,180\n") == []
-    expect warnings_on_playing(still, opening.replace(",0,", ",{each(24, 30)},")) == []
+    expect warnings_on_playing(unkeyed, opening + "tail,24,generated,,,,180\n") == [ending]
+    expect warnings_on_playing(unkeyed, opening + "tail,30,generated,,,,180\n") == []
+    expect warnings_on_playing(unkeyed, opening.replace(",0,", ",{each(24, 30)},")) == []
 
-    write_file("in.json", leaping().replace(`"frames": 24`, `"frames": 20`))
+    write_scene(Sample { ..leaping, frames: 20 })
     write_file("keys.csv", edited)
     expect run_command("play in.json keys.csv --svg out.svg")
       == failed(1, "keys.csv: line 4: the frame is outside the loop")
@@ -319,7 +319,7 @@ fn saved_picture() -> Text { read_file("out.svg") else panic("the picture wasn't
 
 test "one pose beyond the limit doesn't loosen it for the rest of the loop" with scenarios {
   with_tool(() => {
-    write_file("in.json", overbent)
+    write_scene(overbent)
     run = run_command("follow in.json --svg out.svg --tolerance 0")
     expect warnings_in(run) == [long_way("tail", 0, 1)]
     tail = plain.rows(run.stdout).filter(row => row.part == "tail")
@@ -335,15 +335,18 @@ test "one pose beyond the limit doesn't loosen it for the rest of the loop" with
 }
 
 // She keys the tail beyond the limit on frame 0, and at the limit as the body twists on frame 24.
-const overbent = `
-  {"width": 400, "height": 300, "frames": 48, "bones": [{"name": "body"}],
-   "chains": [{"name": "tail", "parent": "body", "length": 100, "bends": [0], "fill": "red",
-               "stiffness": 0.4}],
-   "keys": [{"frame": 0, "bones": {"body": {"angle": 0}}, "chains": {"tail": [200]}},
-            {"frame": 20, "bones": {"body": {"angle": 0}}},
-            {"frame": 24, "bones": {"body": {"angle": 90}}, "chains": {"tail": [150]}},
-            {"frame": 28, "bones": {"body": {"angle": 0}}}]}
-  `
+const overbent = Sample {
+  frames: 48,
+  tail: `"length": 100, "bends": [0], "stiffness": 0.4`,
+  keys: [
+    moving(0, ""),
+    moving(20, ""),
+    moving(24, `"angle": 90`),
+    moving(28, ""),
+    posing("tail", 0, [200.0]),
+    posing("tail", 24, [150.0]),
+  ],
+}
 
 // Returns what `follow` says after its summary.
 fn warnings_in(run: CommandResult) -> List<Text> {
@@ -358,13 +361,8 @@ fn long_way(chain: Str, frame: Int, bend: Int) -> Text {
 
 test "follow warns of a bend that goes the long way round, and keeps it" with scenarios {
   with_tool(() => {
-    body = `
-      "bones": [{"name": "body"}],
-      "keys": [{"frame": 0, "chains": {"tail": [180, 0]}},
-               {"frame": 1, "chains": {"tail": [-170, 180]}}]
-      `
-    fields = with_tail(body, `"length": 100, "bends": [180, 0]`)
-    write_file("in.json", scene_with(fields).replace(`"frames": 24`, `"frames": 2`))
+    keys: List<Text> = [posing("tail", 0, [180.0, 0.0]), posing("tail", 1, [-170.0, 180.0])]
+    write_scene(Sample { frames: 2, tail: `"length": 100, "bends": [180, 0]`, keys })
     run = run_command("follow in.json --svg out.svg")
     expect warnings_in(run) == [long_way("tail", 1, 1)]
     expect run.stdout == """
@@ -377,37 +375,32 @@ test "follow warns of a bend that goes the long way round, and keeps it" with sc
   })
 }
 
+const pinned = Sample {
+  solids: `{"at": [20, -100], "to": [20, 60], "radius": 25}`,
+  tail: `"length": 120, "bends": [0, 0, 0]`,
+}
+
 test "follow warns of a chain that's pinned across a capsule" with scenarios {
   with_tool(() => {
-    body =
-      `"bones": [{"name": "body", "solids": [{"at": [20, -100], "to": [20, 60], "radius": 25}]}]`
-    write_file("in.json", scene_with(with_tail(body, `"length": 120, "bends": [0, 0, 0]`)))
+    write_scene(pinned)
     run = run_command("follow in.json --svg out.svg --table keys.csv")
     expect warnings_in(run) == ["tail: stuck across a solid of body"] and run.stdout == ""
 
     // This one is swept off the capsule's end.
-    freed = body.replace(
-      `[20, -100], "to": [20, 60], "radius": 25`,
-      `[55, -20], "to": [70, 45], "radius": 15`,
-    )
-    write_file("in.json", scene_with(with_tail(freed, `"length": 120, "bends": [0, 0, 0]`)))
+    write_scene(Sample { ..pinned, solids: `{"at": [55, -20], "to": [70, 45], "radius": 15}` })
     expect warnings_in(run_command("follow in.json --svg out.svg")) == []
   })
 }
 
-// A still body with these solids, and a tail with these fields.
-fn standing(solids: Str, tail: Str) -> Text {
-  body = "\"bones\": [\{\"name\": \"body\", \"at\": [240, 150], \"solids\": [{solids}]}]"
-  scene_with(with_tail(body, tail))
-}
-
 test "follow and redo warn of a chain that's folded double inside a capsule" with scenarios {
   with_tool(() => {
-    folded = standing(
-      `{"at": [-50, 0], "to": [50, 0], "radius": 30}`,
-      `"at": [40, -35], "length": 100, "bends": [135, 0, 0, 0]`,
-    )
-    write_file("in.json", folded)
+    folded = Sample {
+      at: [240, 150],
+      solids: `{"at": [-50, 0], "to": [50, 0], "radius": 30}`,
+      tail: `"at": [40, -35], "length": 100, "bends": [135, 0, 0, 0]`,
+    }
+
+    write_scene(folded)
     run = run_command("follow in.json --svg out.svg")
     expect run.stdout == """
       part,frame,source,x,y,angle,bend1,bend2,bend3,bend4
@@ -424,7 +417,8 @@ test "follow and redo warn of a chain that's folded double inside a capsule" wit
 test "follow warns of a chain that runs through two overlapping circles" with scenarios {
   with_tool(() => {
     circles = `{"at": [-80, -25], "radius": 40}, {"at": [-80, 25], "radius": 40}`
-    write_file("in.json", standing(circles, `"length": 160, "bends": [180, 0, 0, 0, 0, 0, 0, 0]`))
+    tail = `"length": 160, "bends": [180, 0, 0, 0, 0, 0, 0, 0]`
+    write_scene(Sample { at: [240, 150], solids: circles, tail })
     run = run_command("follow in.json --svg out.svg")
     pose = [182.61, -0.06, -0.64, 10.47, -65.77, 10.47, -4.72, 0.0]
     expect plain.rows(run.stdout)
@@ -442,7 +436,7 @@ test "a chain with few joints has the shape that it would with more" with scenar
     )
     pictures = [few, more].map(bends => {
       tail = "\"length\": 100, \"bends\": {bends}, \"widths\": {widths}, \"tip_fill\": \"white\""
-      write_file("in.json", standing("", tail))
+      write_scene(Sample { tail })
       (table, svg) = followed("")
       expect table.contains("tail,0,generated,,,,{bends[1..bends.size - 1].replace(" ", "")}\n")
       svg
@@ -592,22 +586,19 @@ fn warnings_for(sketch: Sketch, rows: [Row]) -> Text {
   said
 }
 
-// A tail of one joint that rests at 180 degrees, on a body that has these keys.
-fn one_tail(keys: Str = "") -> Text {
-  body = "\"bones\": [\{\"name\": \"body\"}], \"keys\": [{keys}]"
-  scene_with(with_tail(body, `"length": 100, "bends": [180]`))
-}
-
-fn posing(chain: Str, frame: Int, bend: F64) -> Text {
-  "\{\"frame\": {frame}, \"chains\": \{\"{chain}\": [{bend}]}}"
-}
+// A tail of one joint that rests at 180 degrees, on a body that never moves.
+const still = Sample {}
 
 fn table_of(rows: [Text]) -> Text {
   "part,frame,source,x,y,angle,bend1\n" + rows.map(row => "{row}\n").join("")
 }
 
 // Runs `redo`, and checks that it leaves its inputs alone, and saves nothing if it's refused.
-fn redone(scene_text: Str, table: Str, options: Str = "") -> CommandResult {
+fn redone(sample: Sample, table: Str, options: Str = "") -> CommandResult {
+  redone_from_json(sample.json(), table, options)
+}
+
+fn redone_from_json(scene_text: Str, table: Str, options: Str) -> CommandResult {
   write_file("in.json", scene_text)
   write_file("keys.csv", table)
   before = [read_file("out.svg"), read_file("new.csv")]
@@ -626,18 +617,15 @@ fn disagree(chain: Str, frame: Int) -> CommandResult {
 
 test "redo takes her poses from the table and the scene, and bones from the scene" with scenarios {
   with_tool(() => {
-    keys = `{"frame": 0, "bones": {"body": {"y": 10}}}, ` + posing("tail", 18, 160.0)
-    run = redone(
-      one_tail(keys),
-      table_of([
-        "body,0,artist,0,0,0,",
-        "body,24,artist,0,0,0,",
-        "tail,0,generated,,,,170",
-        "tail,6,artist,,,,215.125",
-        "tail,18,generated,,,,190",
-        "tail,24,generated,,,,170",
-      ]),
-    )
+    keys: List<Text> = [moving(0, `"y": 10`), posing("tail", 18, [160.0])]
+    run = redone(Sample { keys }, table_of([
+      "body,0,artist,0,0,0,",
+      "body,24,artist,0,0,0,",
+      "tail,0,generated,,,,170",
+      "tail,6,artist,,,,215.125",
+      "tail,18,generated,,,,190",
+      "tail,24,generated,,,,170",
+    ]))
     expect warnings_in(run) == [differs("body", 0)]
     expect run.stdout == table_of([
       "body,0,artist,0,10,0,",
@@ -673,7 +661,11 @@ test "for any scene, redo makes what follow would if her rows were in the scene"
   with_tool(() => {
     write_file("in.json", sketch.json())
     (table, svg) = followed("--tolerance 3")
-    run = redone(sketch.json_with(in_scene), sketch.table(in_table), "--cycles 2 --tolerance 3")
+    run = redone_from_json(
+      sketch.json_with(in_scene),
+      sketch.table(in_table),
+      "--cycles 2 --tolerance 3",
+    )
     expect run.exit_code == 0 and run.stdout == table and saved_picture() == svg
   })
 }
@@ -682,10 +674,10 @@ test "redo refuses two different poses for one frame, and names the earliest" wi
   with_tool(() => {
     table =
       table_of(["tail,0,generated,,,,180", "tail,9,artist,,,,215", "tail,24,generated,,,,180"])
-    expect redone(one_tail(posing("tail", 9, 210.0)), table) == disagree("tail", 9)
-    expect warnings_in(redone(one_tail(posing("tail", 9, 215.0)), table)) == []
+    expect redone(Sample { keys: [posing("tail", 9, [210.0])] }, table) == disagree("tail", 9)
+    expect warnings_in(redone(Sample { keys: [posing("tail", 9, [215.0])] }, table)) == []
 
-    both = one_tail("{posing("tail", 9, 210.0)}, {posing("tail", 24, 181.0)}")
+    both = Sample { keys: [posing("tail", 9, [210.0]), posing("tail", 24, [181.0])] }
     expect redone(both, table.replace("24,generated", "24,artist")) == disagree("tail", 0)
   })
 }
@@ -693,14 +685,14 @@ test "redo refuses two different poses for one frame, and names the earliest" wi
 test "redo refuses the tables that play does" with scenarios {
   with_tool(() => {
     row = each("tail,25,generated,,,,180", "ear,3,artist,,,,0", "tail,3", "body,3,artist,0,0,x,")
-    run = redone(one_tail(), table_of([row]))
+    run = redone(still, table_of([row]))
     expect run.exit_code == 1 and run == run_command("play in.json keys.csv --svg out.svg")
   })
 }
 
 test "redo warns of a table that ends early, and of a far bend in one" with scenarios {
   with_tool(() => {
-    run = redone(one_tail(), table_of(["tail,0,generated,,,,180", "tail,20,artist,,,,400"]))
+    run = redone(still, table_of(["tail,0,generated,,,,180", "tail,20,artist,,,,400"]))
     expect warnings_in(run)
       == [long_way("tail", 20, 1), "the table ends on frame 20, but the loop ends on frame 24"]
     expect run.stdout.contains("tail,20,artist,,,,400\n")
@@ -710,22 +702,19 @@ test "redo warns of a table that ends early, and of a far bend in one" with scen
 test "redo never replaces the table that it reads, and another only with --force" with scenarios {
   with_tool(() => {
     force = each("", "--force")
-    expect redone(leaping(), edited, "--table ./keys.csv {force}")
+    expect redone(leaping, edited, "--table ./keys.csv {force}")
       == failed(2, "saving ./keys.csv would overwrite keys.csv")
 
     write_file("new.csv", "earlier")
-    expect redone(leaping(), edited, "--table new.csv")
+    expect redone(leaping, edited, "--table new.csv")
       == failed(2, "new.csv already exists; add --force to replace it")
-    expect redone(leaping(), edited, "--table new.csv --force").stdout == ""
-    expect read_file("new.csv") == redone(leaping(), edited).stdout
+    expect redone(leaping, edited, "--table new.csv --force").stdout == ""
+    expect read_file("new.csv") == redone(leaping, edited).stdout
   })
 }
 
 // That scene with an ear too, which is listed after the tail and rests at 270 degrees.
-fn tail_and_ear(keys: Str = "") -> Text {
-  ear = `{"name": "ear", "parent": "body", "length": 40, "bends": [270], "fill": "red"}`
-  one_tail(keys).replace("[180]}", "[180]}, {ear}")
-}
+const eared = Sample { has_ear: true }
 
 const swaying: List<Text> = [
   "tail,0,generated,,,,170",
@@ -745,19 +734,18 @@ test "--only redoes the chains that it names, and keeps the rest" with scenarios
   with_tool(() => {
     kept = each(ear_rows[..], [])
     table = table_of(swaying + kept)
-    run = redone(tail_and_ear(), table, "--only tail")
+    run = redone(eared, table, "--only tail")
     expect run.stdout == table_of(at_rest + kept)
     expect run.stderr.starts_with("tail: 1 key, settled in 2 cycles\near: kept\n")
-    viewer.expect_plays(scene.parse(tail_and_ear()), plain.rows(run.stdout), saved_picture())
-    expect redone(tail_and_ear(), table, "--only ear --only tail --only ear")
-      == redone(tail_and_ear(), table)
+    viewer.expect_plays(eared.scene(), plain.rows(run.stdout), saved_picture())
+    expect redone(eared, table, "--only ear --only tail --only ear") == redone(eared, table)
   })
 }
 
 test "--only refuses a name that's no chain's" with scenarios {
   with_tool(() => {
     name = each("body", "Tail")
-    expect redone(one_tail(), table_of(at_rest), "--only tail --only {name}")
+    expect redone(still, table_of(at_rest), "--only tail --only {name}")
       == failed(2, "no chain is named {name}")
   })
 }
@@ -765,34 +753,35 @@ test "--only refuses a name that's no chain's" with scenarios {
 test "a kept chain's poses in the scene have to be artist rows already" with scenarios {
   with_tool(() => {
     table = table_of(swaying + ear_rows)
-    expect redone(tail_and_ear(posing("ear", 15, 270.0)), table, "--only tail").exit_code == 0
+    expect redone(
+      Sample { ..eared, keys: [posing("ear", 15, [270.0])] },
+      table,
+      "--only tail",
+    ).exit_code == 0
     (frame, bend) = each((3, 260.0), (4, 270.0), (15, 271.0))
-    ear = posing("ear", frame, bend)
-    expect redone(tail_and_ear(ear), table, "--only tail") == disagree("ear", frame)
+    ear = posing("ear", frame, [bend])
+    expect redone(Sample { ..eared, keys: [ear] }, table, "--only tail") == disagree("ear", frame)
 
     // The first chain in the scene is named, though the ear's frame is earlier.
-    both = tail_and_ear("{ear}, {posing("tail", 20, 170.0)}")
+    both = Sample { ..eared, keys: [ear, posing("tail", 20, [170.0])] }
     expect redone(both, table + "tail,20,artist,,,,171\n", "--only tail") == disagree("tail", 20)
   })
 }
 
 test "redo only calls a chain stuck if it has simulated it" with scenarios {
   with_tool(() => {
-    solids = `"solids": [{"at": [20, -100], "to": [20, 60], "radius": 25}]`
-    pinned = tail_and_ear()
-      .replace(`"name": "body"`, `"name": "body", ` + solids)
-      .replace(`100, "bends": [180]`, `120, "bends": [0, 0, 0]`)
+    sample = Sample { ..pinned, has_ear: true }
     table = "part,frame,source,x,y,angle,bend1,bend2,bend3\ntail,3,generated,,,,0,0,0\n"
-    expect warnings_in(redone(pinned, table, "--only tail"))
+    expect warnings_in(redone(sample, table, "--only tail"))
       == ["tail: stuck across a solid of body"]
-    expect warnings_in(redone(pinned, table, "--only ear")) == []
+    expect warnings_in(redone(sample, table, "--only ear")) == []
   })
 }
 
 test "--frames runs over the seam, and keeps rows that thinning could remove" with scenarios {
   with_tool(() => {
     rows = [0, 4, 5, 12, 19, 20, 24].map(frame => "tail,{frame},generated,,,,180")
-    run = redone(one_tail(), table_of(rows), "--frames 20-4")
+    run = redone(still, table_of(rows), "--frames 20-4")
     expect run.stdout == table_of([0, 5, 12, 19, 24].map(frame => "tail,{frame},generated,,,,180"))
     expect run.stderr.starts_with("tail: 4 keys, settled in ")
   })
@@ -800,7 +789,7 @@ test "--frames runs over the seam, and keeps rows that thinning could remove" wi
 
 test "--frames plays the old table outside the range, and the new motion inside" with scenarios {
   with_tool(() => {
-    longer = one_tail().replace(`"frames": 24`, `"frames": 48`)
+    longer = Sample { frames: 48 }
     table = table_of([
       "tail,0,generated,,,,200",
       "tail,5,generated,,,,210.125",
@@ -811,7 +800,7 @@ test "--frames plays the old table outside the range, and the new motion inside"
     run = redone(longer, table, "--frames 12-36 --table new.csv")
     expect run.exit_code == 0 and run.stdout == "" and run.stderr.contains("settled")
 
-    drawn = scene.parse(longer)
+    drawn = longer.scene()
     before = plain.rows(table)
     after = plain.rows(read_file("new.csv") else panic("the table wasn't saved"))
     expect after.filter(row => not (12 <= row.frame <= 36)) == before.filter(row => row.frame != 24)
@@ -826,14 +815,12 @@ test "--frames plays the old table outside the range, and the new motion inside"
 }
 
 // A still body in a loop of 48 frames, whose tail has one joint and rests at 0 degrees.
-fn long_and_still() -> Text {
-  one_tail().replace(`"frames": 24`, `"frames": 48`).replace("[180]", "[0]")
-}
+const long_loop = Sample { frames: 48, tail: `"length": 100, "bends": [0]` }
 
 test "--frames leaves a pose that she holds beyond the limit alone" with scenarios {
   with_tool(() => {
     held = tail_table([(16, 175.0), (40, 175.0)], hers: [16, 40])
-    expect redone(long_and_still(), held, "--frames 2-3").stdout
+    expect redone(long_loop, held, "--frames 2-3").stdout
       == tail_table([0, 16, 40, 48].map(frame => (frame, 175.0)), hers: [16, 40])
   })
 }
@@ -841,14 +828,14 @@ test "--frames leaves a pose that she holds beyond the limit alone" with scenari
 test "--frames doesn't turn a kept row that's beyond the limit into a spike" with scenarios {
   with_tool(() => {
     table = tail_table([0, 30, 48].map(frame => (frame, 200.0)))
-    expect redone(long_and_still(), table, "--frames 10-11").stdout == table
+    expect redone(long_loop, table, "--frames 10-11").stdout == table
   })
 }
 
 test "a range of every frame, or a chain with no rows, is redone over the whole loop"
     with scenarios {
   with_tool(() => {
-    posed = tail_and_ear(posing("ear", 2, 250.0))
+    posed = Sample { ..eared, keys: [posing("ear", 2, [250.0])] }
     whole = redone(posed, table_of(swaying))
     expect redone(posed, table_of(swaying), "--frames {each("0-23", "7-6", "23-22")}") == whole
     expect redone(posed, table_of(swaying), "--frames 10-20 --only ear")
@@ -859,7 +846,7 @@ test "a range of every frame, or a chain with no rows, is redone over the whole 
 
 test "--frames has to be two frames of the loop" with scenarios {
   with_tool(() => {
-    expect redone(one_tail(), table_of(at_rest), "--frames {each("0-24", "24-3")}")
+    expect redone(still, table_of(at_rest), "--frames {each("0-24", "24-3")}")
       == failed(2, "--frames must be from 0 to 23")
     for range in [
       "",
@@ -873,7 +860,7 @@ test "--frames has to be two frames of the loop" with scenarios {
       "a-b",
       "1-{"9".repeat(30)}",
     ] {
-      expect redone(one_tail(), table_of(at_rest), "--frames={range}").exit_code == 2
+      expect redone(still, table_of(at_rest), "--frames={range}").exit_code == 2
     }
   })
 }
@@ -881,14 +868,14 @@ test "--frames has to be two frames of the loop" with scenarios {
 test "a second --frames is refused" with scenarios {
   with_tool(() => {
     table = tail_table([(0, 180.0), (6, 160.0), (12, 180.0), (18, 160.0), (24, 180.0)])
-    expect redone(one_tail(), table, "--frames 2-10 --frames 14-22")
+    expect redone(still, table, "--frames 2-10 --frames 14-22")
       == failed(2, "--frames is given twice")
   })
 }
 
 test "every command refuses a repeat of any option that takes a value, but --only" with scenarios {
   with_tool(() => {
-    write_file("in.json", one_tail())
+    write_scene(still)
     write_file("keys.csv", table_of(at_rest))
     shared = "--table new.csv --tolerance 2 --cycles 3 --step 2 --force"
     line = each(
@@ -913,7 +900,7 @@ test "every command refuses a repeat of any option that takes a value, but --onl
 
 test "a pose in the scene has to be in the range, or an artist row already" with scenarios {
   with_tool(() => {
-    posed = one_tail(posing("tail", 9, 210.0))
+    posed = Sample { keys: [posing("tail", 9, [210.0])] }
     expect redone(posed, table_of(at_rest), "--frames {each("10-20", "10-7")}")
       == disagree("tail", 9)
     for range in ["9-20", "20-9", "9-9"] {
@@ -928,10 +915,10 @@ test "a pose in the scene has to be in the range, or an artist row already" with
 
 test "redoing a range of a scene that hasn't changed adds no key outside it" with scenarios {
   with_tool(() => {
-    write_file("in.json", leaping())
+    write_scene(leaping)
     (table, _) = followed("--tolerance 0.5")
     (first, last) = (each(1, 3, 6, 8, 11), each(12, 14, 17, 22))
-    run = redone(leaping(), table, "--cycles 2 --tolerance 0.5 --frames {first}-{last}")
+    run = redone(leaping, table, "--cycles 2 --tolerance 0.5 --frames {first}-{last}")
     outside = [table, run.stdout].map(text => {
       plain.rows(text).filter(row => not (first <= row.frame <= last))
     })
@@ -950,10 +937,10 @@ test "two kept rows that give one key each keep their own source" with scenarios
       "ear,24,{sources[1]},,,,270",
     ]
     table = table_of(at_rest + ear)
-    expect redone(tail_and_ear(), table, each("--only tail", "--frames 9-12")).stdout == table
+    expect redone(eared, table, each("--only tail", "--frames 9-12")).stdout == table
 
     // Once they're redone, they're simply her poses.
-    expect redone(tail_and_ear(), table).stdout
+    expect redone(eared, table).stdout
       == table_of(at_rest + [0, 5, 24].map(frame => "ear,{frame},artist,,,,270"))
   })
 }
@@ -961,13 +948,13 @@ test "two kept rows that give one key each keep their own source" with scenarios
 test "a kept chain's opening key is written on the closing frame too" with scenarios {
   with_tool(() => {
     table = table_of(["ear,{each(0, 24)},artist,,,,260"])
-    expect redone(tail_and_ear(), table, "--only tail").stdout
+    expect redone(eared, table, "--only tail").stdout
       == table_of(at_rest + ["ear,0,artist,,,,260", "ear,24,artist,,,,260"])
   })
 }
 
 fn reworked(sketch: Sketch, work: Rework, options: Str) -> CommandResult {
-  redone(sketch.json_with(work.posed), sketch.table(work.table), "--cycles 2 {options}")
+  redone_from_json(sketch.json_with(work.posed), sketch.table(work.table), "--cycles 2 {options}")
 }
 
 test "whatever is redone, her poses and the other rows are kept, or else it's refused" (
@@ -1090,7 +1077,7 @@ fn expect_on_step(run: CommandResult, on_step: Int, total: Int) {
 
 test "--step puts follow's keys on its frames, and still thins them" with scenarios {
   with_tool(() => {
-    write_file("in.json", one_tail(posing("tail", 12, 220.0)))
+    write_scene(Sample { keys: [posing("tail", 12, [220.0])] })
     follow = "follow in.json --svg out.svg --step"
     fours = run_command("{follow} 4")
     expect fours.stdout
@@ -1130,7 +1117,7 @@ test "--step puts redo's keys on its frames" with scenarios {
       [(0, 170.0), (5, 200.0), (8, 215.0), (17, 190.0), (20, 160.0), (24, 170.0)],
       hers: [8, 20],
     )
-    run = redone(one_tail(), table, "--step 4")
+    run = redone(still, table, "--step 4")
     expect run.stdout
       == tail_table(
         [
@@ -1147,7 +1134,7 @@ test "--step puts redo's keys on its frames" with scenarios {
     expect_on_step(run, 6, 6)
 
     level = tail_table([0, 4, 7, 13, 18, 24].map(frame => (frame, 180.0)))
-    ranged = redone(one_tail(), level, "--frames 5-15 --step 2")
+    ranged = redone(still, level, "--frames 5-15 --step 2")
     expect ranged.stdout == tail_table([0, 4, 18, 24].map(frame => (frame, 180.0)))
     expect_on_step(ranged, 3, 3)
   })
@@ -1155,11 +1142,10 @@ test "--step puts redo's keys on its frames" with scenarios {
 
 test "--step leaves a key off the step sooner than add another outside the range" with scenarios {
   with_tool(() => {
-    leap =
-      one_tail(`{"frame": 0, "bones": {"body": {}}}, {"frame": 8, "bones": {"body": {"y": -60}}}`)
+    leaps = Sample { keys: leap(8, `"y": -60`) }
     table = tail_table([(0, 180.0), (8, 170.0), (12, 180.0), (24, 180.0)])
     keyed = ["", "--step 2"].map(step => {
-      rows = plain.rows(redone(leap, table, "--frames 5-12 {step}").stdout)
+      rows = plain.rows(redone(leaps, table, "--frames 5-12 {step}").stdout)
       rows.filter(row => row.part == "tail").map(row => row.frame)
     })
 
@@ -1172,9 +1158,9 @@ test "--step leaves a key off the step sooner than add another outside the range
 
 test "the count has every chain's keys once, and no bone's" with scenarios {
   with_tool(() => {
-    bone = `{"frame": 5, "bones": {"body": {}}}`
+    bone = moving(5, "")
     table = table_of(swaying + ear_rows + ["ear,15,generated,,,,270", "ear,24,artist,,,,270"])
-    run = redone(tail_and_ear(bone), table, "--only tail --step 5")
+    run = redone(Sample { ..eared, keys: [bone] }, table, "--only tail --step 5")
     expect run.stdout.contains("ear,3,generated,,,,260\near,7,generated,,,,281.125\n")
     expect_on_step(run, 3, 5)
   })
@@ -1182,7 +1168,7 @@ test "the count has every chain's keys once, and no bone's" with scenarios {
 
 test "--step is from 1 to the loop's length, and isn't for play" with scenarios {
   with_tool(() => {
-    write_file("in.json", one_tail())
+    write_scene(still)
     write_file("keys.csv", table_of(at_rest))
     command = "{each("follow in.json", "redo in.json keys.csv")} --svg out.svg --table new.csv"
     for step in ["0", "25", "-1", "4000000000"] {

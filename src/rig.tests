@@ -1,5 +1,12 @@
 import json
-import ./samples { hop, rig_with, straight, with_tail }
+import ./samples { rig_with, straight, with_tail }
+
+// A body that jumps 60 pixels and lands again. It's written out, so that tests can put mistakes in
+// its text.
+const hop = `
+  "bones": [{"name": "body", "at": [200, 200], "shapes": [{"path": "M0 0h9v9z", "fill": "red"}]}],
+  "keys": [{"frame": 0, "bones": {"body": {}}}, {"frame": 12, "bones": {"body": {"y": -60}}}]
+  `
 
 fn problem_with(fields: Str) -> Text {
   _ = rig_with(fields) catch e {

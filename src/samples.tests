@@ -17,7 +17,7 @@ pub data Sample {
 }
 
 // These tails point straight to the left.
-const one_joint = `"length": 100, "bends": [180]`
+pub const one_joint = `"length": 100, "bends": [180]`
 pub const straight = `"length": 120, "bends": [180, 0, 0, 0]`
 
 const ear = `{"name": "ear", "parent": "body", "length": 40, "bends": [270], "fill": "red"}`
@@ -55,17 +55,9 @@ pub fn posing(chain: Str, frame: Int, bends: [F64]) -> Text {
 }
 
 // Returns a scene of one second with these other fields, for a test that needs other bones.
-pub fn scene_with(fields: Str) -> Text {
-  `{"width": 400, "height": 300, "frames": 24, ` + fields + "}"
+pub fn rig_with(fields: Str) -> Rig {
+  Rig(scene.parse(`{"width": 400, "height": 300, "frames": 24, ` + fields + "}"))
 }
-
-pub fn rig_with(fields: Str) -> Rig { Rig(scene.parse(scene_with(fields))) }
-
-// A body that jumps 60 pixels and lands again.
-pub const hop = `
-  "bones": [{"name": "body", "at": [200, 200], "shapes": [{"path": "M0 0h9v9z", "fill": "red"}]}],
-  "keys": [{"frame": 0, "bones": {"body": {}}}, {"frame": 12, "bones": {"body": {"y": -60}}}]
-  `
 
 // Returns a chain named tail, on the bone named body, with these other fields.
 pub fn chain_with(fields: Str) -> Chain { json.decode_strict<Chain>(chain_text(fields)) }
