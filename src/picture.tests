@@ -87,3 +87,11 @@ test "every width shows in the picture, however many joints there are" (
     expect plain.furthest_apart(thicker, pictures[build.widths.size]) > least - viewer.rounding
   }
 }
+
+test "a damaged scene is drawn or refused" (position: u16, new_byte: u8?) {
+  var input = hopping.json().into_bytes()
+  index = Int(position) % input.size
+  if new_byte is some(byte) { input[index] = byte } else { input.truncate(index) }
+  rig = Rig(scene.parse(input)) catch _ { return }
+  expect not svg(rig).contains("NaN")
+}
