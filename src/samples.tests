@@ -9,10 +9,10 @@ pub data Sample {
   height: Int = 300,
   frames: Int = 24,
   fps: Int = 24,
-  at: [Int; 2] = [0, 0],    // Where the body is.
-  solids: Text = "",        // The body's, with commas between them.
-  tail: Text? = one_joint,  // Its fields, other than its name, parent and color.
-  has_ear: Bool = false,
+  at: [Int; 2] = [0, 0],      // Where the body is.
+  solids: Text = "",          // The body's, with commas between them.
+  tail: Text? = one_joint,    // Its fields, other than its name, parent and color.
+  other_chain: Text? = none,  // Its fields, other than its parent and color.
   keys: List<Text> = [],
 }
 
@@ -20,15 +20,13 @@ pub data Sample {
 pub const one_joint = `"length": 100, "bends": [180]`
 pub const straight = `"length": 120, "bends": [180, 0, 0, 0]`
 
-const ear = `{"name": "ear", "parent": "body", "length": 40, "bends": [270], "fill": "red"}`
-
 // A body that jumps 60 pixels and lands again.
 pub const hopping = Sample { at: [200, 200], tail: straight, keys: leap(12, `"y": -60`) }
 
 pub fn Sample.json(self) -> Text {
   var chains = List<Text>()
-  if @tail is some(fields) { chains.push(chain_text(fields)) }
-  if @has_ear { chains.push(ear) }
+  if @tail is some(fields) { chains.push(tail_text(fields)) }
+  if @other_chain is some(fields) { chains.push(chain_text(fields)) }
   """
     \{"width": {@width}, "height": {@height}, "frames": {@frames}, "fps": {@fps},
      "chains": [{chains.join(", ")}],
@@ -60,16 +58,14 @@ pub fn rig_with(fields: Str) -> Rig {
 }
 
 // Returns a chain named tail, on the bone named body, with these other fields.
-pub fn chain_with(fields: Str) -> Chain { json.decode_strict<Chain>(chain_text(fields)) }
+pub fn chain_with(fields: Str) -> Chain { json.decode_strict<Chain>(tail_text(fields)) }
 
-fn chain_text(fields: Str) -> Text {
-  `{"name": "tail", "parent": "body", "fill": "red", ` + fields + "}"
-}
+fn tail_text(fields: Str) -> Text { chain_text(`"name": "tail", ` + fields) }
+
+fn chain_text(fields: Str) -> Text { `{"parent": "body", "fill": "red", ` + fields + "}" }
 
 // Adds such a chain to a scene's fields.
-pub fn with_tail(body: Str, fields: Str) -> Text {
-  `"chains": [` + chain_text(fields) + "], {body}"
-}
+pub fn with_tail(body: Str, fields: Str) -> Text { `"chains": [` + tail_text(fields) + "], {body}" }
 
 // The proportions of a chain, for a test to generate.
 pub data Build { at: (i8, i8), length: u8, widths: Widths }

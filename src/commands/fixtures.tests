@@ -8,7 +8,7 @@ pub const still = Sample {}
 pub const leaping = Sample { ..hopping, tail: one_joint }
 
 // The still scene with an ear too, which is listed after the tail and rests at 270 degrees.
-pub const eared = Sample { has_ear: true }
+pub const eared = Sample { other_chain: `"name": "ear", "length": 40, "bends": [270]` }
 
 // A tail that's drawn across a capsule, too far from its ends to be swept off.
 pub const pinned = Sample {

@@ -1,9 +1,9 @@
 // Tests of `follow`: what it makes, what it reports and what it warns of.
 import server/scenarios { CommandResult, read_file, run_command, write_file }
-import ./fixtures { pinned }
-import ../main { followed, long_way, redone, warnings_in, with_tool, write_scene }
+import ./fixtures { pinned, tail_table }
+import ../main { failed, followed, long_way, redone, warnings_in, with_tool, write_scene }
 import ../plain { Row }
-import ../samples { Sample, hopping, moving, posing }
+import ../samples { Sample, hopping, leap, moving, posing }
 import ../scene
 import ../sketches { Sketch }
 import ../viewer
@@ -12,6 +12,28 @@ test "follow saves a picture" with scenarios {
   with_tool(() => {
     expect run_command("follow in.json --svg out.svg").exit_code == 0
     expect read_file("out.svg") is some(saved) and saved.starts_with("<svg ")
+  })
+}
+
+test "a last pose that's a whole turn from the first is refused" with scenarios {
+  with_tool(() => {
+    write_scene(Sample { keys: leap(24, `"angle": 360`) })
+    expect run_command("follow in.json --svg out.svg")
+      == failed(1, "in.json: body, frame 24: the loop's last pose has to equal its first")
+    expect read_file("out.svg") is none
+  })
+}
+
+test "a bend in the scene has to be from -360 to 360" with scenarios {
+  with_tool(() => {
+    sign = each(-1.0, 1.0)
+    write_scene(Sample { keys: [posing("tail", 12, [sign * 361.0])] })
+    run = run_command("follow in.json --svg out.svg")
+    expect run.exit_code == 1 and run.stdout == "" and read_file("out.svg") is none
+    expect run.stderr.contains("must be from -360 to 360")
+
+    write_scene(Sample { keys: [posing("tail", 12, [sign * 360.0])] })
+    expect run_command("follow in.json --svg out.svg").exit_code == 0
   })
 }
 
@@ -168,6 +190,16 @@ test "follow warns of a chain that runs through two overlapping circles" with sc
     expect plain.rows(run.stdout)
       == [0, 24].map(frame => Row { part: "tail", frame, source: "generated", pose })
     expect warnings_in(run) == ["tail: stuck inside a solid of body"]
+  })
+}
+
+test "a chain that doesn't slide isn't called stuck, even if wind folds it" with scenarios {
+  with_tool(() => {
+    tail = `"length": 100, "bends": [10], "stiffness": 0, "wind": [-300, 100], "slides": false`
+    write_scene(Sample { tail })
+    run = run_command("follow in.json --svg out.svg")
+    expect run.stdout == tail_table([(0, 160.0), (24, 160.0)])
+    expect run.stderr.starts_with("tail: 1 key, settled") and warnings_in(run) == []
   })
 }
 

@@ -1,7 +1,7 @@
 // Tests of `redo`, of all the chains or with `--only`. Those of a range are in redo_frames.tests.
 import random
 import server/scenarios { run_command, write_file }
-import ./fixtures { at_rest, ear_rows, eared, pinned, still, swaying, table_of }
+import ./fixtures { at_rest, ear_rows, eared, pinned, still, swaying, table_of, tail_table }
 import ../main {
   differs, disagree, failed, followed, long_way, redone, redone_from_json, saved_picture,
   warnings_in, with_tool,
@@ -78,6 +78,27 @@ test "redo refuses two different poses for one frame, and names the earliest" wi
   })
 }
 
+test "a pose that's only moved in the scene stays on its old frame too" with scenarios {
+  with_tool(() => {
+    table = tail_table([(0, 180.0), (5, 150.0), (10, 200.0), (24, 180.0)], hers: [10])
+    run = redone(Sample { keys: [posing("tail", 14, [200.0])] }, table, "--tolerance 999")
+    expect run.stdout
+      == tail_table([(0, 180.0), (10, 200.0), (14, 200.0), (24, 180.0)], hers: [10, 14])
+    expect warnings_in(run) == []
+  })
+}
+
+test "a new chain with more joints than any other needs more columns" with scenarios {
+  with_tool(() => {
+    sample = Sample { other_chain: `"name": "ear", "length": 40, "bends": [270, 0]` }
+    header = "part,frame,source,x,y,angle,bend1,bend2"
+    expect redone(sample, table_of(at_rest), "--only ear")
+      == failed(1, "keys.csv: line 1: expected the columns {header}")
+    widened = "{header}\n" + at_rest.map(row => "{row},\n").join("")
+    expect redone(sample, widened, "--only ear").exit_code == 0
+  })
+}
+
 test "redo refuses the tables that play does" with scenarios {
   with_tool(() => {
     row = each("tail,25,generated,,,,180", "ear,3,artist,,,,0", "tail,3", "body,3,artist,0,0,x,")
@@ -104,6 +125,21 @@ test "--only redoes the chains that it names, and keeps the rest" with scenarios
     expect run.stderr.starts_with("tail: 1 key, settled in 2 cycles\near: kept\n")
     viewer.expect_plays(eared.scene(), plain.rows(run.stdout), saved_picture())
     expect redone(eared, table, "--only ear --only tail --only ear") == redone(eared, table)
+  })
+}
+
+test "a kept chain's rows are sorted and tidied after a spreadsheet has saved them" with scenarios {
+  with_tool(() => {
+    sample = Sample { other_chain: `"name": "ear, left", "length": 40, "bends": [270]` }
+    saved = table_of(
+      [`"ear, left",15,artist,,,,2.705E+02`]
+        + at_rest
+        + [`"ear, left",3,generated,,,,260.50`, ",,,,,,"]
+    )
+    run = redone(sample, "\u{feff}" + saved.replace("\n", "\r\n"), "--only tail")
+    expect run.stdout
+      == table_of(at_rest + [`"ear, left",3,generated,,,,260.5`, `"ear, left",15,artist,,,,270.5`])
+    expect run.stderr.contains("ear, left: kept")
   })
 }
 
@@ -135,7 +171,7 @@ test "a kept chain's poses in the scene have to be artist rows already" with sce
 
 test "redo only calls a chain stuck if it has simulated it" with scenarios {
   with_tool(() => {
-    sample = Sample { ..pinned, has_ear: true }
+    sample = Sample { ..pinned, other_chain: eared.other_chain }
     table = "part,frame,source,x,y,angle,bend1,bend2,bend3\ntail,3,generated,,,,0,0,0\n"
     expect warnings_in(redone(sample, table, "--only tail"))
       == ["tail: stuck across a solid of body"]

@@ -76,6 +76,14 @@ test "a range of every frame, or a chain with no rows, is redone over the whole 
   })
 }
 
+test "a chain with no rows takes a pose that's outside the range" with scenarios {
+  with_tool(() => {
+    run = redone(Sample { keys: [posing("tail", 12, [220.0])] }, table_of([]), "--frames 2-4")
+    expect run.stdout
+      == tail_table([(0, 180.0), (3, 180.45), (12, 220.0), (21, 180.45), (24, 180.0)], hers: [12])
+  })
+}
+
 test "--frames has to be two frames of the loop" with scenarios {
   with_tool(() => {
     expect redone(still, table_of(at_rest), "--frames {each("0-24", "24-3")}")
