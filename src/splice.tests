@@ -1,6 +1,5 @@
 import random
-import ./plain
-import ./samples { chain_with }
+import ./sample_tracks { drift_keeping, tail }
 
 // A track of one joint that rests at 0 degrees.
 fn track_of(length: Length, source: track.Source, keys: [(Int, F64)]) -> Track {
@@ -96,9 +95,8 @@ test "the full motion follows any table's curve up to the range, and passes the 
 // Returns the frames that have keys once a range has been brought to rest, to within 2 pixels.
 fn keyed_frames(played: Track, range: FrameRange, step: Length = 1) -> List<Int> {
   still = List.filled(played.length, copy played.rest)
-  tail = chain_with(`"length": 100, "bends": [0]`)
   artist = track_of(played.length, :artist, [])
-  key_sparsely(artist, played, range, still, 4.0, tail, 2.0, step).keys.map(key => key.frame)
+  key_sparsely(artist, played, range, still, 4.0, tail(), 2.0, step).keys.map(key => key.frame)
 }
 
 test "keys aren't left outside the range if they're only needed for one another" {
@@ -134,13 +132,15 @@ test "the step counts from frame 0, and a key goes off it sooner than outside th
   still = List.filled(24, copy played.rest)
   full = key_every_frame(track_of(24, :artist, []), played, range, still, 4.0)
   on_step = every_frame.filter(frame => frame % step == 0 and range.has(frame))
-  if is_enough(full, fixed + on_step) { expect made.all(frame => on_step.has(frame)) }
+  if drift_keeping(full, fixed + on_step) < 2.0 - 1e-9 {
+    expect made.all(frame => on_step.has(frame))
+  }
 
   // Nor could one be moved to the step's frame on either side, unless that would leave the range.
   for key in made.filter(frame => frame % step != 0) {
     for near in [key - key % step, min(key.round_up(step), 24) % 24] {
       if range.has(key) and not range.has(near) { continue }
-      expect not is_enough(full, fixed + made.filter(frame => frame != key) + [near])
+      expect drift_keeping(full, fixed + made.filter(frame => frame != key) + [near]) >= 2.0 - 1e-9
     }
   }
 }
@@ -156,12 +156,6 @@ test "the step never adds more keys outside the range than no step does" (seed: 
   })
 
   expect counts[1] <= counts[0]
-}
-
-fn is_enough(full: Track, frames: [Int]) -> Bool {
-  tail = chain_with(`"length": 100, "bends": [0]`)
-  thinned = full.filter(key => frames.has(key.frame))
-  full.keys.all(key => plain.drift(tail, key.pose, thinned.pose_at(key.frame)) < 2.0 - 1e-9)
 }
 
 test "keys that are needed outside the range go on the step too" {

@@ -1,21 +1,5 @@
 import random
-import ./plain
-import ./samples { chain_with }
-
-fn tail() -> Chain { chain_with(`"length": 100, "bends": [0]`) }
-
-fn full_track(bends: [F64], hers: [Int] = []) -> Track {
-  var full = Track(bends.size, :free, [0.0])
-  for frame, bend in bends {
-    full.add(Key {
-      frame,
-      pose: [bend],
-      source: if hers.has(frame) { :artist } else { :generated },
-    })
-  }
-
-  full
-}
+import ./sample_tracks { drift_keeping, full_track, tail }
 
 fn keyed_frames(full: Track, step: Length, tolerance: Amount) -> List<Int> {
   placing = Placing.whole_loop(step, full.length)
@@ -23,22 +7,16 @@ fn keyed_frames(full: Track, step: Length, tolerance: Amount) -> List<Int> {
   onto_step(unstepped, full, placing, tail(), tolerance).keys.map(key => key.frame)
 }
 
-// Returns how far the tail ever strays, if it has keys on just these frames.
-fn plain_drift(full: Track, frames: [Int]) -> F64 {
-  thinned = full.filter(key => frames.has(key.frame))
-  full.keys.map(key => plain.drift(tail(), key.pose, thinned.pose_at(key.frame))).max() else 0.0
-}
-
 test "a twitch between the step's frames keeps a key" {
-  full = full_track(List.filled_by(16, frame => if frame == 7 { 3.0 } else { 0.0 }))
+  full = full_track(List.filled_by(16, frame => [if frame == 7 { 3.0 } else { 0.0 }]))
   frames = keyed_frames(full, 2, 2.0)
-  expect frames.filter(frame => frame % 2 == 1) == [7] and plain_drift(full, frames) <= 2.0
+  expect frames.filter(frame => frame % 2 == 1) == [7] and drift_keeping(full, frames) <= 2.0
 }
 
 test "some of the step's frames can be enough where all of them aren't" {
-  full = full_track([0.0, 0.0, 2.0, 6.0, 6.0, 5.0, 4.0, 2.0])
-  expect plain_drift(full, [0, 2, 4, 6]) > 2.0
-  expect keyed_frames(full, 2, 2.0) == [0, 4] and plain_drift(full, [0, 4]) <= 2.0
+  full = full_track([0.0, 0.0, 2.0, 6.0, 6.0, 5.0, 4.0, 2.0].map(bend => [bend]))
+  expect drift_keeping(full, [0, 2, 4, 6]) > 2.0
+  expect keyed_frames(full, 2, 2.0) == [0, 4] and drift_keeping(full, [0, 4]) <= 2.0
 }
 
 type Frames = Int where 1 <= it <= 24
@@ -52,7 +30,7 @@ fn sway(frames: Frames, edit rng: random.Rng) -> Track {
   }
 
   hers = List.filled_by(frames, frame => frame).filter(_ => rng.below(12) == 0)
-  full_track(List.filled_by(frames, frame => coarse.pose_at(frame)[0]), hers)
+  full_track(List.filled_by(frames, frame => coarse.pose_at(frame)), hers)
 }
 
 // Returns the frames of the step that are met first, going one way around the loop.
@@ -71,15 +49,16 @@ test "a key is only off the step if the tolerance needs it, and no key could go"
   every_frame = full.keys.map(key => key.frame)
   fixed = every_frame.filter(frame => frame == 0 or full.keys[frame].source is :artist)
   frames = keyed_frames(full, step, tolerance)
-  expect plain_drift(full, frames) <= tolerance + 1e-9 and fixed.all(frame => frames.has(frame))
+  expect drift_keeping(full, frames) <= tolerance + 1e-9 and fixed.all(frame => frames.has(frame))
 
   made = frames.filter(frame => not fixed.has(frame))
   for gone in made {
-    expect plain_drift(full, frames.filter(frame => frame != gone)) > tolerance - 1e-9
+    expect drift_keeping(full, frames.filter(frame => frame != gone)) > tolerance - 1e-9
   }
 
   off_step = made.filter(frame => frame % step != 0)
-  if plain_drift(full, fixed + every_frame.filter(frame => frame % step == 0)) < tolerance - 1e-9 {
+  if drift_keeping(full, fixed + every_frame.filter(frame => frame % step == 0))
+      < tolerance - 1e-9 {
     expect off_step == []
   }
 
@@ -88,7 +67,7 @@ test "a key is only off the step if the tolerance needs it, and no key could go"
     others = fixed + frames.filter(frame => frame != gone and not near.has(frame))
     for choice in 0..16 {
       chosen = [0, 1, 2, 3].filter(at => ((choice >> at) & 1) == 1).map(at => near[at])
-      expect plain_drift(full, others + chosen) > tolerance - 1e-9
+      expect drift_keeping(full, others + chosen) > tolerance - 1e-9
     }
   }
 
