@@ -1,16 +1,9 @@
 #!/bin/sh
 # Runs the built program, $PROGRAM, to put a loop of a minute on fours, with a tail of 24 joints.
 set -eu
+. "$(dirname "$0")/large_scene.sh"
 
-bends="180$(printf ', 2%.0s' $(seq 23))"
-keys=$(for beat in $(seq 0 119); do
-  printf ',{"frame": %s, "bones": {"body": {"y": %s}}}' $((beat * 12)) $((beat * 37 % 90))
-done)
-cat > scene.json <<END
-{"width": 800, "height": 600, "frames": 1440, "keys": [${keys#,}], "bones": [{"name": "body"}],
- "chains": [{"name": "tail", "parent": "body", "length": 200, "bends": [$bends], "fill": "orange"}]}
-END
-
+write_scene "$(chain tail 0.5)" 90 1
 "$PROGRAM" follow scene.json --svg first.svg --table fours.csv --cycles 2 --step 4
 "$PROGRAM" play scene.json fours.csv --svg again.svg
 cmp first.svg again.svg

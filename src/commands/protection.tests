@@ -1,4 +1,4 @@
-// Tests that no command loses a file. What takes real links and pipes is in test/run.sh.
+// Tests that no command loses a file. Real links and pipes are tried in test/protection.sh.
 import sim
 import server/scenarios { CommandResult, read_file, run_command, write_file }
 import ./fixtures { edited, leaping }

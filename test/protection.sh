@@ -1,5 +1,5 @@
 #!/bin/sh
-# Runs the built program, $PROGRAM, in an empty folder.
+# Checks that the built program, $PROGRAM, overwrites none of her files, by any name.
 set -eu
 
 echo '{"width": 9, "height": 9, "frames": 2, "bones": []}' > scene.json
