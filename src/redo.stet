@@ -1,12 +1,14 @@
 // Makes a rig's chains again, around the work that the artist has done in a table.
 import ./cycles { Motion }
-import ./follow { Settings, easing_seconds, is_keyed_on, is_within_limit, keeps_artists_keys }
+import ./easing { easing_seconds }
+import ./follow { Settings }
 import ./frame_range { FrameRange }
 import ./key_table { Label }
+import ./limit { is_within_limit }
 import ./rig { Part, Rig, is_all_artists, same_parts }
 import ./splice
 import ./thinning
-import ./track { Track }
+import ./track { Track, is_keyed_on, keeps_artists_keys, takes_keys_from }
 
 // What she has asked to have redone. With no names it's every chain, and with no range, every
 // frame.
@@ -169,7 +171,7 @@ fn redo_chain(
 
     identical(motion, cycles.settle(rig, at, settings.max_cycles))
       and thinning.stays_close(result.0, full, rig.scene.chains[at], settings.tolerance)
-      and follow.takes_keys_from(result.0, full)
+      and takes_keys_from(result.0, full)
       and only_adds_limited(result.0, artist, played, scope, reach)
   }
 

@@ -2,12 +2,15 @@
 //
 // Here `played` is the chain's track as the table has it. `artist` has all her poses: the table's,
 // and any new ones from the scene, which are inside the range.
-import ./follow { is_keyed_on, is_within_limit, keeps_artists_keys }
+import ./easing
+import ./follow
 import ./frame_range { FrameRange }
+import ./limit { is_within_limit }
+import ./rounding { is_rounded }
 import ./scene { Amount, Chain }
 import ./stepping { Placing }
 import ./thinning { frames_of }
-import ./track { Key, Length, Track, ease }
+import ./track { Key, Length, Track, ease, is_keyed_on, keeps_artists_keys, takes_keys_from }
 
 // Whether her poses include each artist row of the table, and any others are inside the range.
 pub spec fn agrees(artist: Track, played: Track, range: FrameRange) -> Bool {
@@ -45,8 +48,7 @@ spec fn follows_curve_outside(after: Track, played: Track, range: FrameRange) ->
 }
 
 spec fn is_rounded_pose(pose: [F64], exact: [F64]) -> Bool {
-  pose.size == exact.size
-    and every joint in 0..pose.size { follow.is_rounded(pose[joint], exact[joint]) }
+  pose.size == exact.size and every joint in 0..pose.size { is_rounded(pose[joint], exact[joint]) }
 }
 
 // Thins the full motion around the rows that are kept.
@@ -71,7 +73,7 @@ pub fn key_sparsely(
     tolerance,
   )
 
-  claim follow.takes_keys_from(result, key_every_frame(artist, played, range, simulated, reach))
+  claim takes_keys_from(result, key_every_frame(artist, played, range, simulated, reach))
 
   // No step leaves more keys outside the range than a step of 1 does.
   spec motion = key_every_frame(artist, played, range, simulated, reach)
@@ -147,16 +149,16 @@ pub fn key_every_frame(
       before = if anchors.key_at(frame) is some(end) {
         copy end.pose
       } else {
-        follow.pulled(anchors, curve, frame, reach)
+        easing.pulled(anchors, curve, frame, reach)
       }
 
       after = follow.steered(artist, simulated, frame, reach)
       share = new_share(range, frame, artist.length, reach)
-      follow.limited(artist, mix(before, after, share), frame, reach, curve[frame])
+      limit.limited(artist, mix(before, after, share), frame, reach, curve[frame])
     } else if played.key_at(frame) is some(row) {
       copy row.pose
     } else {
-      follow.limited(artist, curve[frame], frame, reach, curve[frame])  // This only rounds it.
+      limit.limited(artist, curve[frame], frame, reach, curve[frame])  // This only rounds it.
     }
 
     generate(edit keyed, frame, pose)
@@ -165,13 +167,13 @@ pub fn key_every_frame(
   keyed
 }
 
-fn generate(edit track: Track, frame: Int, take pose: List<F64>) {
-  require 0 <= frame < track.length
-  claim if not is_keyed_on(old track, frame) {
-    track.holds(Key { frame, pose: old pose, source: :generated })
+fn generate(edit keyed: Track, frame: Int, take pose: List<F64>) {
+  require 0 <= frame < keyed.length
+  claim if not is_keyed_on(old keyed, frame) {
+    keyed.holds(Key { frame, pose: old pose, source: :generated })
   }
 
-  track.add(Key { frame, pose, source: :generated }) catch _ {
+  keyed.add(Key { frame, pose, source: :generated }) catch _ {
     panic("each frame is keyed once, with a bend for each joint")
   }
 }

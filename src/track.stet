@@ -49,6 +49,26 @@ pub spec fn Track.is_posed(self, frame: Int, pose: [F64]) -> Bool {
   }
 }
 
+pub spec fn is_keyed_on(track: Track, frame: Int) -> Bool {
+  any key in track.keys { key.frame == frame }
+}
+
+pub spec fn keeps_artists_keys(after: Track, before: Track) -> Bool {
+  after.length == before.length and every key in before.keys {
+    if key.source is :artist { after.holds(key) }
+  }
+}
+
+// Whether every new key is marked as generated, so that none is passed off as the artist's.
+pub spec fn only_adds_generated(after: Track, before: Track) -> Bool {
+  every key in after.keys { key.source is :generated or before.holds(key) }
+}
+
+// Whether each key is the full motion's for its frame, number for number.
+pub spec fn takes_keys_from(thinned: Track, full: Track) -> Bool {
+  every key in thinned.keys { full.holds(key) }
+}
+
 pub proof fn loop_closes(track: Track) {
   claim identical(track.pose_at(track.length), track.pose_at(0))
 }
