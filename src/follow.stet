@@ -109,9 +109,9 @@ pub fn key_every_frame(artist: Track, simulated: [List<F64>], reach: F64) -> Tra
 pub fn steered(artist: Track, simulated: [List<F64>], frame: Int, reach: F64) -> List<F64> {
   require 0 <= frame < artist.length
   claim if not is_keyed_on(artist, frame) {
-    is_within_limit(result, frame, artist, reach, artist.rest)
+    is_within_limit(result, frame, artist, reach, curve: none)
   }
 
   // A pull adds to the swing that's already there, so together they could overbend a joint.
-  limit.limited(artist, easing.pulled(artist, simulated, frame, reach), frame, reach, artist.rest)
+  limit.limited(artist, easing.pulled(artist, simulated, frame, reach), frame, reach)
 }

@@ -7,50 +7,60 @@ import ./track { Track, is_keyed_on }
 // The simulation's limit, in degrees.
 const bend_limit = rope.joint_limit.to_degrees()
 
-// Whether each new key is within 150 degrees of the rest at every joint, or else is no further on
-// that side than a pose of the artist's that the chain is easing into or out of.
+// Whether each new key is within the limit, where there's no table's curve to loosen it.
 pub spec fn bends_within_limit(after: Track, artist: Track, reach: F64) -> Bool {
   every key in after.keys {
-    artist.holds(key) or is_within_limit(key.pose, key.frame, artist, reach, artist.rest)
+    artist.holds(key) or is_within_limit(key.pose, key.frame, artist, reach, curve: none)
   }
 }
 
-// Likewise for one pose, which may also go as far as the `allowed` one.
+// Whether a pose is within 150 degrees of the rest at every joint, or else is no further on that
+// side than the table's curve, or than a pose of the artist's that it's easing into or out of.
 pub spec fn is_within_limit(
   pose: [F64],
   frame: Int,
   artist: Track,
   reach: F64,
-  allowed: [F64],
+  curve: [F64]?,
 ) -> Bool {
-  pose.size == artist.rest.size and allowed.size >= pose.size and every joint in 0..pose.size {
-    (if pose[joint] > artist.rest[joint] + 150.0 {
-      pose[joint] <= allowed[joint] or any hers in artist.keys {
-        is_easing(artist, hers, frame, reach) and pose[joint] <= hers.pose[joint]
-      }
-    })
-      and if pose[joint] < artist.rest[joint] - 150.0 {
-        pose[joint] >= allowed[joint] or any hers in artist.keys {
-          is_easing(artist, hers, frame, reach) and pose[joint] >= hers.pose[joint]
+  pose.size == artist.rest.size
+    and (if curve is some(played) { played.size >= pose.size })
+    and every joint in 0..pose.size {
+      (if pose[joint] > artist.rest[joint] + 150.0 {
+        curve is some(played) and pose[joint] <= played[joint] or any hers in artist.keys {
+          is_easing(artist, hers, frame, reach) and pose[joint] <= hers.pose[joint]
         }
-      }
-  }
+      })
+        and if pose[joint] < artist.rest[joint] - 150.0 {
+          curve is some(played) and pose[joint] >= played[joint] or any hers in artist.keys {
+            is_easing(artist, hers, frame, reach) and pose[joint] >= hers.pose[joint]
+          }
+        }
+    }
 }
 
-// Rounds and limits a pose for a generated key on this frame. It may always go as far as the
-// `allowed` pose, so pass the rest pose to allow nothing more.
-pub fn limited(artist: Track, pose: [F64], frame: Int, reach: F64, allowed: [F64]) -> List<F64> {
-  require 0 <= frame < artist.length, allowed.size == artist.rest.size
-  claim if not is_keyed_on(artist, frame) { is_within_limit(result, frame, artist, reach, allowed) }
+// Limits and rounds a pose for a generated key on this frame. When a range is redone, `curve` is
+// the pose that the table plays there, and a key may always go as far as that.
+pub fn limited(
+  artist: Track,
+  pose: [F64],
+  frame: Int,
+  reach: F64,
+  curve: [F64]? = none,
+) -> List<F64> {
+  require 0 <= frame < artist.length, if curve is some(played) { played.size == artist.rest.size }
+  claim if not is_keyed_on(artist, frame) { is_within_limit(result, frame, artist, reach, curve) }
 
+  // A bend that's on the table's curve, or else at rest, is only rounded.
   claim every joint in 0..result.size {
-    if pose[joint] == allowed[joint] { is_rounded(result[joint], pose[joint]) }
+    if pose[joint] == (curve else artist.rest[..])[joint] { is_rounded(result[joint], pose[joint]) }
   }
 
   pulls = easing.pulls_on(artist, frame, reach)
   List.filled_by(artist.rest.size, joint => {
-    hers = pulls.map(pull => pull.key.pose[joint])
-    (least, most) = bend_range(artist.rest[joint], hers + [allowed[joint]])
+    var allowed = pulls.map(pull => pull.key.pose[joint])
+    if curve is some(played) { allowed.push(played[joint]) }
+    (least, most) = bend_range(artist.rest[joint], allowed)
     rounded_within(pose[joint], least, most)
   })
 }

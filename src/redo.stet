@@ -4,11 +4,11 @@ import ./easing { easing_seconds }
 import ./follow { Settings }
 import ./frame_range { FrameRange }
 import ./key_table { Label }
-import ./limit { is_within_limit }
+import ./limit { bends_within_limit }
 import ./rig { Part, Rig, is_all_artists, same_parts }
 import ./splice
 import ./thinning
-import ./track { Track, is_keyed_on, keeps_artists_keys, takes_keys_from }
+import ./track { Track, is_keyed_on, keeps_artists_keys, only_adds_generated, takes_keys_from }
 
 // What she has asked to have redone. With no names it's every chain, and with no range, every
 // frame.
@@ -74,23 +74,6 @@ spec fn has_poses(after: Track, drawn: Track) -> Bool {
         and key.source is :artist
         and (identical(key, posed) or key.pose == posed.pose)
     }
-  }
-}
-
-// Whether each key is her pose, a row that's kept, or else is generated and within the limit. With
-// a range, it may pass that as far as the table's curve does on its frame.
-spec fn only_adds_limited(
-  after: Track,
-  artist: Track,
-  played: Track,
-  scope: Scope,
-  reach: F64,
-) -> Bool {
-  every key in after.keys {
-    allowed = if scope is :within(_) { played.pose_at(key.frame) } else { artist.rest }
-    artist.holds(key)
-      or not scope.covers(key.frame) and played.holds(key)
-      or key.source is :generated and is_within_limit(key.pose, key.frame, artist, reach, allowed)
   }
 }
 
@@ -172,7 +155,11 @@ fn redo_chain(
     identical(motion, cycles.settle(rig, at, settings.max_cycles))
       and thinning.stays_close(result.0, full, rig.scene.chains[at], settings.tolerance)
       and takes_keys_from(result.0, full)
-      and only_adds_limited(result.0, artist, played, scope, reach)
+      and if scope is :within(range) {
+        splice.only_adds_limited(result.0, artist, played, range, reach)
+      } else {
+        only_adds_generated(result.0, artist) and bends_within_limit(result.0, artist, reach)
+      }
   }
 
   if scope is :nothing { return (played, none) }

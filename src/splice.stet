@@ -145,23 +145,19 @@ pub fn key_every_frame(
     }
 
     if artist.key_at(frame) is not none { continue }
-    pose = if range.has(frame) {
-      before = if anchors.key_at(frame) is some(end) {
-        copy end.pose
-      } else {
-        easing.pulled(anchors, curve, frame, reach)
-      }
-
-      after = follow.steered(artist, simulated, frame, reach)
-      share = new_share(range, frame, artist.length, reach)
-      limit.limited(artist, mix(before, after, share), frame, reach, curve[frame])
-    } else if played.key_at(frame) is some(row) {
-      copy row.pose
-    } else {
-      limit.limited(artist, curve[frame], frame, reach, curve[frame])  // This only rounds it.
+    if not range.has(frame) and played.key_at(frame) is some(row) {
+      generate(edit keyed, frame, row.pose)
+      continue
     }
 
-    generate(edit keyed, frame, pose)
+    var pose = copy curve[frame]
+    if range.has(frame) {
+      if anchors.key_at(frame) is none { pose = easing.pulled(anchors, curve, frame, reach) }
+      share = new_share(range, frame, artist.length, reach)
+      pose = mix(pose, follow.steered(artist, simulated, frame, reach), share)
+    }
+
+    generate(edit keyed, frame, limit.limited(artist, pose, frame, reach, curve: curve[frame]))
   }
 
   keyed
