@@ -12,6 +12,17 @@ import ./track {
 
 pub data Settings { max_cycles: Cycles, tolerance: Amount, step: Length = 1 }
 
+// What a chain's full motion is made from.
+pub data Steering {
+  artist: Track,               // Her poses.
+  simulated: List<List<F64>>,  // A pose for each frame.
+  reach: F64,                  // How many frames it takes to ease into one of hers.
+}
+
+pub fn Steering.new(artist: Track, motion: Motion, fps: F64) -> Steering {
+  Steering { artist, simulated: motion.poses, reach: easing_seconds * fps }
+}
+
 // Returns each chain's simulated motion.
 pub fn add_motion(edit rig: Rig, settings: Settings) -> List<Motion> {
   proved require rig.fits_scene()
@@ -31,73 +42,61 @@ pub fn add_motion(edit rig: Rig, settings: Settings) -> List<Motion> {
   }
 
   // Each chain is simulated, and stays within the tolerance of that motion keyed on every frame.
+  // The step has no part in making that, so it only chooses among the same keys.
   claim every at, motion in result {
     identical(motion, cycles.settle(old rig, at, settings.max_cycles))
   }
 
   claim every at, motion in result {
-    full = key_every_frame((old rig.chains)[at].track, motion.poses, easing_seconds * rig.scene.fps)
+    full = key_every_frame(Steering((old rig.chains)[at].track, motion, rig.scene.fps))
     thinning.stays_close(rig.chains[at].track, full, rig.scene.chains[at], settings.tolerance)
   }
 
-  // The step has no part in making that motion, so it only chooses among the same keys.
   claim every at, motion in result {
-    full = key_every_frame((old rig.chains)[at].track, motion.poses, easing_seconds * rig.scene.fps)
+    full = key_every_frame(Steering((old rig.chains)[at].track, motion, rig.scene.fps))
     takes_keys_from(rig.chains[at].track, full)
   }
 
   motions = List.filled_by(rig.chains.size, at => cycles.settle(rig, at, settings.max_cycles))
-  reach = easing_seconds * rig.scene.fps
   for at, motion in motions {
-    rig.chains[at].track = key_sparsely(
-      rig.chains[at].track,
-      motion.poses,
-      reach,
-      rig.scene.chains[at],
-      settings.tolerance,
-      settings.step,
-    )
+    steering = Steering(rig.chains[at].track, motion, rig.scene.fps)
+    rig.chains[at].track = key_sparsely(steering, rig.scene.chains[at], settings)
   }
 
   motions
 }
 
 // Keys every frame of a motion around the artist's keys, and then thins it.
-pub fn key_sparsely(
-  artist: Track,
-  simulated: [List<F64>],
-  reach: F64,
-  chain: Chain,
-  tolerance: Amount,
-  step: Length,
-) -> Track {
-  proved require simulated.size == artist.length
+pub fn key_sparsely(steering: Steering, chain: Chain, settings: Settings) -> Track {
+  spec artist = steering.artist
+  proved require steering.simulated.size == artist.length
   claim result.is_like(artist) and is_keyed_on(result, 0)
   claim keeps_artists_keys(result, artist) and only_adds_generated(result, artist)
-  claim bends_within_limit(result, artist, reach)
-  claim thinning.stays_close(result, key_every_frame(artist, simulated, reach), chain, tolerance)
-  claim takes_keys_from(result, key_every_frame(artist, simulated, reach))
+  claim bends_within_limit(result, artist, steering.reach)
+  claim thinning.stays_close(result, key_every_frame(steering), chain, settings.tolerance)
+  claim takes_keys_from(result, key_every_frame(steering))
 
-  full = key_every_frame(artist, simulated, reach)
+  Settings { tolerance, step, .. } = settings
+  full = key_every_frame(steering)
   unstepped = thinning.thin(full, chain, tolerance)
   stepping.onto_step(unstepped, full, Placing.whole_loop(step, full.length), chain, tolerance)
 }
 
 // Generates a key for each frame that the artist hasn't keyed.
-pub fn key_every_frame(artist: Track, simulated: [List<F64>], reach: F64) -> Track {
-  proved require simulated.size == artist.length
+pub fn key_every_frame(steering: Steering) -> Track {
+  spec artist = steering.artist
+  proved require steering.simulated.size == artist.length
   claim result.is_like(artist) and artist.keys.all(key => result.holds(key))
-  claim only_adds_generated(result, artist) and bends_within_limit(result, artist, reach)
+  claim only_adds_generated(result, artist) and bends_within_limit(result, artist, steering.reach)
   claim every frame in 0..artist.length { is_keyed_on(result, frame) }
   claim every key in result.keys {
-    artist.holds(key) or identical(key.pose, steered(artist, simulated, key.frame, reach))
+    artist.holds(key) or identical(key.pose, steered(steering, key.frame))
   }
 
-  var keyed = copy artist
-  for frame in 0..artist.length {
-    if artist.key_at(frame) is not none { continue }
-    pose = steered(artist, simulated, frame, reach)
-    keyed.add(Key { frame, pose, source: :generated }) catch _ {
+  var keyed = copy steering.artist
+  for frame in 0..steering.artist.length {
+    if steering.artist.key_at(frame) is not none { continue }
+    keyed.add(Key { frame, pose: steered(steering, frame), source: :generated }) catch _ {
       panic("each frame is keyed once, with a bend for each joint")
     }
   }
@@ -106,12 +105,13 @@ pub fn key_every_frame(artist: Track, simulated: [List<F64>], reach: F64) -> Tra
 }
 
 // Returns the pose for a frame that the artist hasn't keyed: the motion, bent toward her poses.
-pub fn steered(artist: Track, simulated: [List<F64>], frame: Int, reach: F64) -> List<F64> {
-  require 0 <= frame < artist.length
-  claim if not is_keyed_on(artist, frame) {
-    is_within_limit(result, frame, artist, reach, curve: none)
+pub fn steered(steering: Steering, frame: Int) -> List<F64> {
+  require 0 <= frame < steering.artist.length
+  claim if not is_keyed_on(steering.artist, frame) {
+    is_within_limit(result, frame, steering.artist, steering.reach, curve: none)
   }
 
   // A pull adds to the swing that's already there, so together they could overbend a joint.
+  Steering { artist, simulated, reach } = steering
   limit.limited(artist, easing.pulled(artist, simulated, frame, reach), frame, reach)
 }

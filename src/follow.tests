@@ -96,7 +96,8 @@ test "whatever the swing and her poses, a bend only passes the limit as it eases
   })
 
   reach = F64(half_frames) / 2.0
-  for key in key_every_frame(artist, swing, reach).keys.filter(key => key.source is :generated) {
+  full = key_every_frame(Steering { artist, simulated: swing, reach })
+  for key in full.keys.filter(key => key.source is :generated) {
     hers = poses_in_reach(artist, key.frame, reach)
     for joint, bend in key.pose {
       expect bend <= artist.rest[joint] + 150.0 or hers.any(pose => bend <= pose[joint])
@@ -111,7 +112,8 @@ test "a pose's pull crosses the seam, and stops at her next pose" {
   artist.add(Key { frame: 0, pose: [32.0], source: :artist })
   artist.add(Key { frame: 2, pose: [0.0], source: :artist })
   still = List.filled(8, copy artist.rest)
-  expect key_every_frame(artist, still, 4.0).keys.map(key => key.pose[0])
+  expect key_every_frame(Steering { artist, simulated: still, reach: 4.0 }).keys
+      .map(key => key.pose[0])
     == [32.0, 16.0, 0.0, 0.0, 0.0, 5.0, 16.0, 27.0]
 }
 

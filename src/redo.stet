@@ -1,7 +1,6 @@
 // Makes a rig's chains again, around the work that the artist has done in a table.
 import ./cycles { Motion }
-import ./easing { easing_seconds }
-import ./follow { Settings }
+import ./follow { Settings, Steering }
 import ./frame_range { FrameRange }
 import ./key_table { Label }
 import ./limit { bends_within_limit }
@@ -146,10 +145,11 @@ fn redo_chain(
   claim if result.1 is some(motion) {
     artist = all_poses(rig.chains[at].track, played)
     reach = 0.4 * rig.scene.fps
+    steering = Steering { artist, simulated: motion.poses, reach }
     full = if scope is :within(range) {
-      splice.key_every_frame(artist, played, range, motion.poses, reach)
+      splice.key_every_frame(steering, played, range)
     } else {
-      follow.key_every_frame(artist, motion.poses, reach)
+      follow.key_every_frame(steering)
     }
 
     identical(motion, cycles.settle(rig, at, settings.max_cycles))
@@ -164,14 +164,11 @@ fn redo_chain(
 
   if scope is :nothing { return (played, none) }
   motion = cycles.settle(rig, at, settings.max_cycles)
-  artist = all_poses(rig.chains[at].track, played)
-  reach = easing_seconds * rig.scene.fps
-  chain = rig.scene.chains[at]
-  Settings { tolerance, step, .. } = settings
+  steering = Steering(all_poses(rig.chains[at].track, played), motion, rig.scene.fps)
   track = if scope is :within(range) {
-    splice.key_sparsely(artist, played, range, motion.poses, reach, chain, tolerance, step)
+    splice.key_sparsely(steering, played, range, rig.scene.chains[at], settings)
   } else {
-    follow.key_sparsely(artist, motion.poses, reach, chain, tolerance, step)
+    follow.key_sparsely(steering, rig.scene.chains[at], settings)
   }
 
   (track, motion)

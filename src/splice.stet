@@ -3,7 +3,7 @@
 // Here `played` is the chain's track as the table has it. `artist` has all her poses: the table's,
 // and any new ones from the scene, which are inside the range.
 import ./easing
-import ./follow
+import ./follow { Settings, Steering }
 import ./frame_range { FrameRange }
 import ./limit { is_within_limit }
 import ./rounding { is_rounded }
@@ -53,35 +53,29 @@ spec fn is_rounded_pose(pose: [F64], exact: [F64]) -> Bool {
 
 // Thins the full motion around the rows that are kept.
 pub fn key_sparsely(
-  artist: Track,
+  steering: Steering,
   played: Track,
   range: FrameRange,
-  simulated: [List<F64>],
-  reach: F64,
   chain: Chain,
-  tolerance: Amount,
-  step: Length,
+  settings: Settings,
 ) -> Track {
-  proved require agrees(artist, played, range)
-  claim result.is_like(artist) and is_keyed_on(result, 0)
-  claim keeps_artists_keys(result, artist) and keeps_outside(result, played, range)
-  claim only_adds_limited(result, artist, played, range, reach)
-  claim thinning.stays_close(
-    result,
-    key_every_frame(artist, played, range, simulated, reach),
-    chain,
-    tolerance,
-  )
+  proved require agrees(steering.artist, played, range)
+  claim result.is_like(steering.artist) and is_keyed_on(result, 0)
+  claim keeps_artists_keys(result, steering.artist) and keeps_outside(result, played, range)
+  claim only_adds_limited(result, steering.artist, played, range, steering.reach)
 
-  claim takes_keys_from(result, key_every_frame(artist, played, range, simulated, reach))
+  spec motion = key_every_frame(steering, played, range)
+  claim thinning.stays_close(result, motion, chain, settings.tolerance)
+  claim takes_keys_from(result, motion)
 
   // No step leaves more keys outside the range than a step of 1 does.
-  spec motion = key_every_frame(artist, played, range, simulated, reach)
-  spec on_ones = thin_around_kept(motion, played, placing_for(1, played, range), chain, tolerance)
-  claim if step == 1 { identical(result, on_ones) }
+  spec on_ones =
+    thin_around_kept(motion, played, placing_for(1, played, range), chain, settings.tolerance)
+  claim if settings.step == 1 { identical(result, on_ones) }
   claim stepping.count_outside(result, range) <= stepping.count_outside(on_ones, range)
 
-  full = key_every_frame(artist, played, range, simulated, reach)
+  Settings { tolerance, step, .. } = settings
+  full = key_every_frame(steering, played, range)
   unstepped = thin_around_kept(full, played, placing_for(1, played, range), chain, tolerance)
   stepping.onto_step(unstepped, full, placing_for(step, played, range), chain, tolerance)
 }
@@ -114,19 +108,14 @@ fn thin_around_kept(
 }
 
 // Returns the full motion, which has a key on every frame.
-pub fn key_every_frame(
-  artist: Track,
-  played: Track,
-  range: FrameRange,
-  simulated: [List<F64>],
-  reach: F64,
-) -> Track {
-  proved require agrees(artist, played, range)
-  claim result.is_like(artist) and artist.keys.all(key => result.holds(key))
+pub fn key_every_frame(steering: Steering, played: Track, range: FrameRange) -> Track {
+  proved require agrees(steering.artist, played, range)
+  claim result.is_like(steering.artist) and steering.artist.keys.all(key => result.holds(key))
   claim keeps_outside(result, played, range) and follows_curve_outside(result, played, range)
-  claim only_adds_limited(result, artist, played, range, reach)
-  claim every frame in 0..artist.length { is_keyed_on(result, frame) }
+  claim only_adds_limited(result, steering.artist, played, range, steering.reach)
+  claim every frame in 0..steering.artist.length { is_keyed_on(result, frame) }
 
+  Steering { artist, reach, .. } = steering
   curve = List.filled_by(played.length, frame => played.pose_at(frame))
 
   // The table's curve has to ease into a new pose too, but it can't be moved at the range's ends.
@@ -154,7 +143,7 @@ pub fn key_every_frame(
     if range.has(frame) {
       if anchors.key_at(frame) is none { pose = easing.pulled(anchors, curve, frame, reach) }
       share = new_share(range, frame, artist.length, reach)
-      pose = mix(pose, follow.steered(artist, simulated, frame, reach), share)
+      pose = mix(pose, follow.steered(steering, frame), share)
     }
 
     generate(edit keyed, frame, limit.limited(artist, pose, frame, reach, curve: curve[frame]))

@@ -8,11 +8,17 @@ fn track_of(length: Length, source: track.Source, keys: [(Int, F64)]) -> Track {
   made
 }
 
-// Returns the full motion if the simulation stays at rest, and easing takes 4 frames.
+// Easing takes 4 frames.
+fn steering_for(simulated: [List<F64>], poses: [(Int, F64)] = []) -> Steering {
+  Steering { artist: track_of(simulated.size, :artist, poses), simulated, reach: 4.0 }
+}
+
+fn at_rest(length: Length) -> List<List<F64>> { List.filled(length, [0.0]) }
+
+// Returns the full motion if the simulation stays at rest.
 fn bends(played: Track, poses: [(Int, F64)], range: FrameRange) -> List<F64> {
-  still = List.filled(played.length, copy played.rest)
-  artist = track_of(played.length, :artist, poses)
-  key_every_frame(artist, played, range, still, 4.0).keys.map(key => key.pose[0])
+  steering = steering_for(at_rest(played.length), poses)
+  key_every_frame(steering, played, range).keys.map(key => key.pose[0])
 }
 
 test "the motion fades in from each end of the range, even over the seam" {
@@ -62,14 +68,15 @@ test "past the fades, the motion is just what follow would make, wherever her po
   first = rng.below(24)
   range = FrameRange { first, last: (first + 8 + rng.below(15)) % 24 }
   posed = List.filled_by(24, frame => frame).filter(frame => range.has(frame) and rng.below(6) == 0)
-  artist = track_of(24, :artist, posed.map(frame => (frame, rng.float() * 400.0 - 200.0)))
+  poses = posed.map(frame => (frame, rng.float() * 400.0 - 200.0))
   played = track_of(24, :generated, [(3, rng.float() * 400.0), (15, rng.float() * -400.0)])
   swing: List<List<F64>> = List.filled_by(24, _ => [rng.float() * 300.0 - 150.0])
-  full = key_every_frame(artist, played, range, swing, 4.0)
+  steering = steering_for(swing, poses)
+  full = key_every_frame(steering, played, range)
   for steps in 4..=range.width(24) - 4 {
     frame = (first + steps) % 24
     if posed.has(frame) { continue }
-    expect full.pose_at(frame) == follow.steered(artist, swing, frame, 4.0)
+    expect full.pose_at(frame) == follow.steered(steering, frame)
   }
 }
 
@@ -83,7 +90,7 @@ test "the full motion follows any table's curve up to the range, and passes the 
   rows = List.filled_by(24, frame => frame).filter(frame => frame == 5 or rng.below(5) == 0)
   played = track_of(24, :generated, rows.map(frame => (frame, (rng.float() * 2.0 - 1.0) * widest)))
   swing: List<List<F64>> = List.filled_by(24, _ => [rng.float() * 300.0 - 150.0])
-  for key in key_every_frame(track_of(24, :artist, []), played, range, swing, 4.0).keys {
+  for key in key_every_frame(steering_for(swing), played, range).keys {
     (bend, curve) = (key.pose[0], played.pose_at(key.frame)[0])
     expect min(curve, -150.0) <= bend <= max(curve, 150.0)
     if not range.has(key.frame) or key.frame == range.first or key.frame == range.last {
@@ -94,9 +101,9 @@ test "the full motion follows any table's curve up to the range, and passes the 
 
 // Returns the frames that have keys once a range has been brought to rest, to within 2 pixels.
 fn keyed_frames(played: Track, range: FrameRange, step: Length = 1) -> List<Int> {
-  still = List.filled(played.length, copy played.rest)
-  artist = track_of(played.length, :artist, [])
-  key_sparsely(artist, played, range, still, 4.0, tail(), 2.0, step).keys.map(key => key.frame)
+  steering = steering_for(at_rest(played.length))
+  settings = Settings { max_cycles: 2, tolerance: 2.0, step }
+  key_sparsely(steering, played, range, tail(), settings).keys.map(key => key.frame)
 }
 
 test "keys aren't left outside the range if they're only needed for one another" {
@@ -129,8 +136,7 @@ test "the step counts from frame 0, and a key goes off it sooner than outside th
     expect made.all(frame => range.has(frame))
   }
 
-  still = List.filled(24, copy played.rest)
-  full = key_every_frame(track_of(24, :artist, []), played, range, still, 4.0)
+  full = key_every_frame(steering_for(at_rest(24)), played, range)
   on_step = every_frame.filter(frame => frame % step == 0 and range.has(frame))
   if drift_keeping(full, fixed + on_step) < 2.0 - 1e-9 {
     expect made.all(frame => on_step.has(frame))
