@@ -2,9 +2,10 @@
 import ./cycles { Cycles, Motion }
 import ./easing { easing_seconds }
 import ./limit { bends_within_limit, is_within_limit }
+import ./placing { Placing }
 import ./rig { Rig, same_parts }
 import ./scene { Amount, Chain }
-import ./stepping { Placing }
+import ./stepping
 import ./thinning
 import ./track {
   Key, Length, Track, is_keyed_on, keeps_artists_keys, only_adds_generated, takes_keys_from,
@@ -76,10 +77,9 @@ pub fn key_sparsely(steering: Steering, chain: Chain, settings: Settings) -> Tra
   claim thinning.stays_close(result, key_every_frame(steering), chain, settings.tolerance)
   claim takes_keys_from(result, key_every_frame(steering))
 
-  Settings { tolerance, step, .. } = settings
   full = key_every_frame(steering)
-  unstepped = thinning.thin(full, chain, tolerance)
-  stepping.onto_step(unstepped, full, Placing.whole_loop(step, full.length), chain, tolerance)
+  unstepped = thinning.thin(full, chain, settings.tolerance)
+  stepping.onto_step(unstepped, Placing.whole_loop(full, chain, settings.tolerance), settings.step)
 }
 
 // Generates a key for each frame that the artist hasn't keyed.

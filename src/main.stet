@@ -10,10 +10,10 @@ import ./follow
 import ./frame_range { FrameRange }
 import ./key_table { Label }
 import ./picture
+import ./placing { is_on_step }
 import ./redo
 import ./rig { Part, Rig }
 import ./scene { Amount, Scene }
-import ./stepping
 import ./track { Length }
 import ./warnings { Warning }
 
@@ -229,7 +229,7 @@ fn summary(chain: Part, simulated: Motion?) -> Text {
 
 fn step_summary(chains: [Part], step: Length) -> Text {
   frames = chains.flat_map(chain => chain.track.keys.map(key => key.frame))
-  on_step = frames.count(frame => stepping.is_on_step(frame, step))
+  on_step = frames.count(frame => is_on_step(frame, step))
   "on the step: {on_step} of {frames.size} chain keys"
 }
 

@@ -6,9 +6,10 @@ import ./easing
 import ./follow { Settings, Steering }
 import ./frame_range { FrameRange }
 import ./limit { is_within_limit }
+import ./placing { Placing, count_outside }
 import ./rounding { is_rounded }
 import ./scene { Amount, Chain }
-import ./stepping { Placing }
+import ./stepping
 import ./thinning { frames_of }
 import ./track { Key, Length, Track, ease, is_keyed_on, keeps_artists_keys, takes_keys_from }
 
@@ -70,38 +71,40 @@ pub fn key_sparsely(
 
   // No step leaves more keys outside the range than a step of 1 does.
   spec on_ones =
-    thin_around_kept(motion, played, placing_for(1, played, range), chain, settings.tolerance)
+    thin_around_kept(placing_for(motion, played, range, chain, settings.tolerance), played)
   claim if settings.step == 1 { identical(result, on_ones) }
-  claim stepping.count_outside(result, range) <= stepping.count_outside(on_ones, range)
+  claim count_outside(result, range) <= count_outside(on_ones, range)
 
-  Settings { tolerance, step, .. } = settings
   full = key_every_frame(steering, played, range)
-  unstepped = thin_around_kept(full, played, placing_for(1, played, range), chain, tolerance)
-  stepping.onto_step(unstepped, full, placing_for(step, played, range), chain, tolerance)
+  placing = placing_for(full, played, range, chain, settings.tolerance)
+  stepping.onto_step(thin_around_kept(placing, played), placing, settings.step)
 }
 
-fn placing_for(step: Length, played: Track, range: FrameRange) -> Placing {
-  Placing { step, range, kept: frames_of(played.filter(row => not range.has(row.frame))) }
-}
-
-fn thin_around_kept(
-  full: Track,
+fn placing_for(
+  take full: Track,
   played: Track,
-  placing: Placing,
+  range: FrameRange,
   chain: Chain,
   tolerance: Amount,
-) -> Track {
-  claim stepping.is_thinned(result, full, placing, chain, tolerance)
+) -> Placing {
+  kept = frames_of(played.filter(row => not range.has(row.frame)))
+  Placing { full, chain, tolerance, range, kept }
+}
 
-  inside = frames_of(full.filter(key => placing.range.has(key.frame)))
-  first_try = thinning.thin_from(full, placing.kept, inside, chain, tolerance)
-  if not placing.adds_outside(first_try) { return first_try }
+// Chooses the keys with no step. It takes the first of three tries that has no strays, or else the
+// first of all.
+fn thin_around_kept(placing: Placing, played: Track) -> Track {
+  claim placing.is_met_by(result)
 
-  // Each key that was added outside the range is needed, but maybe only because of the others, or
-  // because the keys inside have moved. So see if it can do without them all.
+  inside = frames_of(placing.full.filter(key => placing.range.has(key.frame)))
+  first_try = placing.thin_from(inside)
+  if not placing.has_strays(first_try) { return first_try }
+
+  // Each stray is needed, but maybe only because of the others, or because the keys inside have
+  // moved. So see if it can do without them all.
   for preferred in [frames_of(first_try).intersection(inside), frames_of(played)] {
-    other = thinning.thin_from(full, placing.kept, preferred, chain, tolerance)
-    if not placing.adds_outside(other) { return other }
+    other = placing.thin_from(preferred)
+    if not placing.has_strays(other) { return other }
   }
 
   first_try

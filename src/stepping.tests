@@ -1,10 +1,12 @@
 import random
 import ./sample_tracks { drift_keeping, full_track, tail }
+import ./scene { Amount }
+import ./track { Key }
 
 fn keyed_frames(full: Track, step: Length, tolerance: Amount) -> List<Int> {
-  placing = Placing.whole_loop(step, full.length)
+  placing = Placing.whole_loop(full, tail(), tolerance)
   unstepped = thinning.thin(full, tail(), tolerance)
-  onto_step(unstepped, full, placing, tail(), tolerance).keys.map(key => key.frame)
+  onto_step(unstepped, placing, step).keys.map(key => key.frame)
 }
 
 test "a twitch between the step's frames keeps a key" {
