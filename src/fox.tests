@@ -28,9 +28,9 @@ test "the fox's table has few keys, keeps hers, and plays within the tolerance" 
   thinned = followed(9.0)
   table = key_table.write(thinned)
   viewer.expect_plays(drawn.scene, plain.rows(table), picture.svg(thinned))
-  played = key_table.read(drawn, table)
+  key_table.Table { rig: played, labels } = key_table.read(drawn, table)
   expect played.bones == drawn.bones
-  expect warnings.about_table(drawn, played, key_table.labels(drawn, table)) == []
+  expect warnings.about_table(drawn, played, labels) == []
   for at, chain in drawn.scene.chains {
     track = played.chains[at].track
     expect 3 <= track.keys.size <= 12

@@ -109,20 +109,27 @@ spec fn has_only_rows(parts: [Part], first: Int, rows: [Row]) -> Bool {
   }
 }
 
-// Returns the rig with the table's keys in place of its own. The rows may be in any order.
-pub fn read(take rig: Rig, text: Str) -> Rig {
+// A table that's been read. A track holds each key once, so the labels keep what that loses: which
+// rows were on the closing frame, and each row's source where two give the same key.
+pub data Table {
+  rig: Rig,  // It has the table's keys in place of the scene's.
+  labels: List<Label>,
+}
+
+// The rows may be in any order.
+pub fn read(take rig: Rig, text: Str) -> Table {
   claim if succeeds {
-    identical(result.scene, old rig.scene)
-      and same_parts(result.bones, old rig.bones)
-      and same_parts(result.chains, old rig.chains)
+    identical(result.rig.scene, old rig.scene)
+      and same_parts(result.rig.bones, old rig.bones)
+      and same_parts(result.rig.chains, old rig.chains)
   }
 
   // Each row that isn't blank becomes a key of the part that it names, and there are no other keys.
   claim if succeeds {
     rows = rows_below(header_for(old rig), text)
-    keeps_rows(result.bones, result.chains, rows)
-      and has_only_rows(result.bones, 3, rows)
-      and has_only_rows(result.chains, 6, rows)
+    keeps_rows(result.rig.bones, result.rig.chains, rows)
+      and has_only_rows(result.rig.bones, 3, rows)
+      and has_only_rows(result.rig.chains, 6, rows)
   }
 
   header = header_for(rig)
@@ -130,13 +137,17 @@ pub fn read(take rig: Rig, text: Str) -> Rig {
   clear_keys(edit rig.bones)
   clear_keys(edit rig.chains)
   add_rows(edit rig.bones, edit rig.chains, rows, header)
-  rig
+  Table { rig, labels: labels_of(rows) }
 }
 
-pub fn labels(rig: Rig, text: Str) -> List<Label> {
-  rows_below(header_for(rig), text)
-    .filter(row => not row.is_blank())
-    .map(row => Label { part: row.cells[0], frame: row.frame(), source: row.source() })
+fn labels_of(rows: [Row]) -> List<Label> {
+  var labels = List<Label>()
+  for row in rows {
+    if row.is_blank() { continue }
+    labels.push(Label { part: row.cells[0], frame: row.frame(), source: row.source() })
+  }
+
+  labels
 }
 
 fn rows_below(header: [Text], text: Str) -> List<Row> {

@@ -23,24 +23,24 @@ test "a name with a comma is quoted" {
   expect write(rig).contains(`"back, upper",12,`)
 }
 
-expect read(posed_rig(), posed_table) == posed_rig()
+expect read(posed_rig(), posed_table).rig == posed_rig()
 
 test "any number reads back exactly" (value: Number) {
   drawn = Sample { ..hopping, tail: none }.rig()
   var rig = copy drawn
   rig.bones[0].track.add(Key { frame: 5, pose: [value, value / 3.0, 0.0], source: :artist })
-  expect read(drawn, write(rig)) == rig
+  expect read(drawn, write(rig)).rig == rig
 }
 
 test "a table that's been through a spreadsheet still reads" {
   saved =
     "\u{feff}" + posed_table.replace("0.0000001", "1E-07").replace("\n", "\r\n") + ",,,,,,,\r\n"
-  expect read(posed_rig(), saved) == posed_rig()
+  expect read(posed_rig(), saved).rig == posed_rig()
 }
 
 test "deleting a row deletes the key" {
   edited = posed_table.replace("body,12,artist,0,-60,0,,\n", "")
-  expect read(posed_rig(), edited).bones[0].track.pose_at(12) == [0.0, 0.0, 0.0]
+  expect read(posed_rig(), edited).rig.bones[0].track.pose_at(12) == [0.0, 0.0, 0.0]
 }
 
 test "a bad edit is refused with its line" {

@@ -8,7 +8,7 @@ import system
 import ./cycles { Cycles, Motion }
 import ./follow
 import ./frame_range { FrameRange }
-import ./key_table { Label }
+import ./key_table { Label, Table }
 import ./picture
 import ./placing { is_on_step }
 import ./redo
@@ -111,9 +111,10 @@ fn run_follow(scene_file: cli.File, options: Follow) {
   var rig = read_rig(scene_file)
   require_picture_name(options.svg)
   settings = options.settings(rig.scene)
-  motions = follow.add_motion(edit rig, settings)
+  motions = follow.add_motion(edit rig, settings).map(motion => some(motion))
   save_outputs(rig, options)
-  report(rig, motions.map(motion => some(motion)), options, settings)
+  report(rig, motions, options, settings)
+  warn(warnings.about_following(rig, motions))
 }
 
 fn run_redo(scene_file: cli.File, table_file: cli.File, options: Follow, asked: Redo) {
@@ -127,18 +128,18 @@ fn run_redo(scene_file: cli.File, table_file: cli.File, options: Follow, asked: 
   require_apart(options.table, table_file)
   require_free_outputs(options, scene_file)
   var rig = read_rig(scene_file)
-  (played, rows) = read_table(rig, table_file)
+  table = read_table(rig, table_file)
   require_picture_name(options.svg)
   settings = options.settings(rig.scene)
   request = redo.Request { only: asked.only, frames: asked.frames }
-  motions = redo.redo_chains(edit rig, played.chains, request, settings) catch problem {
+  motions = redo.redo_chains(edit rig, table.rig.chains, request, settings) catch problem {
     exit_code = if problem is :disagree(_, _) { bad_input } else { bad_usage }
     fail Failure { exit_code, message: problem.message() }
   }
 
-  save_outputs(rig, options, kept: rows.filter(row => request.keeps(played.chains, row)))
+  save_outputs(rig, options, kept: table.labels.filter(row => request.keeps(table.rig.chains, row)))
   report(rig, motions, options, settings)
-  warn(warnings.about_bones(rig, played) + warnings.about_ending(rig, rows))
+  warn(warnings.about_redoing(rig, motions, table))
 }
 
 fn Follow.settings(self, scene: Scene) -> follow.Settings {
@@ -183,12 +184,9 @@ fn save_outputs(rig: Rig, options: Follow, kept: [Label] = []) {
 }
 
 fn report(rig: Rig, motions: [Motion?], options: Follow, settings: follow.Settings) {
-  proved require rig.fits_scene()
-
   for at, motion in motions { io.print_error(summary(rig.chains[at], motion)) }
   if options.step is not none { io.print_error(step_summary(rig.chains, settings.step)) }
   io.print_error("every frame is within {settings.tolerance} px of the full motion")
-  warn(warnings.about_bends(rig) + warnings.about_motions(rig, motions))
 }
 
 fn run_play(scene_file: cli.File, table_file: cli.File, options: Play) {
@@ -203,10 +201,10 @@ fn run_play(scene_file: cli.File, table_file: cli.File, options: Play) {
   require_apart(options.svg, scene_file)
   require_apart(options.svg, table_file)
   drawn = read_rig(scene_file)
-  (played, rows) = read_table(drawn, table_file)
+  table = read_table(drawn, table_file)
   require_picture_name(options.svg)
-  warn(warnings.about_table(drawn, played, rows))
-  save(options.svg, picture.svg(played))
+  warn(warnings.about_table(drawn, table.rig, table.labels))
+  save(options.svg, picture.svg(table.rig))
 }
 
 // Each takes one line, even if a part's name has a line break.
@@ -247,10 +245,9 @@ fn read_rig(file: cli.File) -> Rig {
   }
 }
 
-// Returns the rig with the table's keys, and the label of each row.
-fn read_table(rig: Rig, file: cli.File) -> (Rig, List<Label>) {
+fn read_table(rig: Rig, file: cli.File) -> Table {
   source = read(file)
-  (key_table.read(rig, source), key_table.labels(rig, source)) catch e {
+  key_table.read(rig, source) catch e {
     reason = match e {
       csv.ParseError(error) => "{error}"
       key_table.BadRow(row) => "line {row.line}: {row.reason}"

@@ -1,7 +1,7 @@
 // What the artist is told about when something looks wrong. None of it changes what's made.
 import ./cycles { Motion }
 import ./geometry { Capsule, Point }
-import ./key_table { Label }
+import ./key_table { Label, Table }
 import ./outline
 import ./rig { Part, Rig, same_parts }
 import ./rope
@@ -69,19 +69,33 @@ pub spec fn covers(found: [Warning], drawn: [Part], played: [Part]) -> Bool {
   }
 }
 
-// Compares the scene's keys with a table's.
+// What `follow` warns of. A chain that wasn't simulated has no motion.
+pub fn about_following(rig: Rig, motions: [Motion?]) -> List<Warning> {
+  proved require rig.fits_scene()
+
+  about_bends(rig) + about_motions(rig, motions)
+}
+
+// What `redo` warns of. It expects a chain's keys to differ from the table's, but not a bone's.
+pub fn about_redoing(rig: Rig, motions: [Motion?], table: Table) -> List<Warning> {
+  proved require rig.fits_scene()
+
+  about_following(rig, motions)
+    + differences(rig.bones, table.rig.bones)
+    + about_ending(rig, table.labels)
+}
+
+// What `play` warns of, as it compares the scene's keys with a table's.
 pub fn about_table(drawn: Rig, played: Rig, rows: [Label]) -> List<Warning> {
   proved require same_parts(played.bones, drawn.bones) and same_parts(played.chains, drawn.chains)
   claim covers(result, drawn.bones, played.bones) and covers(result, drawn.chains, played.chains)
 
-  about_bones(drawn, played) + differences(drawn.chains, played.chains) + about_ending(drawn, rows)
-}
-
-pub fn about_bones(drawn: Rig, played: Rig) -> List<Warning> {
   differences(drawn.bones, played.bones)
+    + differences(drawn.chains, played.chains)
+    + about_ending(drawn, rows)
 }
 
-pub fn about_ending(drawn: Rig, rows: [Label]) -> List<Warning> {
+fn about_ending(drawn: Rig, rows: [Label]) -> List<Warning> {
   closing = drawn.scene.frames
   row_frames = rows.map(row => row.frame)
   if row_frames.has(0) and row_frames.max() is some(last) and last < closing {
