@@ -5,7 +5,7 @@ import ./rounding { is_rounded, rounded_within }
 import ./track { Track, is_keyed_on }
 
 // The simulation's limit, in degrees.
-const bend_limit = rope.joint_limit.to_degrees()
+pub const bend_limit = rope.joint_limit.to_degrees()
 
 // Whether each new key is within the limit, where there's no table's curve to loosen it.
 pub spec fn bends_within_limit(after: Track, artist: Track, reach: F64) -> Bool {

@@ -1,21 +1,14 @@
 // What the artist is told about when something looks wrong. None of it changes what's made.
 import ./cycles { Motion }
-import ./geometry { Capsule, Point }
+import ./geometry { Placement }
 import ./key_table { Label, Table }
-import ./outline
 import ./rig { Part, Rig, same_parts }
-import ./rope
 import ./scene { Chain }
+import ./stuck
 import ./track { Key, Track }
 
 // The trifle is there because 256.1 - 76.1, say, comes out a shade over 180.
 const half_turn = 180.0 + 1e-12
-
-// A chain may be this many pixels inside a solid without being called stuck there.
-const harmless_depth = 2.0
-
-// A bend is at its limit if it's within this many degrees of it.
-const limit_margin = 0.5
 
 pub type Warning =
   | differs(part: Text, frame: Int)
@@ -69,7 +62,7 @@ pub spec fn covers(found: [Warning], drawn: [Part], played: [Part]) -> Bool {
   }
 }
 
-// What `follow` warns of. A chain that wasn't simulated has no motion.
+// What `follow` warns of.
 pub fn about_following(rig: Rig, motions: [Motion?]) -> List<Warning> {
   proved require rig.fits_scene()
 
@@ -163,58 +156,45 @@ pub fn about_bends(rig: Rig) -> List<Warning> {
   found
 }
 
-// Finds where each sliding chain is stuck on every frame of its motion: across a bone's capsule,
-// inside its solids, or at a joint's limit. A chain that wasn't simulated has no motion.
+// Finds where each sliding chain is stuck. A chain that wasn't simulated has no motion.
 pub fn about_motions(rig: Rig, motions: [Motion?]) -> List<Warning> {
   proved require rig.fits_scene()
 
-  placements = List.filled_by(rig.scene.frames, frame => rig.placements(frame))
+  by_frame = List.filled_by(rig.scene.frames, frame => rig.placements(frame))
+  by_bone = List.filled_by(rig.bones.size, bone => by_frame.map(placements => placements[bone]))
   var found = List<Warning>()
   for at, chain in rig.scene.chains {
     motion = motions[at] else continue
     if not chain.slides { continue }
-    middle_lines = List.filled_by(placements.size, frame => {
-      carrier = placements[frame][rig.chains[at].carrier()]
-      outline.joint_ribs(chain, motion.poses[frame]).map(rib => carrier.apply(rib.center()))
-    })
+    found.append(about_solids(rig, at, motion, by_bone))
+    found.append(about_limits(chain, motion))
+  }
 
-    for owner, bone in rig.scene.bones {
-      is_across = bone.solids.any(solid => {
-        every frame in 0..placements.size {
-          solid.placed(placements[frame][owner]).is_crossed_by_path(middle_lines[frame])
-        }
-      })
+  found
+}
 
-      is_inside = every frame in 0..placements.size {
-        bone.solids.any(solid => {
-          is_sunk_in(solid.placed(placements[frame][owner]), chain, middle_lines[frame])
-        })
-      }
-
-      if is_across {
-        found.push(:stuck_across(chain.name, bone.name))
-      } else if is_inside {
-        found.push(:stuck_inside(chain.name, bone.name))
-      }
-    }
-
-    for joint, rest in chain.bends {
-      if motion.poses.all(pose => is_at_limit(pose[joint] - rest)) {
-        found.push(:stuck_at_limit(chain.name, joint))
-      }
+// Names each bone that the chain at this position is stuck on. `places` has where each bone is on
+// each frame.
+fn about_solids(rig: Rig, at: Int, motion: Motion, places: [List<Placement>]) -> List<Warning> {
+  chain = rig.scene.chains[at]
+  lines = stuck.middle_lines(chain, motion, places[rig.chains[at].carrier()])
+  var found = List<Warning>()
+  for owner, bone in rig.scene.bones {
+    if stuck.is_across(lines, bone, places[owner]) {
+      found.push(:stuck_across(chain.name, bone.name))
+    } else if stuck.is_inside(chain, lines, bone, places[owner]) {
+      found.push(:stuck_inside(chain.name, bone.name))
     }
   }
 
   found
 }
 
-// Whether a joint or the tip is well inside a solid, beyond what being rooted there allows.
-fn is_sunk_in(solid: Capsule, chain: Chain, middle_line: [Point]) -> Bool {
-  root_distance = solid.distance_from_axis(middle_line[0])
-  any joint in 0..middle_line.size {
-    enough = rope.heading_out(root_distance, F64(joint) * outline.link_length(chain))
-    min(solid.radius, enough) - solid.distance_from_axis(middle_line[joint]) > harmless_depth
+fn about_limits(chain: Chain, motion: Motion) -> List<Warning> {
+  var found = List<Warning>()
+  for joint in 0..chain.bends.size {
+    if stuck.is_at_limit(chain, motion, joint) { found.push(:stuck_at_limit(chain.name, joint)) }
   }
-}
 
-fn is_at_limit(strain: F64) -> Bool { strain.abs() >= rope.joint_limit.to_degrees() - limit_margin }
+  found
+}
