@@ -28,14 +28,21 @@ pub fn ribs(chain: Chain, bends: [F64]) -> List<Rib> {
   at_joints = joint_ribs(chain, bends)
   if chain.widths.size <= at_joints.size { return at_joints }
 
+  // The chain is measured in ticks, with joint j on tick j * gaps, and width w on tick w * links.
+  // Whole numbers tell exactly when a width is on a joint, whose rib already shows it.
   (links, gaps) = (bends.size, chain.widths.size - 1)
   var all = List<Rib>(), heading = 0.0
   for joint, bend in bends {
     (inner, outer) = (at_joints[joint], at_joints[joint + 1])
     all.push(inner)
     heading += bend
-    for at in joint * gaps / links + 1..((joint + 1) * gaps).ceil_div(links) {
-      share = F64(at * links - joint * gaps) / F64(gaps)
+
+    // These are the widths that are strictly between this link's ends.
+    (inner_tick, outer_tick) = (joint * gaps, (joint + 1) * gaps)
+    first = inner_tick / links + 1
+    last = outer_tick.ceil_div(links) - 1
+    for at in first..=last {
+      share = F64(at * links - inner_tick) / F64(gaps)
       all.push(rib_at(inner.center().mix(outer.center(), share), heading, chain.widths[at]))
     }
   }

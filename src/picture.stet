@@ -68,7 +68,9 @@ fn silhouette(ribs: [Rib]) -> Text {
   "M{coordinates(ribs[0].left)}L{around_tip(ribs)}L{coordinates(ribs[0].right)}Z"
 }
 
-// Covers about the last third of the chain, with a zigzag edge like fur.
+// Covers the end of the chain. Its edge is a zigzag like fur, which lies between two ribs. With
+// many ribs, that's about two thirds of the way to the tip, and with fewer it's usually nearer the
+// root. With just two or three, it's between the first two, so the patch covers most of the chain.
 fn tip_patch(ribs: [Rib]) -> Text {
   covered = ribs[(ribs.size - 2) * 2 / 3..]
   var path = "M{around_tip(covered)}"
