@@ -20,13 +20,15 @@ pub fn onto_step(unstepped: Track, placing: Placing, step: Length) -> Track {
 
   if step == 1 { return unstepped }
 
-  // The first start can end up worse, if the step is long or the range's ends are off it.
+  // Starting from every frame of the step can end up worse, if the step is long or the range's ends
+  // are off it.
   var choices: List<Track> = [
     trading.refined(keyed_on_each_step(placing, step), placing, step, allows: _ => true),
     trading.refined(unstepped, placing, step, allows: _ => true),
   ]
 
-  // Holding each trade to rule 1 may leave keys off the step, so it's only tried if it's needed.
+  // Holding every trade to rule 1 takes a third search, so that's only done if the better of those
+  // two breaks it. The unstepped keys are the last resort.
   range = placing.range
   most = count_outside(unstepped, range)
   if count_outside(best_of(choices, placing, step), range) > most {
@@ -45,7 +47,7 @@ pub fn onto_step(unstepped: Track, placing: Placing, step: Length) -> Track {
   best_of(choices, placing, step)
 }
 
-// Rules 2 and 3, which are compared in this order. The less, the better.
+// Rules 2 and 3 above, which are compared in this order. The less, the better.
 data Misfit { has_strays: Bool, keys_off_step: Int }
 
 Misfit is Ordered
