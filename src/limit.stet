@@ -51,9 +51,15 @@ pub fn limited(
   require 0 <= frame < artist.length, if curve is some(played) { played.size == artist.rest.size }
   claim if not is_keyed_on(artist, frame) { is_within_limit(result, frame, artist, reach, curve) }
 
-  // A bend that's on the table's curve, or else at rest, is only rounded.
+  // A bend that's on the table's curve, or at rest, is only rounded.
   claim every joint in 0..result.size {
-    if pose[joint] == (curve else artist.rest[..])[joint] { is_rounded(result[joint], pose[joint]) }
+    if curve is some(played) and pose[joint] == played[joint] {
+      is_rounded(result[joint], pose[joint])
+    }
+  }
+
+  claim every joint in 0..result.size {
+    if pose[joint] == artist.rest[joint] { is_rounded(result[joint], pose[joint]) }
   }
 
   pulls = easing.pulls_on(artist, frame, reach)
@@ -70,6 +76,7 @@ fn bend_range(rest: F64, allowed: [F64]) -> (F64, F64) {
   claim identical(result.0, rest - 150.0) or any bend in allowed { identical(result.0, bend) }
   claim identical(result.1, rest + 150.0) or any bend in allowed { identical(result.1, bend) }
   claim every bend in allowed { not (bend < result.0 or bend > result.1) }
+  claim not (rest < result.0 or rest > result.1)
 
   var least = rest - bend_limit, most = rest + bend_limit
   for bend in allowed {
