@@ -49,13 +49,11 @@ pub fn add_motion(edit rig: Rig, settings: Settings) -> List<Motion> {
   }
 
   claim every at, motion in result {
-    full = key_every_frame(Steering((old rig.chains)[at].track, motion, rig.scene.fps))
+    artist = (old rig.chains)[at].track
+    reach = 0.4 * rig.scene.fps
+    full = key_every_frame(Steering { artist, simulated: motion.poses, reach })
     thinning.stays_close(rig.chains[at].track, full, rig.scene.chains[at], settings.tolerance)
-  }
-
-  claim every at, motion in result {
-    full = key_every_frame(Steering((old rig.chains)[at].track, motion, rig.scene.fps))
-    takes_keys_from(rig.chains[at].track, full)
+      and takes_keys_from(rig.chains[at].track, full)
   }
 
   motions = List.filled_by(rig.chains.size, at => cycles.settle(rig, at, settings.max_cycles))
