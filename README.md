@@ -175,8 +175,8 @@ added outside it.
 sometimes leave fewer.
 
 ## What's proved, and what's only tested
-A proof covers every input, in runs that finish. Most of these are about one stage of the work, once
-the scene has been parsed and accepted.
+The rules in this list are proved for every input, in runs that finish. Most of the proofs are about
+one stage of the work, once the scene has been parsed and accepted.
 
 - **Your poses are kept.** Each pose in the scene, and each `artist` key that `redo` reads for a
   chain, stays on its frame with your numbers, and the curve passes exactly through it.
@@ -187,8 +187,8 @@ the scene has been parsed and accepted.
 - **No joint is overbent.** No key that's made bends a joint over 150 degrees from its rest, unless
   a pose that it's easing into or out of goes as far, or with `--frames`, the table's curve does.
 - **`redo` keeps what you didn't ask it to redo.** Those keys of a chain come out as they were read.
-  Outside the range, a chain that has rows has the table's curve as its full motion, to about 0.01
-  degrees, for any bend within a million degrees.
+  If a chain with rows is redone in a range, its full motion outside that is the table's curve, to
+  about 0.01 degrees, for any bend within a million degrees.
 - **The step only chooses among the full motion's keys.** It never leaves a chain more keys outside
   the range than a step of 1 does.
 - **The table's keys are the picture's.** Both are made from the same keys, and a table that's
